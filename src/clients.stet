@@ -1,0 +1,36 @@
+// Answers the queries that the office's machines send.
+import net
+import tasks
+import ./protocol { Query, Reply }
+
+data Request { client: net.Peer, query: Query }
+
+// Gives each query a task of its own, until it's canceled or the socket fails.
+pub fn serve(socket: net.Socket) {
+  tasks.workers<Request>(
+    limits: tasks.request_limits,
+    () => next_request(socket),
+    request => respond(socket, request),
+  )
+}
+
+// Anything but a query is dropped. Two servers that replied to each other's replies would never
+// stop.
+fn next_request(socket: net.Socket) -> tasks.Next<Request> {
+  var datagram = List<u8>()
+  match Udp.receive(socket, edit datagram, protocol.max_datagram_size) {
+    :ok(_, client) => {
+      query = protocol.parse_query(datagram) else return :not_yet
+      :ok(Request { client, query })
+    }
+    :refused | :timed_out => :not_yet
+    :closed | :canceled | :malformed => :done
+  }
+}
+
+fn respond(socket: net.Socket, request: Request) {
+  reply = Reply { query: request.query, outcome: :unavailable }
+
+  // A client whose reply is lost asks again.
+  _ = Udp.reply(socket, request.client, reply.line())
+}

@@ -1,0 +1,90 @@
+// The naming protocol, which clients speak to the resolver and the resolver speaks to the upstream.
+// A datagram is one line of text. README.md describes each kind.
+must only panic explicitly
+
+pub const max_datagram_size = 1024
+pub const max_ttl_seconds = 365 * 86_400
+const max_name_size = 253
+const max_value_size = 512
+const name_bytes = ascii_set("abcdefghijklmnopqrstuvwxyz0123456789.-_")
+
+// A name is kept in lower case, so that two spellings of it are one name.
+pub type Name = Text
+  where 1 <= it.size <= max_name_size and it.bytes.all(byte => name_bytes.has(byte))
+
+pub type Value = Text
+  where 1 <= it.size <= max_value_size and it.bytes.all(byte => byte >= ' ' and byte != 0x7f)
+
+pub type Seconds = Int where 0 <= it <= max_ttl_seconds
+
+// What the upstream says about a name. That there's no such name is an answer too.
+pub type Answer = known(Value) | unknown
+
+pub type Outcome = fresh(answer: Answer, lifetime: Seconds) | stale(Answer) | unavailable
+
+// The asker chooses `id`, and the reply repeats it.
+pub data Query { id: u64, name: Name }
+pub data Reply { query: Query, outcome: Outcome }
+
+// ## Writing
+
+pub fn Query.line(self) -> Text { "ask {@id} {@name}\n" }
+
+pub fn Reply.line(self) -> Text {
+  subject = "{@query.id} {@query.name}"
+  match @outcome {
+    :fresh(answer, lifetime) => "fresh {subject} {lifetime} {answer.words()}\n"
+    :stale(answer) => "stale {subject} {answer.words()}\n"
+    :unavailable => "unavailable {subject}\n"
+  }
+}
+
+fn Answer.words(self) -> Text {
+  match self {
+    :known(value) => "is {value}"
+    :unknown => "unknown"
+  }
+}
+
+// ## Reading
+
+pub fn parse_query(datagram: [u8]) -> Query? {
+  Message { verb: "ask", query, rest: none } = try parse_message(datagram) else return none
+  query
+}
+
+pub fn parse_reply(datagram: [u8]) -> Reply? {
+  Message { verb, query, rest } = try parse_message(datagram)
+  outcome: Outcome = match verb {
+    "fresh" => {
+      (digits, answer) = (try rest).cut(' ')
+      :fresh(try parse_answer(try answer), try Seconds.of(try digits.parse_digits(10)))
+    }
+    "stale" => :stale(try parse_answer(try rest))
+    "unavailable" if rest is none => :unavailable
+    else => return none
+  }
+
+  Reply { query, outcome }
+}
+
+// Every datagram begins with a verb, an id and a name.
+type Message { verb: Str, query: Query, rest: Str? }
+
+fn parse_message(datagram: [u8]) -> Message? {
+  text = try datagram.utf8()
+  line = text.strip_suffix("\r\n") else text.trim_suffix("\n")
+  (verb, after_verb) = line.cut(' ')
+  (id, after_id) = (try after_verb).cut(' ')
+  (name, rest) = (try after_id).cut(' ')
+  Message {
+    verb,
+    query: Query { id: try id.to_u64(), name: try Name.of(name.lower_ascii()) },
+    rest,
+  }
+}
+
+fn parse_answer(words: Str) -> Answer? {
+  if words == "unknown" { return :unknown }
+  :known(try Value.of(try words.strip_prefix("is ")))
+}
