@@ -1,0 +1,44 @@
+// One answer from the upstream, and the rules for how it may be served as it ages.
+must only panic explicitly
+
+import ./protocol { Answer, Outcome, Seconds }
+
+// The lifetime runs from when the upstream was asked, since nobody can tell how long its reply
+// spent on the way.
+pub data Grant { answer: Answer, asked_at: Moment, ttl: Seconds }
+
+// How long the answer has left. It's negative once the answer has expired.
+pub fn Grant.time_left(self, now: Moment) -> Duration {
+  Duration.from_seconds(@ttl) - (now - @asked_at)
+}
+
+// What a client may be told at `now`, if an expired answer can be used for `stale_cap`.
+pub fn Grant.outcome(self, now: Moment, stale_cap: Duration) -> Outcome {
+  spec held = now.micros() - @asked_at.micros()
+  spec granted = @ttl * 1_000_000
+
+  // A fresh answer reports what was granted less the time it's been held, rounded down.
+  claim if result is :fresh(answer, lifetime) {
+    answer == @answer and lifetime * 1_000_000 <= granted - held < (lifetime + 1) * 1_000_000
+  }
+
+  // An answer is fresh until it expires, and then stale until the cap.
+  claim (result is :fresh(_, _)) == (0 <= held < granted)
+  claim (result == :stale(@answer)) == (granted <= held < granted + stale_cap.micros())
+
+  // Whatever the time is, nobody is promised more than the upstream gave, or told anything else.
+  claim if result is :fresh(_, lifetime) { lifetime <= @ttl }
+  claim if result is :stale(answer) { answer == @answer }
+
+  // There's no telling the age of an answer from the future.
+  if now < @asked_at { return :unavailable }
+
+  left = @time_left(now)
+  if left > 0s {
+    :fresh(@answer, left.seconds())
+  } else if -left < stale_cap {
+    :stale(@answer)
+  } else {
+    :unavailable
+  }
+}

@@ -1,0 +1,19 @@
+const noon = Moment.from_seconds(1_800_014_400)
+const address: Answer = :known("10.0.0.7")
+
+fn outcome_after(held: Duration, ttl: Seconds, stale_cap: Duration) -> Outcome {
+  Grant { answer: address, asked_at: noon, ttl }.outcome(noon + held, stale_cap)
+}
+
+test outcome_after {
+  0s, 60, 1h                 => :fresh(address, 60)
+  1us, 60, 1h                => :fresh(address, 59)
+  60s - 1us, 60, 1h          => :fresh(address, 0)
+  60s, 60, 1h                => :stale(address)
+  60s + 1h - 1us, 60, 1h     => :stale(address)
+  60s + 1h, 60, 1h           => :unavailable
+  60s, 60, 0s                => :unavailable
+  0s, 0, 1h                  => :stale(address)
+  -1s, 60, 1h                => :unavailable
+  24h * 365 * 10_000, 60, 1h => :unavailable
+}
