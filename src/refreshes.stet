@@ -1,0 +1,65 @@
+// The names that the upstream is being asked about, and those that are queued for it.
+must only panic explicitly
+
+import ./protocol { Name }
+
+// A miss is for a name that isn't cached, and a renewal for one that is. The two take turns, so a
+// flood of unknown names can't keep the office's own names from being renewed.
+pub type Kind = miss | renewal
+
+pub type Refreshes {
+  pub readonly max_queued: Size,                 // for each kind
+  pub readonly queued: Map<Name, Kind> = Map(),  // oldest first
+  pub readonly in_flight: Set<Name> = Set(),
+  last_started: Kind = :renewal,
+}
+  claim every name, _ in @queued { not @in_flight.has(name) }
+
+pub fn Refreshes.new(max_queued: Size) -> Refreshes { Refreshes { max_queued } }
+
+pub fn Refreshes.is_pending(self, name: Name) -> Bool { @queued.has(name) or @in_flight.has(name) }
+
+pub fn Refreshes.queued_count(self, kind: Kind) -> Int { @queued.count((_, each) => each == kind) }
+
+// Queues a refresh, unless the name has one already. Returns false if there's no room for it.
+pub fn Refreshes.request(edit self, name: Name, kind: Kind) -> Bool {
+  claim result == @is_pending(name)
+  claim if (old self).queued_count(kind) < @max_queued { result }
+  claim @in_flight == old @in_flight
+
+  if @is_pending(name) { return true }
+  if @queued_count(kind) >= @max_queued { return false }
+  @queued[name] = kind
+  true
+}
+
+// Returns the name to ask about next. It's in flight until `finish` is called.
+pub fn Refreshes.start_next(edit self) -> Name? {
+  // A refresh never starts while the name has one in flight.
+  claim if result is some(name) { not (old @in_flight).has(name) and @in_flight.has(name) }
+  claim every name in old @in_flight { @in_flight.has(name) }
+  claim (result is none) == (old @queued).is_empty()
+
+  (name, kind) = try @next_in_line()
+  @queued.retain((each, _) => each != name)
+  @in_flight.add(name)
+  @last_started = kind
+  name
+}
+
+fn Refreshes.next_in_line(self) -> (Name, Kind)? {
+  for name, kind in @queued {
+    if kind != @last_started { return (name, kind) }
+  }
+
+  for name, kind in @queued { return (name, kind) }
+
+  none
+}
+
+pub fn Refreshes.finish(edit self, name: Name) {
+  claim not @in_flight.has(name)
+  claim every other in old @in_flight { other == name or @in_flight.has(other) }
+
+  @in_flight.swap_remove(name)
+}

@@ -1,0 +1,33 @@
+test "a name has one refresh, however often it's requested" {
+  var refreshes = Refreshes(max_queued: 5)
+  expect refreshes.request("a", :miss) and refreshes.request("a", :renewal)
+  expect refreshes.start_next() == "a"
+  expect refreshes.request("a", :miss)
+  expect refreshes.start_next() is none
+
+  refreshes.finish("a")
+  expect not refreshes.is_pending("a")
+  expect refreshes.request("a", :renewal)
+  expect refreshes.start_next() == "a"
+}
+
+test "misses and renewals take turns, each in the order that they came" {
+  var refreshes = Refreshes(max_queued: 5)
+  misses: List<Name> = ["m1", "m2", "m3", "m4"]
+  renewals: List<Name> = ["r1", "r2"]
+  for name in misses { expect refreshes.request(name, :miss) }
+  for name in renewals { expect refreshes.request(name, :renewal) }
+
+  var started = List<Text>()
+  while refreshes.start_next() is some(name) { started.push(name) }
+
+  expect started == ["m1", "r1", "m2", "r2", "m3", "m4"]
+}
+
+test "a full queue of misses leaves room for renewals" {
+  var refreshes = Refreshes(max_queued: 1)
+  expect refreshes.request("a", :miss)
+  expect not refreshes.request("b", :miss)
+  expect refreshes.request("a", :miss)
+  expect refreshes.request("c", :renewal)
+}
