@@ -1,7 +1,9 @@
 // Answers the queries that the office's machines send.
 import net
 import tasks
-import ./protocol { Query, Reply }
+import ./protocol { Name, Outcome, Query, Reply }
+import ./resolver { Shared }
+import ./upstream
 
 data Request { client: net.Peer, query: Query }
 
@@ -29,8 +31,19 @@ fn next_request(socket: net.Socket) -> tasks.Next<Request> {
 }
 
 fn respond(socket: net.Socket, request: Request) {
-  reply = Reply { query: request.query, outcome: :unavailable }
+  reply = Reply { query: request.query, outcome: resolve(request.query.name) }
 
   // A client whose reply is lost asks again.
   _ = Udp.reply(socket, request.client, reply.line())
+}
+
+fn resolve(name: Name) -> Outcome {
+  match Shared.look_up(name, Clock.now()) {
+    :reply(outcome) => outcome
+    :wait(limit) => {
+      upstream.refresh_queued.wake_all()
+      _ = upstream.refresh_ended(name).wait(limit)
+      Shared.best_outcome(name, Clock.now())
+    }
+  }
 }

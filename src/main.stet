@@ -1,15 +1,33 @@
-// resolver --listen HOST:PORT
+// resolver --listen HOST:PORT --upstream HOST:PORT
 //
 // A caching name resolver that keeps answering while its upstream is down. README.md describes it.
 import cli
 import io
 import net
 import serving
+import settings
 import tasks
 import ./clients
+import ./resolver { Resolver, Shared }
+import ./upstream
 
 data Options is cli.Cli {
-  listen: net.Address,  // where clients send their queries
+  listen: net.Address,      // where clients send their queries
+  upstream: settings.Peer,  // the directory to ask
+}
+
+// Returns true if it was told to stop, and false if the socket failed.
+fn serve(socket: net.Socket, options: Options) -> Bool {
+  tasks.cancel_when(
+    () => {
+      clients.serve(socket)
+      tasks.is_canceled()
+    },
+    () => tasks.cancel_when(
+      () => upstream.run(options.upstream),
+      () => { _ = Signal.wait_for_term() },
+    ),
+  )
 }
 
 // The exit code is 2 for a bad option, and 1 for any other failure.
@@ -18,12 +36,7 @@ fn main() -> u8 {
   _serving = serving.begin()
   socket = net.listen_udp(options.listen.host, options.listen.port)
   Console.line("listening on {options.listen}")
-  was_told_to_stop = tasks.cancel_when(
-    () => {
-      clients.serve(socket)
-      tasks.is_canceled()
-    },
-    () => { _ = Signal.wait_for_term() },
-  )
-  if was_told_to_stop { 0 } else { io.report(1, "resolver: the socket failed") }
+  with Shared = Resolver() {
+    if serve(socket, options) { 0 } else { io.report(1, "resolver: the socket failed") }
+  }
 }

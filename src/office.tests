@@ -1,0 +1,89 @@
+// The office around the resolver in a scene: its machines, and the upstream directory. They spell
+// out the protocol for themselves, and use none of the resolver's code.
+import net
+import tasks
+import server/scenarios { start, udp_connect_to, write_bytes }
+import ./main
+
+// ## The directory
+
+// In a script, each reply comes after its delay, and ID and NAME stand for the request's.
+pub type Script = List<(Duration, Text)>
+
+// `at` is on the scene's own clock, in milliseconds, which no change of the date moves.
+pub data Heard { name: Text, at: Int }
+
+pub shared port Directory = FakeDirectory { set, set_script, set_silent, hear, heard, count }
+
+pub type FakeDirectory {
+  scripts: Map<Text, Script> = Map(),
+  is_silent: Bool = false,
+  requests: List<Heard> = [],
+}
+
+pub fn FakeDirectory.new() -> FakeDirectory { FakeDirectory {} }
+
+pub fn FakeDirectory.set(edit self, name: Str, ttl: Int, value: Str) {
+  @set_script(name, [(10ms, "fresh ID NAME {ttl} is {value}")])
+}
+
+pub fn FakeDirectory.set_script(edit self, name: Str, take script: Script) {
+  @scripts[name] = script
+}
+
+pub fn FakeDirectory.set_silent(edit self, is_silent: Bool) { @is_silent = is_silent }
+
+pub fn FakeDirectory.heard(self) -> List<Heard> { @requests }
+
+pub fn FakeDirectory.count(self, name: Str) -> Int { @requests.count(heard => heard.name == name) }
+
+pub fn FakeDirectory.hear(edit self, take heard: Heard) -> Script {
+  @requests.push(heard)
+  if @is_silent { return [] }
+  @scripts.get(heard.name) else [(10ms, "fresh ID NAME 30 unknown")]
+}
+
+fn run_directory() {
+  :ok(socket) = Udp.listen("127.0.0.1", 9000) else panic("the directory's port is taken")
+  tasks.workers<(net.Peer, List<u8>)>(
+    () => {
+      var datagram = List<u8>()
+      :ok(_, sender) = Udp.receive(socket, edit datagram, 1024) else return :done
+      :ok((sender, datagram))
+    },
+    ((sender, datagram)) => {
+      text = datagram.utf8_lossy()
+      ["ask", id, name] = text.words().list() else panic("the resolver sent something odd")
+      for (delay, line) in Directory.hear(Heard { name, at: scenarios.now() }) {
+        _ = tasks.sleep(delay)
+        _ = Udp.reply(socket, sender, line.replace("ID", id).replace("NAME", name))
+      }
+    },
+  )
+}
+
+// ## The resolver and its clients
+
+const addresses: List<Text> = ["--listen", "127.0.0.1:8090", "--upstream", "127.0.0.1:9000"]
+
+// Runs a scene in which the resolver has been started with these options.
+pub fn with_office(options: [Text] = [], scene: fn()) {
+  scenarios.run(main.main, autostart: false, beside: run_directory, () => {
+    restart(options)
+    scene()
+  })
+}
+
+// Stops the resolver if it's running, and starts it.
+pub fn restart(options: [Text] = []) { start(addresses + options) }
+
+// Sends a datagram, and returns the reply, or "" if none comes in time.
+pub fn send(datagram: Str, client: Str = "desk", limit: Duration = 5s) -> Text {
+  udp_connect_to(client, 8090)
+  write_bytes(client, datagram, limit).bytes().utf8_lossy()
+}
+
+// Asks for a name, and returns the reply without its id and name.
+pub fn ask(name: Str, client: Str = "desk", limit: Duration = 5s) -> Text {
+  send("ask 7 {name}\n", client, limit).replace(" 7 {name}", "").trim_suffix("\n")
+}
