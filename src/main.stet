@@ -1,4 +1,4 @@
-// resolver --listen HOST:PORT --upstream HOST:PORT
+// resolver --listen HOST:PORT --upstream HOST:PORT [--rate N]
 //
 // A caching name resolver that keeps answering while its upstream is down. README.md describes it.
 import cli
@@ -8,12 +8,13 @@ import serving
 import settings
 import tasks
 import ./clients
-import ./resolver { Resolver, Shared }
+import ./resolver { Rate, Resolver, Shared }
 import ./upstream
 
 data Options is cli.Cli {
   listen: net.Address,      // where clients send their queries
   upstream: settings.Peer,  // the directory to ask
+  rate: Rate = 20,          // the most requests that it may get in a second
 }
 
 // Returns true if it was told to stop, and false if the socket failed.
@@ -24,7 +25,7 @@ fn serve(socket: net.Socket, options: Options) -> Bool {
       tasks.is_canceled()
     },
     () => tasks.cancel_when(
-      () => upstream.run(options.upstream),
+      () => upstream.run(options.upstream, options.rate),
       () => { _ = Signal.wait_for_term() },
     ),
   )
@@ -36,7 +37,7 @@ fn main() -> u8 {
   _serving = serving.begin()
   socket = net.listen_udp(options.listen.host, options.listen.port)
   Console.line("listening on {options.listen}")
-  with Shared = Resolver() {
+  with Shared = Resolver(options.rate) {
     if serve(socket, options) { 0 } else { io.report(1, "resolver: the socket failed") }
   }
 }

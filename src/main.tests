@@ -1,7 +1,7 @@
 // These tests run the real main on a simulated network and clock.
 import tasks
-import server/scenarios { checkpoint, send_sigterm, wait }
-import ./office { Directory, FakeDirectory, ask, send, with_office }
+import server/scenarios { checkpoint, kill, send_sigterm, wait }
+import ./office { Directory, FakeDirectory, ask, restart, send, with_office }
 
 with scenarios, Directory = FakeDirectory()
 
@@ -75,6 +75,66 @@ test "an upstream that has no fresh answer isn't believed" {
     Directory.set_script("printer", [(10ms, reply)])
     expect ask("printer", limit: 500ms) == "unavailable"
     expect Directory.count("printer") == 1
+  })
+}
+
+test "a lost request is sent again, once" {
+  with_office(() => {
+    Directory.set_silent(true)
+    (reply, _) = tasks.all(
+      () => ask("printer"),
+      () => {
+        wait(500ms)
+        Directory.set_silent(false)
+      },
+    )
+    expect reply == "fresh 29 unknown" and Directory.count("printer") == 2
+
+    Directory.set_silent(true)
+    expect ask("scanner") == "unavailable"
+    wait(1m)
+    expect Directory.count("scanner") == 2
+  })
+}
+
+test "the time that a slow reply took counts against its TTL" {
+  with_office(() => {
+    Directory.set_script("printer", [(1500ms, "fresh ID NAME 60 is 10.0.0.7")])
+    expect ask("printer") == "fresh 58 is 10.0.0.7"
+  })
+}
+
+// ## The upstream's limit
+
+fn ask_many(prefix: Str, count: Int) -> List<Text> {
+  tasks.map_index(count, i => ask("{prefix}-{i}", "{prefix}-{i}"))
+}
+
+test "misses wait for their turn, and those that would wait too long are turned away" {
+  with_office(["--rate", "3"], () => {
+    replies = ask_many("host", 30)
+    answered = replies.count(reply => reply == "fresh 29 unknown")
+    expect answered >= 6 and replies.count(reply => reply == "unavailable") == 30 - answered
+    expect Directory.heard().size == answered and Directory.peak_rate() == 3
+  })
+}
+
+test "retries count toward the limit" {
+  with_office(["--rate", "3"], () => {
+    Directory.set_silent(true)
+    _ = ask_many("host", 6)
+    wait(10s)
+    expect Directory.heard().size == 12 and Directory.peak_rate() == 3
+  })
+}
+
+test "a restart doesn't give the resolver a new allowance" {
+  with_office(["--rate", "3"], () => {
+    expect ask_many("before", 3).all(reply => reply == "fresh 29 unknown")
+    kill()
+    restart(["--rate", "3"])
+    expect ask_many("after", 3).all(reply => reply == "fresh 29 unknown")
+    expect Directory.peak_rate() == 3
   })
 }
 

@@ -2,7 +2,7 @@
 // out the protocol for themselves, and use none of the resolver's code.
 import net
 import tasks
-import server/scenarios { start, udp_connect_to, write_bytes }
+import server/scenarios { start, udp_connect_to, wait, write_bytes }
 import ./main
 
 // ## The directory
@@ -13,7 +13,15 @@ pub type Script = List<(Duration, Text)>
 // `at` is on the scene's own clock, in milliseconds, which no change of the date moves.
 pub data Heard { name: Text, at: Int }
 
-pub shared port Directory = FakeDirectory { set, set_script, set_silent, hear, heard, count }
+pub shared port Directory = FakeDirectory {
+  set,
+  set_script,
+  set_silent,
+  hear,
+  heard,
+  count,
+  peak_rate,
+}
 
 pub type FakeDirectory {
   scripts: Map<Text, Script> = Map(),
@@ -36,6 +44,12 @@ pub fn FakeDirectory.set_silent(edit self, is_silent: Bool) { @is_silent = is_si
 pub fn FakeDirectory.heard(self) -> List<Heard> { @requests }
 
 pub fn FakeDirectory.count(self, name: Str) -> Int { @requests.count(heard => heard.name == name) }
+
+// The most requests that arrived in any one second.
+pub fn FakeDirectory.peak_rate(self) -> Int {
+  counts = @requests.map(first => @requests.count(each => 0 <= each.at - first.at <= 1000))
+  counts.max() else 0
+}
 
 pub fn FakeDirectory.hear(edit self, take heard: Heard) -> Script {
   @requests.push(heard)
@@ -70,6 +84,7 @@ const addresses: List<Text> = ["--listen", "127.0.0.1:8090", "--upstream", "127.
 pub fn with_office(options: [Text] = [], scene: fn()) {
   scenarios.run(main.main, autostart: false, beside: run_directory, () => {
     restart(options)
+    wait(2s)  // The resolver asks the upstream nothing in its first second.
     scene()
   })
 }

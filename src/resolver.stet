@@ -10,12 +10,17 @@ import ./refreshes { Refreshes }
 // How long a client waits for a refresh.
 const max_wait = 4s
 
+// The most requests that the upstream may get in a second.
+pub type Rate = Int where 1 <= it <= 1000
+
 pub shared port Shared = Resolver { look_up, best_outcome, start_refresh, store, end_refresh }
 
 pub type Resolver { cache: Cache, refreshes: Refreshes }
 
-pub fn Resolver.new() -> Resolver {
-  Resolver { cache: Cache(), refreshes: Refreshes(max_queued: 100) }
+// About two seconds' worth of each kind of refresh may be queued. Any more would come too late for
+// the clients that are waiting.
+pub fn Resolver.new(rate: Rate) -> Resolver {
+  Resolver { cache: Cache(), refreshes: Refreshes(max_queued: 2 * rate) }
 }
 
 // ## Queries

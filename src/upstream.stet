@@ -1,14 +1,23 @@
 // Carries out the queued refreshes, by asking the upstream directory.
 import clock
 import net
+import rate_limit
 import settings
 import tasks
 import ./grant { Grant }
 import ./protocol { Name, Query }
-import ./resolver { Shared }
+import ./resolver { Rate, Shared }
 
-const timeout = 1s
+const connect_timeout = 1s
+const first_timeout = 1s
+const retry_timeout = 2s
 const max_sockets = 500
+
+// The upstream counts a request when it arrives, and some take longer to get there than others.
+const rate_period = 1s
+const rate_margin = 100ms
+
+shared port Limit = rate_limit.Limiter
 
 pub const refresh_queued = tasks.Notify.new()
 const any_refresh_ended = tasks.Notify.new()
@@ -29,23 +38,48 @@ type Request { socket: net.Socket, query: Query, asked_at: Moment }
 
 type Response = granted(Grant) | declined | silence
 
+type Job { refresh: Refresh, first_try: Request? }
+
 // Runs until it's canceled.
-pub fn run(peer: settings.Peer) {
-  tasks.workers<Refresh>(
-    max_tasks: max_sockets,
-    limits: tasks.request_limits,
-    () => refresh_queued.wait_for_item(() => Refresh { name: try Shared.start_refresh() }),
-    refresh => {
-      if receive(send(peer, refresh.name), timeout) is :granted(grant) {
-        Shared.store(refresh.name, grant)
-      }
-    },
-  )
+pub fn run(peer: settings.Peer, rate: Rate) {
+  limit = rate_limit.WindowLimit { n: rate, per: rate_period }
+  with Limit = rate_limit.Limiter.new(limit, margin: rate_margin) {
+    // The process before this one may have just used the whole allowance.
+    Limit.pause(rate_period + rate_margin)
+    tasks.workers<Job>(
+      max_tasks: max_sockets,
+      limits: tasks.request_limits,
+      () => next_job(peer),
+      job => complete(peer, job),
+    )
+  }
+}
+
+// Only one task is in here at a time. So names wait for the limit in the resolver's queue, which is
+// bounded and decides their order.
+fn next_job(peer: settings.Peer) -> tasks.Next<Job> {
+  :ok(name) = refresh_queued.wait_for_item(() => Shared.start_refresh()) else return :done
+  refresh = Refresh { name }
+  :ok(Job { refresh, first_try: send(peer, name, is_retry: false) })
+}
+
+fn complete(peer: settings.Peer, take job: Job) {
+  Job { refresh, first_try } = take job
+  var response = receive(first_try, first_timeout)
+  if response is :silence {
+    response = receive(send(peer, refresh.name, is_retry: true), retry_timeout)
+  }
+
+  if response is :granted(grant) { Shared.store(refresh.name, grant) }
 }
 
 // Returns none if the request couldn't be sent, as when there's no route to the upstream.
-fn send(peer: settings.Peer, name: Name) -> Request? {
-  :ok(socket) = tasks.limit_waits(timeout, () => Udp.connect(peer.host, peer.port)) else return none
+fn send(peer: settings.Peer, name: Name, is_retry: Bool) -> Request? {
+  // Connecting may be slow, so it comes before the turn, or requests could leave in a bunch.
+  connected = tasks.limit_waits(connect_timeout, () => Udp.connect(peer.host, peer.port))
+  :ok(socket) = take connected else return none
+  rate_limit.wait_for_turn(Limit, is_follow_up: is_retry) catch _ { return none }
+
   query = Query { id: u64(clock.random_id(Int.max_value())), name }
   asked_at = Clock.now()
   if Udp.write(socket, query.line()) is not :sent { return none }
