@@ -6,7 +6,15 @@ import lru { Lru }
 import ./grant { Grant }
 import ./protocol { Name, Outcome }
 
-type Entry { grant: Grant }
+// A name is popular once it has been asked for this many times since its answer arrived. The count
+// starts again with each answer, so a name that nobody wants any more stops being prefetched.
+const popular_hits = 3
+
+type Entry { grant: Grant, hits: Int = 0 } where 0 <= hits <= popular_hits
+
+fn Entry.is_due_for_prefetch(self, now: Moment) -> Bool {
+  @hits == popular_hits and @grant.is_near_expiry(now)
+}
 
 pub type Cache { entries: Lru<Name, Entry> }
 
@@ -21,8 +29,21 @@ pub fn Cache.store(edit self, name: Name, take grant: Grant) {
 
 pub fn Cache.has(self, name: Name) -> Bool { @entries.peek_index(name) is not none }
 
-// Looks a name up for a client.
-pub fn Cache.look_up(edit self, name: Name, now: Moment, stale_cap: Duration) -> Outcome {
-  entry = @entries.lookup(name) else return :unavailable
-  entry.grant.outcome(now, stale_cap)
+pub fn Cache.outcome(self, name: Name, now: Moment, stale_cap: Duration) -> Outcome {
+  index = @entries.peek_index(name) else return :unavailable
+  @entries.value(index).grant.outcome(now, stale_cap)
+}
+
+// Notes that a client has asked for a name.
+pub fn Cache.note_use(edit self, name: Name) {
+  edit entry = @entries.lookup(name) else return
+  if entry.hits < popular_hits { entry.hits += 1 }
+}
+
+// The popular names that are about to expire, soonest first.
+pub fn Cache.due_for_prefetch(self, now: Moment) -> List<Name> {
+  @entries.entries
+    .filter(entry => entry.value.is_due_for_prefetch(now))
+    .sorted_by(entry => entry.value.grant.time_left(now))
+    .map(entry => entry.key)
 }

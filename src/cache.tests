@@ -9,16 +9,33 @@ test "each name has the latest answer that was stored for it" {
   cache.store("a", grant_of("1"))
   cache.store("b", grant_of("2"))
   cache.store("a", grant_of("3"))
-  expect cache.look_up("a", noon + 10s, 1h) == :fresh(:known("3"), 90)
-  expect cache.look_up("b", noon + 100s, 1h) == :stale(:known("2"))
-  expect cache.look_up("c", noon, 1h) == :unavailable
+  expect cache.outcome("a", noon + 10s, 1h) == :fresh(:known("3"), 90)
+  expect cache.outcome("b", noon + 100s, 1h) == :stale(:known("2"))
+  expect cache.outcome("c", noon, 1h) == :unavailable
 }
 
 test "a full cache evicts the name that has gone unused for longest" {
   var cache = Cache(max_names: 2)
   cache.store("a", grant_of("1"))
   cache.store("b", grant_of("2"))
-  _ = cache.look_up("a", noon + 100s, 1h)
+  cache.note_use("a")
   cache.store("c", grant_of("3"))
   expect cache.has("a") and cache.has("c") and not cache.has("b")
+}
+
+test "popular names are due for a prefetch near their expiry, soonest first" {
+  var cache = Cache()
+  cache.store("later", Grant { ..grant_of("1"), ttl: 102 })
+  cache.store("sooner", grant_of("2"))
+  cache.store("rare", grant_of("3"))
+  for _ in 0..3 {
+    cache.note_use("later")
+    cache.note_use("sooner")
+  }
+
+  for _ in 0..2 { cache.note_use("rare") }
+
+  expect cache.due_for_prefetch(noon + 89s).is_empty()
+  expect cache.due_for_prefetch(noon + 95s) == ["sooner", "later"]
+  expect cache.due_for_prefetch(noon + 101s) == ["later"]
 }

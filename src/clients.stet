@@ -38,10 +38,13 @@ fn respond(socket: net.Socket, request: Request) {
 }
 
 fn resolve(name: Name) -> Outcome {
-  match Shared.look_up(name, Clock.now()) {
+  decision = Shared.look_up(name, Clock.now())
+
+  // Any name without a fresh answer may have been queued, even if its client needn't wait.
+  if decision is not :reply(:fresh(_, _)) { upstream.refresh_queued.wake_all() }
+  match decision {
     :reply(outcome) => outcome
     :wait(limit) => {
-      upstream.refresh_queued.wake_all()
       _ = upstream.refresh_ended(name).wait(limit)
       Shared.best_outcome(name, Clock.now())
     }

@@ -12,6 +12,13 @@ pub fn Grant.time_left(self, now: Moment) -> Duration {
   Duration.from_seconds(@ttl) - (now - @asked_at)
 }
 
+// Whether the answer is in the last tenth of its lifetime. That's taken to be no less than three
+// seconds, to leave time for a refresh, and no more than a minute or half of the lifetime.
+pub fn Grant.is_near_expiry(self, now: Moment) -> Bool {
+  ttl = Duration.from_seconds(@ttl)
+  0s < @time_left(now) <= min((ttl / 10).clamp(3s, 1m), ttl / 2)
+}
+
 // What a client may be told at `now`, if an expired answer can be used for `stale_cap`.
 pub fn Grant.outcome(self, now: Moment, stale_cap: Duration) -> Outcome {
   spec held = now.micros() - @asked_at.micros()

@@ -17,3 +17,19 @@ test outcome_after {
   -1s, 60, 1h                => :unavailable
   24h * 365 * 10_000, 60, 1h => :unavailable
 }
+
+fn is_near_with(left: Duration, ttl: Seconds) -> Bool {
+  Grant { answer: address, asked_at: noon, ttl }.is_near_expiry(noon + 1s * ttl - left)
+}
+
+test is_near_with {
+  30s, 300    => true
+  31s, 300    => false
+  0s, 300     => false
+  3s, 10      => true
+  4s, 10      => false
+  1s, 2       => true
+  2s, 2       => false
+  60s, 86_400 => true
+  61s, 86_400 => false
+}

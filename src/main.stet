@@ -1,4 +1,4 @@
-// resolver --listen HOST:PORT --upstream HOST:PORT [--rate N]
+// resolver --listen HOST:PORT --upstream HOST:PORT [--rate N] [--stale-hours N]
 //
 // A caching name resolver that keeps answering while its upstream is down. README.md describes it.
 import cli
@@ -8,13 +8,14 @@ import serving
 import settings
 import tasks
 import ./clients
-import ./resolver { Rate, Resolver, Shared }
+import ./resolver { Rate, Resolver, Shared, StaleHours }
 import ./upstream
 
 data Options is cli.Cli {
-  listen: net.Address,      // where clients send their queries
-  upstream: settings.Peer,  // the directory to ask
-  rate: Rate = 20,          // the most requests that it may get in a second
+  listen: net.Address,           // where clients send their queries
+  upstream: settings.Peer,       // the directory to ask
+  rate: Rate = 20,               // the most requests that it may get in a second
+  stale_hours: StaleHours = 24,  // for how long after its expiry an answer may be served
 }
 
 // Returns true if it was told to stop, and false if the socket failed.
@@ -37,7 +38,7 @@ fn main() -> u8 {
   _serving = serving.begin()
   socket = net.listen_udp(options.listen.host, options.listen.port)
   Console.line("listening on {options.listen}")
-  with Shared = Resolver(options.rate) {
+  with Shared = Resolver(options.rate, options.stale_hours) {
     if serve(socket, options) { 0 } else { io.report(1, "resolver: the socket failed") }
   }
 }

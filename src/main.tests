@@ -138,6 +138,137 @@ test "a restart doesn't give the resolver a new allowance" {
   })
 }
 
+// ## Prefetching
+
+fn make_popular(name: Str) {
+  Directory.set(name, 60, "10.0.0.7")
+  for _ in 0..4 { expect ask(name) == "fresh 59 is 10.0.0.7" }
+}
+
+test "a popular name is refreshed shortly before it expires, and a rare one isn't" {
+  with_office(() => {
+    Directory.set("plotter", 60, "10.0.0.9")
+    for _ in 0..3 { _ = ask("plotter") }
+    make_popular("printer")
+
+    Directory.set("printer", 60, "10.0.0.8")
+    wait(53s)
+    expect Directory.count("printer") == 1
+    wait(3s)
+    expect Directory.count("printer") == 2
+
+    Directory.set_silent(true)
+    wait(10s)
+    expect ask("printer", limit: 50ms) == "fresh 48 is 10.0.0.8"
+
+    // Nobody much wants it any more.
+    wait(5m)
+    expect Directory.count("printer") == 2 and Directory.count("plotter") == 1
+  })
+}
+
+test "a prefetch that fails is tried again until the answer expires, and costs it nothing" {
+  with_office(() => {
+    make_popular("printer")
+    Directory.set_silent(true)
+    wait(58s)
+    expect ask("printer") == "fresh 1 is 10.0.0.7"
+    wait(5m)
+    expect Directory.count("printer") == 5
+  })
+}
+
+test "prefetches keep to the limit, and go on through a flood of misses" {
+  with_office(["--rate", "2"], () => {
+    make_popular("printer")
+    make_popular("scanner")
+    wait(50s)
+    for round in 0..3 { _ = ask_many("junk-{round}", 10) }
+
+    expect Directory.count("printer") == 2 and Directory.count("scanner") == 2
+    expect Directory.peak_rate() == 2
+  })
+}
+
+// ## Outages
+
+// Has the resolver learn the printer's address, which expires a minute later, and drops the link.
+fn begin_outage() {
+  Directory.set("printer", 60, "10.0.0.7")
+  expect ask("printer") == "fresh 59 is 10.0.0.7"
+  Directory.set_silent(true)
+}
+
+test "in an outage an answer is fresh, then stale until the cap, and then gone" {
+  with_office(["--stale-hours", "2"], () => {
+    begin_outage()
+    wait(30s)
+    expect ask("printer") == "fresh 29 is 10.0.0.7"
+    wait(30s)
+    expect ask("printer") == "stale is 10.0.0.7"
+    wait(2h - 5s)
+    expect ask("printer") == "stale is 10.0.0.7"
+    wait(2s)
+    expect ask("printer") == "unavailable"
+  })
+}
+
+test "an answer that passes the cap while its client waits isn't served" {
+  with_office(["--stale-hours", "1"], () => {
+    begin_outage()
+    wait(1h + 59s)
+    expect ask("printer") == "unavailable"
+  })
+}
+
+test "with a cap of 0, nothing stale is served" {
+  with_office(["--stale-hours", "0"], () => {
+    begin_outage()
+    wait(60s)
+    expect ask("printer") == "unavailable"
+  })
+}
+
+test "once an outage is noticed nobody waits for a stale answer, and its end is noticed too" {
+  with_office(() => {
+    begin_outage()
+    wait(2m)
+    expect ask("printer", limit: 1600ms) == "stale is 10.0.0.7"
+    wait(2s)
+    expect ask("printer", limit: 50ms) == "stale is 10.0.0.7"
+
+    wait(5s)
+    Directory.set_silent(false)
+    Directory.set("printer", 60, "10.0.0.8")
+    expect ask("printer", limit: 50ms) == "stale is 10.0.0.7"
+    wait(20ms)  // The directory takes 10 ms to reply.
+    expect ask("printer", limit: 50ms) == "fresh 59 is 10.0.0.8"
+  })
+}
+
+test "an upstream that declines leaves the stale answer in use" {
+  with_office(() => {
+    begin_outage()
+    Directory.set_silent(false)
+    Directory.set_script("printer", [(10ms, "unavailable ID NAME")])
+    wait(2m)
+    expect ask("printer", limit: 50ms) == "stale is 10.0.0.7"
+  })
+}
+
+test "a name that was removed before an outage doesn't come back in it" {
+  with_office(() => {
+    Directory.set("printer", 10, "10.0.0.7")
+    expect ask("printer") == "fresh 9 is 10.0.0.7"
+    Directory.set_script("printer", [(10ms, "fresh ID NAME 0 unknown")])
+    wait(10s)
+    expect ask("printer") == "stale unknown"
+
+    Directory.set_silent(true)
+    expect ask("printer") == "stale unknown"
+  })
+}
+
 // ## Stopping
 
 test "SIGTERM stops it cleanly" {

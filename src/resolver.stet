@@ -4,23 +4,42 @@ must only panic explicitly
 
 import ./cache { Cache }
 import ./grant { Grant }
+import ./link { Link }
 import ./protocol { Name, Outcome }
 import ./refreshes { Refreshes }
 
-// How long a client waits for a refresh.
-const max_wait = 4s
+// How long a client waits for a refresh, depending on what there is to give it otherwise.
+const wait_before_stale = 1500ms
+const wait_before_unavailable = 4s
 
 // The most requests that the upstream may get in a second.
 pub type Rate = Int where 1 <= it <= 1000
 
-pub shared port Shared = Resolver { look_up, best_outcome, start_refresh, store, end_refresh }
+// For how long after its expiry an answer may be served.
+pub type StaleHours = Int where 0 <= it <= 365 * 24
 
-pub type Resolver { cache: Cache, refreshes: Refreshes }
+pub shared port Shared = Resolver {
+  look_up,
+  best_outcome,
+  queue_prefetches,
+  start_refresh,
+  store,
+  note_reply,
+  note_silence,
+  end_refresh,
+}
+
+pub type Resolver { stale_cap: Duration, cache: Cache, refreshes: Refreshes, link: Link }
 
 // About two seconds' worth of each kind of refresh may be queued. Any more would come too late for
 // the clients that are waiting.
-pub fn Resolver.new(rate: Rate) -> Resolver {
-  Resolver { cache: Cache(), refreshes: Refreshes(max_queued: 2 * rate) }
+pub fn Resolver.new(rate: Rate, stale_hours: StaleHours) -> Resolver {
+  Resolver {
+    stale_cap: 1h * stale_hours,
+    cache: Cache(),
+    refreshes: Refreshes(max_queued: 2 * rate),
+    link: Link(),
+  }
 }
 
 // ## Queries
@@ -30,21 +49,40 @@ pub fn Resolver.new(rate: Rate) -> Resolver {
 pub type Decision = reply(Outcome) | wait(Duration)
 
 pub fn Resolver.look_up(edit self, name: Name, now: Moment) -> Decision {
+  @cache.note_use(name)
   outcome = @best_outcome(name, now)
   if outcome is :fresh(_, _) { return :reply(outcome) }
 
   is_pending = @refreshes.request(name, if @cache.has(name) { :renewal } else { :miss })
-  if is_pending { :wait(max_wait) } else { :reply(outcome) }
+  if not is_pending { return :reply(outcome) }
+  if outcome is :unavailable { return :wait(wait_before_unavailable) }
+
+  // In an outage the refresh still goes ahead, which is how the end of the outage is noticed.
+  if @link.seems_down(now) { :reply(outcome) } else { :wait(wait_before_stale) }
 }
 
-pub fn Resolver.best_outcome(edit self, name: Name, now: Moment) -> Outcome {
-  @cache.look_up(name, now, stale_cap: 0s)
+pub fn Resolver.best_outcome(self, name: Name, now: Moment) -> Outcome {
+  @cache.outcome(name, now, @stale_cap)
 }
 
 // ## Refreshes
 
+// Prefetches leave half of the renewals' queue for names that clients are waiting for.
+pub fn Resolver.queue_prefetches(edit self, now: Moment) {
+  for name in @cache.due_for_prefetch(now) {
+    if @refreshes.queued_count(:renewal) >= @refreshes.max_queued / 2 { return }
+    _ = @refreshes.request(name, :renewal)
+  }
+}
+
 pub fn Resolver.start_refresh(edit self) -> Name? { @refreshes.start_next() }
 
 pub fn Resolver.store(edit self, name: Name, take grant: Grant) { @cache.store(name, grant) }
+
+pub fn Resolver.note_reply(edit self, now: Moment) { @link.note_reply(now) }
+
+pub fn Resolver.note_silence(edit self, started_at: Moment, now: Moment) {
+  @link.note_silence(started_at, now)
+}
 
 pub fn Resolver.end_refresh(edit self, name: Name) { @refreshes.finish(name) }

@@ -12,6 +12,7 @@ const connect_timeout = 1s
 const first_timeout = 1s
 const retry_timeout = 2s
 const max_sockets = 500
+const prefetch_interval = 500ms
 
 // The upstream counts a request when it arrives, and some take longer to get there than others.
 const rate_period = 1s
@@ -46,13 +47,24 @@ pub fn run(peer: settings.Peer, rate: Rate) {
   with Limit = rate_limit.Limiter.new(limit, margin: rate_margin) {
     // The process before this one may have just used the whole allowance.
     Limit.pause(rate_period + rate_margin)
-    tasks.workers<Job>(
-      max_tasks: max_sockets,
-      limits: tasks.request_limits,
-      () => next_job(peer),
-      job => complete(peer, job),
-    )
+    _ = tasks.all(() => run_refreshes(peer), prefetch)
   }
+}
+
+fn prefetch() {
+  while tasks.sleep(prefetch_interval) is :woke {
+    Shared.queue_prefetches(Clock.now())
+    refresh_queued.wake_all()
+  }
+}
+
+fn run_refreshes(peer: settings.Peer) {
+  tasks.workers<Job>(
+    max_tasks: max_sockets,
+    limits: tasks.request_limits,
+    () => next_job(peer),
+    job => complete(peer, job),
+  )
 }
 
 // Only one task is in here at a time. So names wait for the limit in the resolver's queue, which is
@@ -65,11 +77,14 @@ fn next_job(peer: settings.Peer) -> tasks.Next<Job> {
 
 fn complete(peer: settings.Peer, take job: Job) {
   Job { refresh, first_try } = take job
+  started_at = Clock.now()
   var response = receive(first_try, first_timeout)
   if response is :silence {
     response = receive(send(peer, refresh.name, is_retry: true), retry_timeout)
   }
 
+  if response is :silence { return Shared.note_silence(started_at, Clock.now()) }
+  Shared.note_reply(Clock.now())
   if response is :granted(grant) { Shared.store(refresh.name, grant) }
 }
 

@@ -1,0 +1,19 @@
+const noon = Moment.from_seconds(1_800_014_400)
+
+test "silence counts as an outage until there's a reply, or for half a minute" {
+  var link = Link()
+  expect not link.seems_down(noon)
+
+  link.note_silence(started_at: noon - 3s, now: noon)
+  expect link.seems_down(noon + 29s) and not link.seems_down(noon + 30s)
+
+  link.note_reply(noon + 1s)
+  expect not link.seems_down(noon + 1s)
+}
+
+test "silence about one name isn't an outage while others get replies" {
+  var link = Link()
+  link.note_reply(noon - 1s)
+  link.note_silence(started_at: noon - 3s, now: noon)
+  expect not link.seems_down(noon)
+}
