@@ -3,6 +3,7 @@ import net
 import tasks
 import ./protocol { Name, Outcome, Query, Reply }
 import ./resolver { Shared }
+import ./timeline
 import ./upstream
 
 data Request { client: net.Peer, query: Query }
@@ -38,7 +39,7 @@ fn respond(socket: net.Socket, request: Request) {
 }
 
 fn resolve(name: Name) -> Outcome {
-  decision = Shared.look_up(name, Clock.now())
+  decision = Shared.look_up(name, timeline.now())
 
   // Any name without a fresh answer may have been queued, even if its client needn't wait.
   if decision is not :reply(:fresh(_, _)) { upstream.refresh_queued.wake_all() }
@@ -46,7 +47,7 @@ fn resolve(name: Name) -> Outcome {
     :reply(outcome) => outcome
     :wait(limit) => {
       _ = upstream.refresh_ended(name).wait(limit)
-      Shared.best_outcome(name, Clock.now())
+      Shared.best_outcome(name, timeline.now())
     }
   }
 }

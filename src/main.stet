@@ -9,6 +9,7 @@ import settings
 import tasks
 import ./clients
 import ./resolver { Rate, Resolver, Shared, StaleHours }
+import ./timeline { Time, Timeline }
 import ./upstream
 
 data Options is cli.Cli {
@@ -38,7 +39,8 @@ fn main() -> u8 {
   _serving = serving.begin()
   socket = net.listen_udp(options.listen.host, options.listen.port)
   Console.line("listening on {options.listen}")
-  with Shared = Resolver(options.rate, options.stale_hours) {
+  with Shared = Resolver(options.rate, options.stale_hours),
+      Time = Timeline(Clock.now(), Clock.monotonic()) {
     if serve(socket, options) { 0 } else { io.report(1, "resolver: the socket failed") }
   }
 }

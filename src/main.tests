@@ -1,6 +1,6 @@
 // These tests run the real main on a simulated network and clock.
 import tasks
-import server/scenarios { checkpoint, kill, send_sigterm, wait }
+import server/scenarios { checkpoint, kill, move_clock, send_sigterm, wait }
 import ./office { Directory, FakeDirectory, ask, restart, send, with_office }
 
 with scenarios, Directory = FakeDirectory()
@@ -266,6 +266,31 @@ test "a name that was removed before an outage doesn't come back in it" {
 
     Directory.set_silent(true)
     expect ask("printer") == "stale unknown"
+  })
+}
+
+// ## The date
+
+test "setting the date back doesn't lengthen an answer's life" {
+  with_office(["--stale-hours", "1"], () => {
+    begin_outage()
+    move_clock(-5h)
+    wait(30s)
+    expect ask("printer") == "fresh 29 is 10.0.0.7"
+    wait(1h)
+    expect ask("printer") == "stale is 10.0.0.7"
+    wait(30s)
+    expect ask("printer") == "unavailable"
+  })
+}
+
+test "time that the machine spends asleep counts" {
+  with_office(["--stale-hours", "1"], () => {
+    begin_outage()
+    move_clock(30s)
+    expect ask("printer") == "fresh 29 is 10.0.0.7"
+    move_clock(2h)
+    expect ask("printer") == "unavailable"
   })
 }
 

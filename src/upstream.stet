@@ -7,6 +7,7 @@ import tasks
 import ./grant { Grant }
 import ./protocol { Name, Query }
 import ./resolver { Rate, Shared }
+import ./timeline
 
 const connect_timeout = 1s
 const first_timeout = 1s
@@ -53,7 +54,7 @@ pub fn run(peer: settings.Peer, rate: Rate) {
 
 fn prefetch() {
   while tasks.sleep(prefetch_interval) is :woke {
-    Shared.queue_prefetches(Clock.now())
+    Shared.queue_prefetches(timeline.now())
     refresh_queued.wake_all()
   }
 }
@@ -77,14 +78,14 @@ fn next_job(peer: settings.Peer) -> tasks.Next<Job> {
 
 fn complete(peer: settings.Peer, take job: Job) {
   Job { refresh, first_try } = take job
-  started_at = Clock.now()
+  started_at = timeline.now()
   var response = receive(first_try, first_timeout)
   if response is :silence {
     response = receive(send(peer, refresh.name, is_retry: true), retry_timeout)
   }
 
-  if response is :silence { return Shared.note_silence(started_at, Clock.now()) }
-  Shared.note_reply(Clock.now())
+  if response is :silence { return Shared.note_silence(started_at, timeline.now()) }
+  Shared.note_reply(timeline.now())
   if response is :granted(grant) { Shared.store(refresh.name, grant) }
 }
 
@@ -96,7 +97,7 @@ fn send(peer: settings.Peer, name: Name, is_retry: Bool) -> Request? {
   rate_limit.wait_for_turn(Limit, is_follow_up: is_retry) catch _ { return none }
 
   query = Query { id: u64(clock.random_id(Int.max_value())), name }
-  asked_at = Clock.now()
+  asked_at = timeline.now()
   if Udp.write(socket, query.line()) is not :sent { return none }
   Request { socket, query, asked_at }
 }

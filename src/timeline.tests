@@ -1,0 +1,25 @@
+const noon = Moment.from_seconds(1_800_014_400)
+
+test "time goes on when the date is set back, and still counts a later sleep" {
+  boot = Clock.monotonic()
+  var timeline = Timeline(noon, boot)
+  expect timeline.advance(noon + 5s, boot + 5s) == noon + 5s
+  expect timeline.advance(noon - 1h + 6s, boot + 6s) == noon + 6s
+  expect timeline.advance(noon - 30m + 7s, boot + 7s) == noon + 30m + 7s
+}
+
+test "time doesn't follow the date back after a jump forward" {
+  boot = Clock.monotonic()
+  var timeline = Timeline(noon, boot)
+  expect timeline.advance(noon + 1h + 1s, boot + 1s) == noon + 1h + 1s
+  expect timeline.advance(noon + 2s, boot + 2s) == noon + 1h + 2s
+}
+
+test "jitter between the clocks doesn't add up" {
+  boot = Clock.monotonic()
+  var timeline = Timeline(noon, boot)
+  for second in 1..=1000 {
+    time = timeline.advance(noon + 1s * second + 1ms * (second % 2), boot + 1s * second)
+    expect time == noon + 1s * second + 1ms
+  }
+}
