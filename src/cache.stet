@@ -22,10 +22,20 @@ pub fn Cache.new(max_names: Int = 100_000) -> Cache {
   Cache { entries: Lru.new(max_entries: max_names, max_weight: 0) }
 }
 
-// If the cache is full, this evicts the name that has gone unused for longest.
-pub fn Cache.store(edit self, name: Name, take grant: Grant) {
+// If the cache is full, this evicts the name that has gone unused for longest, and returns it.
+pub fn Cache.store(edit self, name: Name, take grant: Grant) -> Name? {
+  needs_room = @entries.size() >= @entries.max_entries and not @has(name)
+  evicted = if needs_room { @pop_oldest()?.0 } else { none }
   _ = @entries.put(name, Entry { grant }, weight: 0)
+  evicted
 }
+
+pub fn Cache.pop_oldest(edit self) -> (Name, Grant)? {
+  (name, entry) = try @entries.pop_oldest()
+  (name, entry.grant)
+}
+
+pub fn Cache.remove(edit self, name: Name) { @entries.remove(name) }
 
 pub fn Cache.has(self, name: Name) -> Bool { @entries.peek_index(name) is not none }
 

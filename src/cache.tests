@@ -6,9 +6,9 @@ fn grant_of(value: Value) -> Grant { Grant { answer: :known(value), asked_at: no
 
 test "each name has the latest answer that was stored for it" {
   var cache = Cache()
-  cache.store("a", grant_of("1"))
-  cache.store("b", grant_of("2"))
-  cache.store("a", grant_of("3"))
+  _ = cache.store("a", grant_of("1"))
+  _ = cache.store("b", grant_of("2"))
+  _ = cache.store("a", grant_of("3"))
   expect cache.outcome("a", noon + 10s, 1h) == :fresh(:known("3"), 90)
   expect cache.outcome("b", noon + 100s, 1h) == :stale(:known("2"))
   expect cache.outcome("c", noon, 1h) == :unavailable
@@ -16,18 +16,19 @@ test "each name has the latest answer that was stored for it" {
 
 test "a full cache evicts the name that has gone unused for longest" {
   var cache = Cache(max_names: 2)
-  cache.store("a", grant_of("1"))
-  cache.store("b", grant_of("2"))
+  _ = cache.store("a", grant_of("1"))
+  _ = cache.store("b", grant_of("2"))
+  expect cache.store("b", grant_of("2")) is none
   cache.note_use("a")
-  cache.store("c", grant_of("3"))
+  expect cache.store("c", grant_of("3")) == "b"
   expect cache.has("a") and cache.has("c") and not cache.has("b")
 }
 
 test "popular names are due for a prefetch near their expiry, soonest first" {
   var cache = Cache()
-  cache.store("later", Grant { ..grant_of("1"), ttl: 102 })
-  cache.store("sooner", grant_of("2"))
-  cache.store("rare", grant_of("3"))
+  _ = cache.store("later", Grant { ..grant_of("1"), ttl: 102 })
+  _ = cache.store("sooner", grant_of("2"))
+  _ = cache.store("rare", grant_of("3"))
   for _ in 0..3 {
     cache.note_use("later")
     cache.note_use("sooner")

@@ -1,4 +1,4 @@
-// resolver --listen HOST:PORT --upstream HOST:PORT [--rate N] [--stale-hours N]
+// resolver --listen HOST:PORT --upstream HOST:PORT --data FOLDER [--rate N] [--stale-hours N]
 //
 // A caching name resolver that keeps answering while its upstream is down. README.md describes it.
 import cli
@@ -6,14 +6,18 @@ import io
 import net
 import serving
 import settings
+import system
 import tasks
+import server/wal
 import ./clients
+import ./journal
 import ./resolver { Rate, Resolver, Shared, StaleHours }
 import ./timeline { Time, Timeline }
 import ./upstream
 
 data Options is cli.Cli {
   listen: net.Address,           // where clients send their queries
+  data: cli.File,                // the folder that holds the cache
   upstream: settings.Peer,       // the directory to ask
   rate: Rate = 20,               // the most requests that it may get in a second
   stale_hours: StaleHours = 24,  // for how long after its expiry an answer may be served
@@ -33,14 +37,20 @@ fn serve(socket: net.Socket, options: Options) -> Bool {
   )
 }
 
-// The exit code is 2 for a bad option, and 1 for any other failure.
+// The exit code is 2 for a bad option, 3 if the data is in use, 4 if it's damaged, and 1 for any
+// other failure.
 fn main() -> u8 {
+  system.private_file_modes()
   options = cli.read<Options>("resolver")
   _serving = serving.begin()
+  (log, recovered) = journal.open(options.data.path())
   socket = net.listen_udp(options.listen.host, options.listen.port)
   Console.line("listening on {options.listen}")
-  with Shared = Resolver(options.rate, options.stale_hours),
-      Time = Timeline(Clock.now(), Clock.monotonic()) {
-    if serve(socket, options) { 0 } else { io.report(1, "resolver: the socket failed") }
+
+  with wal.Wal = take log,
+      Time = Timeline(Clock.now(), Clock.monotonic(), recovered.last_mark),
+      Shared = Resolver(options.rate, options.stale_hours, take recovered.cache) {
+    was_told_to_stop = journal.while_open(() => serve(socket, options))
+    if was_told_to_stop { 0 } else { io.report(1, "resolver: the socket failed") }
   }
 }

@@ -1,6 +1,6 @@
 // These tests run the real main on a simulated network and clock.
 import tasks
-import server/scenarios { checkpoint, kill, move_clock, send_sigterm, wait }
+import server/scenarios { checkpoint, kill, move_clock, power_loss, send_sigterm, wait }
 import ./office { Directory, FakeDirectory, ask, restart, send, with_office }
 
 with scenarios, Directory = FakeDirectory()
@@ -266,6 +266,73 @@ test "a name that was removed before an outage doesn't come back in it" {
 
     Directory.set_silent(true)
     expect ask("printer") == "stale unknown"
+  })
+}
+
+// ## Restarts
+
+type Stop = sigterm | kill | power_loss
+
+fn stop(how: Stop) {
+  match how {
+    :sigterm => send_sigterm()
+    :kill => kill()
+    :power_loss => power_loss()
+  }
+}
+
+test "answers come back after a restart, older by the time that it was stopped" {
+  how = each(Stop.all)
+  with_office(() => {
+    begin_outage()
+    wait(1s)
+    stop(how)
+    wait(29s)
+    restart()
+    expect ask("printer") == "fresh 29 is 10.0.0.7"
+  })
+}
+
+test "restarts don't extend the cap" {
+  how = each(Stop.all)
+  with_office(() => {
+    begin_outage()
+    for _ in 0..3 {
+      wait(1m)
+      stop(how)
+      wait(19m)
+      restart(["--stale-hours", "1"])
+      expect ask("printer") == "stale is 10.0.0.7"
+    }
+
+    wait(1m)
+    stop(how)
+    restart(["--stale-hours", "1"])
+    expect ask("printer") == "unavailable"
+  })
+}
+
+test "restarting with a longer cap brings an answer back" {
+  with_office(["--stale-hours", "1"], () => {
+    begin_outage()
+    wait(3h)
+    expect ask("printer") == "unavailable"
+    restart(["--stale-hours", "4"])
+    expect ask("printer") == "stale is 10.0.0.7"
+  })
+}
+
+test "the latest answer is the one that comes back, before or after a checkpoint" {
+  running = each(1m, 2h)
+  with_office(() => {
+    Directory.set("printer", 5, "10.0.0.1")
+    expect ask("printer") == "fresh 4 is 10.0.0.1"
+    wait(5s)
+    begin_outage()
+    wait(running)
+    kill()
+    restart()
+    expect ask("printer") == "stale is 10.0.0.7"
   })
 }
 

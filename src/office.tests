@@ -78,7 +78,9 @@ fn run_directory() {
 
 // ## The resolver and its clients
 
-const addresses: List<Text> = ["--listen", "127.0.0.1:8090", "--upstream", "127.0.0.1:9000"]
+const places: List<Text> = [
+  "--listen", "127.0.0.1:8090", "--upstream", "127.0.0.1:9000", "--data", "data",
+]
 
 // Runs a scene in which the resolver has been started with these options.
 pub fn with_office(options: [Text] = [], scene: fn()) {
@@ -90,7 +92,7 @@ pub fn with_office(options: [Text] = [], scene: fn()) {
 }
 
 // Stops the resolver if it's running, and starts it.
-pub fn restart(options: [Text] = []) { start(addresses + options) }
+pub fn restart(options: [Text] = []) { start(places + options) }
 
 // Sends a datagram, and returns the reply, or "" if none comes in time.
 pub fn send(datagram: Str, client: Str = "desk", limit: Duration = 5s) -> Text {

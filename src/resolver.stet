@@ -27,20 +27,23 @@ pub shared port Shared = Resolver {
   note_reply,
   note_silence,
   end_refresh,
+  copy_of_cache,
 }
 
 pub type Resolver { stale_cap: Duration, cache: Cache, refreshes: Refreshes, link: Link }
 
 // About two seconds' worth of each kind of refresh may be queued. Any more would come too late for
 // the clients that are waiting.
-pub fn Resolver.new(rate: Rate, stale_hours: StaleHours) -> Resolver {
+pub fn Resolver.new(rate: Rate, stale_hours: StaleHours, take cache: Cache) -> Resolver {
   Resolver {
     stale_cap: 1h * stale_hours,
-    cache: Cache(),
+    cache,
     refreshes: Refreshes(max_queued: 2 * rate),
     link: Link(),
   }
 }
+
+pub fn Resolver.copy_of_cache(self) -> Cache { @cache }
 
 // ## Queries
 
@@ -77,7 +80,10 @@ pub fn Resolver.queue_prefetches(edit self, now: Moment) {
 
 pub fn Resolver.start_refresh(edit self) -> Name? { @refreshes.start_next() }
 
-pub fn Resolver.store(edit self, name: Name, take grant: Grant) { @cache.store(name, grant) }
+// Returns the name that was evicted to make room, if any.
+pub fn Resolver.store(edit self, name: Name, take grant: Grant) -> Name? {
+  @cache.store(name, grant)
+}
 
 pub fn Resolver.note_reply(edit self, now: Moment) { @link.note_reply(now) }
 

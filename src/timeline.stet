@@ -9,14 +9,18 @@ const jitter = 10ms
 
 pub shared port Time = Timeline { advance }
 
+// The time that it was at some date. A later process works out its own time from this.
+pub data Mark { date: Moment, time: Moment }
+
 pub type Timeline {
   time: Moment,
   steady: MonotonicTime,  // when the clocks were last read
-  lead: Duration = 0s,    // how far the date has been set back, in all
+  lead: Duration,         // how far the date has been set back, in all
 }
 
-pub fn Timeline.new(date: Moment, steady: MonotonicTime) -> Timeline {
-  Timeline { time: date, steady }
+pub fn Timeline.new(date: Moment, steady: MonotonicTime, last_mark: Mark? = none) -> Timeline {
+  time = if last_mark is some(last) { last.time + (date - last.date) } else { date }
+  Timeline { time, steady, lead: time - date }
 }
 
 // Returns the time, given new readings of the machine's clocks.
@@ -33,4 +37,9 @@ pub fn Timeline.advance(edit self, date: Moment, steady: MonotonicTime) -> Momen
   @time
 }
 
-pub fn now() -> Moment { Time.advance(Clock.now(), Clock.monotonic()) }
+pub fn mark() -> Mark {
+  date = Clock.now()
+  Mark { date, time: Time.advance(date, Clock.monotonic()) }
+}
+
+pub fn now() -> Moment { mark().time }

@@ -5,6 +5,7 @@ import rate_limit
 import settings
 import tasks
 import ./grant { Grant }
+import ./journal
 import ./protocol { Name, Query }
 import ./resolver { Rate, Shared }
 import ./timeline
@@ -86,7 +87,7 @@ fn complete(peer: settings.Peer, take job: Job) {
 
   if response is :silence { return Shared.note_silence(started_at, timeline.now()) }
   Shared.note_reply(timeline.now())
-  if response is :granted(grant) { Shared.store(refresh.name, grant) }
+  if response is :granted(grant) { journal.store(refresh.name, grant) }
 }
 
 // Returns none if the request couldn't be sent, as when there's no route to the upstream.

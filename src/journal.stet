@@ -1,0 +1,77 @@
+// Keeps the cache in a log on disk, so that it comes back after a restart.
+//
+// Replies don't wait for the disk. Losing a record is no worse than never having asked, since the
+// name's earlier answer still carries its own expiry.
+import bytes { Bytes }
+import tasks
+import server/wal
+import ./cache { Cache }
+import ./grant { Grant }
+import ./protocol { Name }
+import ./resolver { Shared }
+import ./timeline { Mark }
+
+const records_between_yields = 1000
+
+// The last record's mark says how the times in all of them relate to the date.
+data Record { mark: Mark, stored: Stored? = none }
+
+// Queries aren't logged, so a replay couldn't work out for itself which name was evicted.
+data Stored { name: Name, grant: Grant, evicted: Name? = none }
+
+Record is Bytes
+
+// ## Reading
+
+pub data Recovered { cache: Cache, last_mark: Mark? = none }
+
+pub fn open(folder: Path) -> (wal.Writer, Recovered) {
+  var recovered = Recovered { cache: Cache() }
+  log = wal.open(folder, "answers", encoded => {
+    record = bytes.try_decode<Record>(encoded) else return false
+    recovered.apply(record)
+    true
+  })
+
+  (log, recovered)
+}
+
+fn Recovered.apply(edit self, record: Record) {
+  @last_mark = record.mark
+  Stored { name, grant, evicted } = record.stored else return
+  if evicted is some(other) { @cache.remove(other) }
+  _ = @cache.store(name, grant)
+}
+
+// ## Writing
+
+// Puts an answer in the cache and in the log. Nothing may wait between the two, or a checkpoint
+// could begin there.
+pub fn store(name: Name, grant: Grant) {
+  evicted = Shared.store(name, grant)
+  record = Record { mark: timeline.mark(), stored: Stored { name, grant, evicted } }
+  _ = wal.write(bytes.encode(record)) catch e { Log.line("couldn't save an answer: {e}") }
+}
+
+// Runs `serve` with the log's background work beside it, and then closes the log.
+pub fn while_open<R: Owned>(serve: fn() -> R) -> R {
+  tasks.cancel_when(
+    serve,
+    () => wal.run_writer(dump, encoded => bytes.try_decode<Record>(encoded) is not none),
+  )
+}
+
+// This works from a copy, so that queries are answered meanwhile. The oldest name goes first, so a
+// replay restores the order of eviction.
+fn dump(checkpoint: wal.Checkpoint) -> Bool {
+  mark = timeline.mark()
+  var cache = Shared.copy_of_cache(), count = 0
+  checkpoint.put(bytes.encode(Record { mark }))
+  while cache.pop_oldest() is some((name, grant)) {
+    checkpoint.put(bytes.encode(Record { mark, stored: Stored { name, grant } }))
+    count += 1
+    if count % records_between_yields == 0 and not checkpoint.yield_now() { return false }
+  }
+
+  true
+}
