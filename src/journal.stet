@@ -11,6 +11,8 @@ import ./protocol { Name }
 import ./resolver { Shared }
 import ./timeline { Mark }
 
+const upkeep_interval = 1s
+const mark_interval = 1m
 const records_between_yields = 1000
 
 // The last record's mark says how the times in all of them relate to the date.
@@ -49,16 +51,44 @@ fn Recovered.apply(edit self, record: Record) {
 // could begin there.
 pub fn store(name: Name, grant: Grant) {
   evicted = Shared.store(name, grant)
-  record = Record { mark: timeline.mark(), stored: Stored { name, grant, evicted } }
-  _ = wal.write(bytes.encode(record)) catch e { Log.line("couldn't save an answer: {e}") }
+  _ = write(Record { mark: timeline.mark(), stored: Stored { name, grant, evicted } })
+}
+
+fn write(record: Record) -> Bool {
+  _ = wal.write(bytes.encode(record)) catch e {
+    Log.line("couldn't save the cache: {e}")
+    return false
+  }
+
+  true
 }
 
 // Runs `serve` with the log's background work beside it, and then closes the log.
 pub fn while_open<R: Owned>(serve: fn() -> R) -> R {
   tasks.cancel_when(
-    serve,
+    () => {
+      result = tasks.cancel_when(serve, keep_marks)
+      _ = write(Record { mark: timeline.mark() })
+      result
+    },
     () => wal.run_writer(dump, encoded => bytes.try_decode<Record>(encoded) is not none),
   )
+}
+
+// The next process has to learn of it whenever the date is set back. A recent mark also lets it
+// notice most such changes that are made while the resolver is stopped.
+fn keep_marks() {
+  var saved: Mark? = none
+  loop {
+    mark = timeline.mark()
+    if is_mark_due(mark, saved) and write(Record { mark }) { saved = mark }
+    if tasks.sleep(upkeep_interval) is not :woke { return }
+  }
+}
+
+fn is_mark_due(mark: Mark, saved: Mark?) -> Bool {
+  last = saved else return true
+  mark.is_set_back_since(last) or mark.time - last.time >= mark_interval
 }
 
 // This works from a copy, so that queries are answered meanwhile. The oldest name goes first, so a

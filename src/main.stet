@@ -44,6 +44,12 @@ fn main() -> u8 {
   options = cli.read<Options>("resolver")
   _serving = serving.begin()
   (log, recovered) = journal.open(options.data.path())
+  if recovered.last_mark is some(mark) and Clock.now() < mark.date {
+    Log.line(
+      "the date is before {mark.date}, when the cache was saved, so its answers can't be used"
+    )
+  }
+
   socket = net.listen_udp(options.listen.host, options.listen.port)
   Console.line("listening on {options.listen}")
 

@@ -351,6 +351,45 @@ test "setting the date back doesn't lengthen an answer's life" {
   })
 }
 
+test "a date that was set back is still allowed for after a restart" {
+  how = each(Stop.all)
+  with_office(["--stale-hours", "1"], () => {
+    begin_outage()
+    move_clock(-20m)
+    wait(2s)
+    stop(how)
+    wait(1h)
+    restart(["--stale-hours", "1"])
+    expect ask("printer") == "stale is 10.0.0.7"
+    wait(1m)
+    expect ask("printer") == "unavailable"
+  })
+}
+
+test "if the date was set back while it was stopped, no saved answer is served again" {
+  how = each(Stop.all)
+  with_office(["--stale-hours", "1"], () => {
+    begin_outage()
+    wait(9m)
+    stop(how)
+    wait(2h)
+    move_clock(-2h - 2m)
+    since = checkpoint()
+    restart(["--stale-hours", "8760"])
+    expect ask("printer") == "unavailable"
+    expect since.was_logged("its answers can't be used")
+
+    kill()
+    wait(10m)
+    restart(["--stale-hours", "1"])
+    expect ask("printer") == "unavailable"
+
+    wait(1s)  // The refresh that went unanswered ends.
+    Directory.set_silent(false)
+    expect ask("printer") == "fresh 59 is 10.0.0.7"
+  })
+}
+
 test "time that the machine spends asleep counts" {
   with_office(["--stale-hours", "1"], () => {
     begin_outage()

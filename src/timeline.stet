@@ -7,10 +7,31 @@ must only panic explicitly
 // they'd add up and make the time run fast.
 const jitter = 10ms
 
+// Longer than the longest TTL and the longest stale cap together.
+pub const beyond_any_answer = 24h * 365 * 3
+
 pub shared port Time = Timeline { advance }
 
 // The time that it was at some date. A later process works out its own time from this.
 pub data Mark { date: Moment, time: Moment }
+
+// Whether the date was set back between an earlier mark and this one.
+pub fn Mark.is_set_back_since(self, earlier: Mark) -> Bool {
+  @time - @date > earlier.time - earlier.date + jitter
+}
+
+// The time at which a process starts, given the last mark of the one before it. If the date has
+// been set back since then, there's no telling how long it was stopped, so this assumes the worst.
+fn Mark.resumed_at(self, date: Moment) -> Moment {
+  claim result >= @time + (date - @date) and result >= @time
+  claim if date >= @date {
+    result.micros() <= @time.micros() + date.micros() - @date.micros()
+  }
+
+  claim if date < @date { result == @time + beyond_any_answer }
+
+  @time + if date >= @date { date - @date } else { beyond_any_answer }
+}
 
 pub type Timeline {
   time: Moment,
@@ -19,7 +40,7 @@ pub type Timeline {
 }
 
 pub fn Timeline.new(date: Moment, steady: MonotonicTime, last_mark: Mark? = none) -> Timeline {
-  time = if last_mark is some(last) { last.time + (date - last.date) } else { date }
+  time = if last_mark is some(last) { last.resumed_at(date) } else { date }
   Timeline { time, steady, lead: time - date }
 }
 

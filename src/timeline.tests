@@ -23,3 +23,11 @@ test "jitter between the clocks doesn't add up" {
     expect time == noon + 1s * second + 1ms
   }
 }
+
+test "a later process goes on from the last mark, unless the date is before it" {
+  boot = Clock.monotonic()
+  last = Mark { date: noon, time: noon + 5h }
+  var later = Timeline(noon + 1m, boot, last), set_back = Timeline(noon - 1s, boot, last)
+  expect later.advance(noon + 2m, boot + 1m) == noon + 5h + 2m
+  expect set_back.advance(noon, boot + 1s) == noon + 5h + beyond_any_answer + 1s
+}
