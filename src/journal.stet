@@ -13,6 +13,7 @@ import ./timeline { Mark }
 
 const upkeep_interval = 1s
 const mark_interval = 1m
+const checkpoint_timeout = 10s
 const records_between_yields = 1000
 
 // The last record's mark says how the times in all of them relate to the date.
@@ -47,6 +48,18 @@ fn Recovered.apply(edit self, record: Record) {
 
 // ## Writing
 
+// Whether the disk has refused a record since the last time that the whole cache was saved.
+pub shared port Backlog = Refusals { note_refusal, take_refusal }
+
+pub type Refusals { has_any: Bool = false }
+
+pub fn Refusals.new() -> Refusals { Refusals {} }
+
+// Returns true if it's the first.
+pub fn Refusals.note_refusal(edit self) -> Bool { not replace(edit @has_any, true) }
+
+pub fn Refusals.take_refusal(edit self) -> Bool { replace(edit @has_any, false) }
+
 // Puts an answer in the cache and in the log. Nothing may wait between the two, or a checkpoint
 // could begin there.
 pub fn store(name: Name, grant: Grant) {
@@ -56,8 +69,22 @@ pub fn store(name: Name, grant: Grant) {
 
 fn write(record: Record) -> Bool {
   _ = wal.write(bytes.encode(record)) catch e {
-    Log.line("couldn't save the cache: {e}")
+    if Backlog.note_refusal() { Log.line("couldn't save the cache, and will try again: {e}") }
     return false
+  }
+
+  true
+}
+
+// Saves a mark. If the disk takes that after refusing earlier records, saves the whole cache too.
+fn save_mark(mark: Mark) -> Bool {
+  if not write(Record { mark }) { return false }
+  if Backlog.take_refusal() {
+    if tasks.limit_waits(checkpoint_timeout, wal.checkpoint_now) {
+      Log.line("the cache has been saved again")
+    } else {
+      _ = Backlog.note_refusal()
+    }
   }
 
   true
@@ -68,7 +95,7 @@ pub fn while_open<R: Owned>(serve: fn() -> R) -> R {
   tasks.cancel_when(
     () => {
       result = tasks.cancel_when(serve, keep_marks)
-      _ = write(Record { mark: timeline.mark() })
+      _ = save_mark(timeline.mark())
       result
     },
     () => wal.run_writer(dump, encoded => bytes.try_decode<Record>(encoded) is not none),
@@ -81,7 +108,7 @@ fn keep_marks() {
   var saved: Mark? = none
   loop {
     mark = timeline.mark()
-    if is_mark_due(mark, saved) and write(Record { mark }) { saved = mark }
+    if is_mark_due(mark, saved) and save_mark(mark) { saved = mark }
     if tasks.sleep(upkeep_interval) is not :woke { return }
   }
 }

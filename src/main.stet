@@ -10,7 +10,7 @@ import system
 import tasks
 import server/wal
 import ./clients
-import ./journal
+import ./journal { Backlog, Refusals }
 import ./resolver { Rate, Resolver, Shared, StaleHours }
 import ./timeline { Time, Timeline }
 import ./upstream
@@ -54,6 +54,7 @@ fn main() -> u8 {
   Console.line("listening on {options.listen}")
 
   with wal.Wal = take log,
+      Backlog = Refusals(),
       Time = Timeline(Clock.now(), Clock.monotonic(), recovered.last_mark),
       Shared = Resolver(options.rate, options.stale_hours, take recovered.cache) {
     was_told_to_stop = journal.while_open(() => serve(socket, options))

@@ -1,6 +1,8 @@
 // These tests run the real main on a simulated network and clock.
 import tasks
-import server/scenarios { checkpoint, kill, move_clock, power_loss, send_sigterm, wait }
+import server/scenarios {
+  checkpoint, kill, move_clock, power_loss, send_sigterm, set_disk_fault, wait,
+}
 import ./office { Directory, FakeDirectory, ask, restart, send, with_office }
 
 with scenarios, Directory = FakeDirectory()
@@ -331,6 +333,42 @@ test "the latest answer is the one that comes back, before or after a checkpoint
     begin_outage()
     wait(running)
     kill()
+    restart()
+    expect ask("printer") == "stale is 10.0.0.7"
+  })
+}
+
+// ## A bad disk
+
+test "answers are served while the disk is failing, and saved once it works again" {
+  fault = each(scenarios.DiskFault.full, :error)
+  how = each(Stop.all)
+  with_office(() => {
+    set_disk_fault(fault)
+    expect ask("scanner") == "fresh 29 unknown"
+    wait(2s)
+    begin_outage()
+    wait(10s)
+    expect ask("printer") == "fresh 49 is 10.0.0.7"
+
+    // A clean stop catches up by itself. Otherwise that takes up to a minute.
+    set_disk_fault(:ok)
+    wait(if how is :sigterm { 5s } else { 1m })
+    stop(how)
+    wait(1m)
+    restart()
+    expect ask("printer") == "stale is 10.0.0.7"
+    expect ask("scanner") == "stale unknown"
+  })
+}
+
+test "it starts on a full disk, and serves what it had saved" {
+  how = each(Stop.all)
+  with_office(() => {
+    begin_outage()
+    wait(1m)
+    stop(how)
+    set_disk_fault(:full)
     restart()
     expect ask("printer") == "stale is 10.0.0.7"
   })
