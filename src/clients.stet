@@ -8,9 +8,12 @@ import ./upstream
 
 data Request { client: net.Peer, query: Query }
 
+unique type Waiter {} cleanup Shared.stop_waiting()
+
 // Gives each query a task of its own, until it's canceled or the socket fails.
 pub fn serve(socket: net.Socket) {
   tasks.workers<Request>(
+    max_tasks: 2 * resolver.max_waiting,
     limits: tasks.request_limits,
     () => next_request(socket),
     request => respond(socket, request),
@@ -34,8 +37,8 @@ fn next_request(socket: net.Socket) -> tasks.Next<Request> {
 fn respond(socket: net.Socket, request: Request) {
   reply = Reply { query: request.query, outcome: resolve(request.query.name) }
 
-  // A client whose reply is lost asks again.
-  _ = Udp.reply(socket, request.client, reply.line())
+  // A client that was waiting at a shutdown is answered too. One whose reply is lost asks again.
+  _ = as_cleanup(() => Udp.reply(socket, request.client, reply.line()))
 }
 
 fn resolve(name: Name) -> Outcome {
@@ -46,6 +49,7 @@ fn resolve(name: Name) -> Outcome {
   match decision {
     :reply(outcome) => outcome
     :wait(limit) => {
+      _waiter = Waiter {}
       _ = upstream.refresh_ended(name).wait(limit)
       Shared.best_outcome(name, timeline.now())
     }

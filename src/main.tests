@@ -447,3 +447,18 @@ test "SIGTERM stops it cleanly" {
     expect since.exit_codes() == [0] and checkpoint().at - since.at < 1000
   })
 }
+
+test "a client that's waiting at a shutdown gets the stale answer" {
+  with_office(() => {
+    begin_outage()
+    wait(1m)
+    (reply, _) = tasks.all(
+      () => ask("printer", limit: 1s),
+      () => {
+        wait(200ms)
+        send_sigterm()
+      },
+    )
+    expect reply == "stale is 10.0.0.7"
+  })
+}

@@ -12,6 +12,9 @@ import ./refreshes { Refreshes }
 const wait_before_stale = 1500ms
 const wait_before_unavailable = 4s
 
+// Each waiting client holds a task. With no bound they could hold up clients that needn't wait.
+pub const max_waiting = 2000
+
 // The most requests that the upstream may get in a second.
 pub type Rate = Int where 1 <= it <= 1000
 
@@ -21,6 +24,7 @@ pub type StaleHours = Int where 0 <= it <= 365 * 24
 pub shared port Shared = Resolver {
   look_up,
   best_outcome,
+  stop_waiting,
   queue_prefetches,
   start_refresh,
   store,
@@ -30,7 +34,13 @@ pub shared port Shared = Resolver {
   copy_of_cache,
 }
 
-pub type Resolver { stale_cap: Duration, cache: Cache, refreshes: Refreshes, link: Link }
+pub type Resolver {
+  stale_cap: Duration,
+  cache: Cache,
+  refreshes: Refreshes,
+  link: Link,
+  waiting: Size = 0,
+}
 
 // About two seconds' worth of each kind of refresh may be queued. Any more would come too late for
 // the clients that are waiting.
@@ -48,7 +58,7 @@ pub fn Resolver.copy_of_cache(self) -> Cache { @cache }
 // ## Queries
 
 // `:wait` means that the client should wait up to that long for the name's refresh to end, and then
-// be given `best_outcome`.
+// be given `best_outcome`. It counts as waiting until `stop_waiting` is called.
 pub type Decision = reply(Outcome) | wait(Duration)
 
 pub fn Resolver.look_up(edit self, name: Name, now: Moment) -> Decision {
@@ -57,11 +67,17 @@ pub fn Resolver.look_up(edit self, name: Name, now: Moment) -> Decision {
   if outcome is :fresh(_, _) { return :reply(outcome) }
 
   is_pending = @refreshes.request(name, if @cache.has(name) { :renewal } else { :miss })
-  if not is_pending { return :reply(outcome) }
-  if outcome is :unavailable { return :wait(wait_before_unavailable) }
+  if not is_pending or @waiting >= max_waiting { return :reply(outcome) }
 
   // In an outage the refresh still goes ahead, which is how the end of the outage is noticed.
-  if @link.seems_down(now) { :reply(outcome) } else { :wait(wait_before_stale) }
+  if outcome is :stale(_) and @link.seems_down(now) { return :reply(outcome) }
+
+  @waiting += 1
+  :wait(if outcome is :stale(_) { wait_before_stale } else { wait_before_unavailable })
+}
+
+pub fn Resolver.stop_waiting(edit self) {
+  @waiting = Size.of(@waiting - 1) else panic("nobody was waiting")
 }
 
 pub fn Resolver.best_outcome(self, name: Name, now: Moment) -> Outcome {

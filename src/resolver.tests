@@ -1,0 +1,28 @@
+const noon = Moment.from_seconds(1_800_014_400)
+
+test "once too many clients are waiting, the next is answered at once" {
+  var resolver = Resolver(rate: 1, stale_hours: 1, cache: Cache())
+  _ = resolver.store("printer", Grant { answer: :unknown, asked_at: noon - 1m, ttl: 10 })
+  for _ in 0..max_waiting { expect resolver.look_up("scanner", noon) == :wait(4s) }
+
+  expect resolver.look_up("scanner", noon) == :reply(:unavailable)
+  expect resolver.look_up("printer", noon) == :reply(:stale(:unknown))
+
+  resolver.stop_waiting()
+  expect resolver.look_up("printer", noon) == :wait(1500ms)
+}
+
+test "prefetches leave room for the renewals that clients are waiting for" {
+  var resolver = Resolver(rate: 2, stale_hours: 1, cache: Cache())
+  _ = resolver.store("expired", Grant { answer: :unknown, asked_at: noon, ttl: 10 })
+  popular: List<Name> = ["a", "b", "c", "d", "e"]
+  for name in popular {
+    _ = resolver.store(name, Grant { answer: :unknown, asked_at: noon, ttl: 60 })
+    for _ in 0..3 { _ = resolver.look_up(name, noon) }
+  }
+
+  for _ in 0..3 { resolver.queue_prefetches(noon + 59s) }
+
+  expect resolver.refreshes.queued.size == 2
+  expect resolver.look_up("expired", noon + 59s) == :wait(1500ms)
+}
