@@ -3,7 +3,7 @@ import tasks
 import server/scenarios {
   checkpoint, kill, move_clock, power_loss, send_sigterm, set_disk_fault, wait,
 }
-import ./office { Directory, FakeDirectory, ask, restart, send, with_office }
+import ./office { Directory, FakeDirectory, Stop, ask, restart, send, stop, with_office }
 
 with scenarios, Directory = FakeDirectory()
 
@@ -272,16 +272,6 @@ test "a name that was removed before an outage doesn't come back in it" {
 }
 
 // ## Restarts
-
-type Stop = sigterm | kill | power_loss
-
-fn stop(how: Stop) {
-  match how {
-    :sigterm => send_sigterm()
-    :kill => kill()
-    :power_loss => power_loss()
-  }
-}
 
 test "answers come back after a restart, older by the time that it was stopped" {
   how = each(Stop.all)

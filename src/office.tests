@@ -1,17 +1,19 @@
 // The office around the resolver in a scene: its machines, and the upstream directory. They spell
 // out the protocol for themselves, and use none of the resolver's code.
+import fake_net
 import net
 import tasks
-import server/scenarios { start, udp_connect_to, wait, write_bytes }
+import server/scenarios { kill, power_loss, send_sigterm, start, udp_connect_to, wait, write_bytes }
 import ./main
 
 // ## The directory
 
-// In a script, each reply comes after its delay, and ID and NAME stand for the request's.
+// In a script, each reply comes after its delay, and ID and NAME stand for the request's. NOW
+// stands for the time at which the request arrived.
 pub type Script = List<(Duration, Text)>
 
 // `at` is on the scene's own clock, in milliseconds, which no change of the date moves.
-pub data Heard { name: Text, at: Int }
+pub data Heard { name: Text, at: Int, from_port: Int }
 
 pub shared port Directory = FakeDirectory {
   set,
@@ -68,12 +70,24 @@ fn run_directory() {
     ((sender, datagram)) => {
       text = datagram.utf8_lossy()
       ["ask", id, name] = text.words().list() else panic("the resolver sent something odd")
-      for (delay, line) in Directory.hear(Heard { name, at: scenarios.now() }) {
+      at = scenarios.now()
+      from = sender.endpoint() else panic("a datagram has a sender")
+      for (delay, line) in Directory.hear(Heard { name, at, from_port: Int(from.port) }) {
         _ = tasks.sleep(delay)
-        _ = Udp.reply(socket, sender, line.replace("ID", id).replace("NAME", name))
+        _ = Udp.reply(
+          socket,
+          sender,
+          line.replace("ID", id).replace("NAME", name).replace("NOW", "{at}"),
+        )
       }
     },
   )
+}
+
+// The resolver is waiting on a request for as long as the socket that it came from is open.
+pub fn has_one_refresh_per_name() -> Bool {
+  waiting = Directory.heard().filter(heard => fake_net.Network.has_datagram_socket(heard.from_port))
+  Set.of(waiting.map(heard => heard.name)).size == waiting.size
 }
 
 // ## The resolver and its clients
@@ -103,4 +117,14 @@ pub fn send(datagram: Str, client: Str = "desk", limit: Duration = 5s) -> Text {
 // Asks for a name, and returns the reply without its id and name.
 pub fn ask(name: Str, client: Str = "desk", limit: Duration = 5s) -> Text {
   send("ask 7 {name}\n", client, limit).replace(" 7 {name}", "").trim_suffix("\n")
+}
+
+pub type Stop = sigterm | kill | power_loss
+
+pub fn stop(how: Stop) {
+  match how {
+    :sigterm => send_sigterm()
+    :kill => kill()
+    :power_loss => power_loss()
+  }
 }

@@ -1,0 +1,159 @@
+// Checks the rules in NOTES.md from outside, over generated days at the office and under simulated
+// faults. Each value that the directory gives says which name it's for and when it was granted, so
+// any reply can be judged against the true time.
+import tasks
+import server/scenarios { move_clock, wait }
+import ./office {
+  Directory, FakeDirectory, Stop, ask, has_one_refresh_per_name, restart, stop, with_office,
+}
+
+with scenarios, Directory = FakeDirectory()
+
+const options: List<Text> = ["--rate", "2", "--stale-hours", "1"]
+const rate = 2
+const cap_ms = 3_600_000
+
+table Machine | ttl: Int | delay: Duration {
+  printer     | 5        | 10ms
+  scanner     | 60       | 400ms
+  plotter     | 600      | 1500ms
+}
+
+fn fill_directory() {
+  for machine in Machine.all {
+    Directory.set_script(machine.name, [(machine.delay, "fresh ID NAME {machine.ttl} is NAME NOW")])
+  }
+}
+
+// Expects a reply that was given at `served_at` or later to keep the rules. Returns when its answer
+// expires, or none if it has no answer.
+fn check_reply(machine: Machine, reply: Str, served_at: Int) -> Int? {
+  if reply == "unavailable" { return none }
+  (status, value) = reply.cut_text(" is {machine.name} ")
+  granted_at = value?.to_int() else panic("not an answer for {machine.name}: {reply}")
+  expires_at = granted_at + machine.ttl * 1000
+  if status == "stale" {
+    expect served_at <= expires_at + cap_ms
+  } else {
+    seconds = status.strip_prefix("fresh ")?.to_int() else panic("not an answer: {reply}")
+    expect served_at + seconds * 1000 <= expires_at
+  }
+
+  expires_at
+}
+
+// ## Generated days
+
+table Pause | length: Duration {
+  moment    | 700ms
+  seconds   | 4s
+  minute    | 55s
+  half_hour | 30m
+  hour      | 1h
+}
+
+type Event =
+  | ask(Machine)
+  | everyone_asks
+  | pause(Pause)
+  | drop_link
+  | restore_link
+  | restart(Stop, Pause?)
+  | set_date_back(Pause)
+
+type Day = List<Event> where it.size <= 12
+
+// `expiries` has the latest expiry that a client has seen for each name.
+fn ask_together(machines: [Machine], edit expiries: Map<Machine, Int>) {
+  replies =
+    tasks.map_index(machines.size, i => (ask(machines[i].name, "desk-{i}"), scenarios.now()))
+  for i, (reply, served_at) in replies {
+    machine = machines[i]
+    if check_reply(machine, reply, served_at) is some(expires_at) {
+      expiries[machine] = max(expires_at, expiries.get(machine) else 0)
+    } else if expiries.get(machine) is some(expires_at) {
+      // The resolver's count began when it sent its request, a moment before that arrived.
+      expect served_at >= expires_at + cap_ms - 5
+    }
+  }
+}
+
+fn live_through(day: [Event]) {
+  var expiries = Map<Machine, Int>()
+  ask_together(Machine.all, edit expiries)
+  for event in day {
+    match event {
+      :ask(machine) => ask_together([machine], edit expiries)
+      :everyone_asks =>
+        ask_together(Machine.all.flat_map(each => List.filled(3, each)), edit expiries)
+      :pause(pause) => wait(pause.length, jumps: 10)
+      :drop_link => Directory.set_silent(true)
+      :restore_link => Directory.set_silent(false)
+      :restart(how, pause) => {
+        wait(100ms)  // A power loss may take an answer that has only just arrived.
+        stop(how)
+        wait(pause?.length else 0s, jumps: 10)
+        restart(options)
+      }
+      :set_date_back(pause) => {
+        move_clock(-pause.length)
+        wait(1100ms)  // The resolver has to be running for a second to note it.
+      }
+    }
+  }
+
+  Directory.set_silent(true)
+  ask_together(Machine.all, edit expiries)
+}
+
+test "the rules hold on any day" (day: Day) {
+  set_time_limit(120s)
+  with_office(options, () => {
+    fill_directory()
+    always(has_one_refresh_per_name, () => live_through(day))
+    expect Directory.peak_rate() <= rate
+  })
+}
+
+// ## Faults
+
+// A fault can hold a reply up or lose it, so it's only known to be served after it was asked for.
+fn ask_under_faults(round: Str) {
+  machines = [Machine.printer, :printer, :scanner, :scanner]
+  tasks.each_index(machines.size, i => {
+    asked_at = scenarios.now()
+    reply = ask(machines[i].name, "{round}-{i}")
+    if reply != "" { _ = check_reply(machines[i], reply, asked_at) }
+  })
+}
+
+test "the rules hold whatever fails, as the upstream goes silent and returns" {
+  set_time_limit(120s)
+  with_office(options, () => {
+    fill_directory()
+    expect ask("plotter").starts_with("fresh")
+    wait(10m)
+    always(has_one_refresh_per_name, () => simulate(() => {
+      ask_under_faults("before")
+      Directory.set_silent(true)
+      wait(5s)
+      ask_under_faults("during")
+      Directory.set_silent(false)
+      ask_under_faults("after")
+    }))
+
+    expect Directory.peak_rate() <= rate
+
+    // It has recovered, and what it had saved is still there.
+    wait(1m)
+    expect ask("printer").starts_with("fresh 4 ")
+    Directory.set_silent(true)
+    wait(1m)
+    stop(:power_loss)
+    restart(options)
+    for machine in [Machine.printer, :plotter] {
+      reply = ask(machine.name)
+      expect reply.starts_with("stale") and check_reply(machine, reply, scenarios.now()) is not none
+    }
+  })
+}
