@@ -15,6 +15,10 @@ import ./resolver { Rate, Resolver, Shared, StaleHours }
 import ./timeline { Time, Timeline }
 import ./upstream
 
+// There's no way to the upstream that skips the limiter.
+claim never uses Udp.write except [upstream.send]
+claim never uses Udp.send
+
 data Options is cli.Cli {
   listen: net.Address,           // where clients send their queries
   data: cli.File,                // the folder that holds the cache

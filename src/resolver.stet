@@ -5,8 +5,9 @@ must only panic explicitly
 import ./cache { Cache }
 import ./grant { Grant }
 import ./link { Link }
-import ./protocol { Name, Outcome }
+import ./protocol { Name, Outcome, Seconds }
 import ./refreshes { Refreshes }
+import ./timeline
 
 // How long a client waits for a refresh, depending on what there is to give it otherwise.
 const wait_before_stale = 1500ms
@@ -20,6 +21,9 @@ pub type Rate = Int where 1 <= it <= 1000
 
 // For how long after its expiry an answer may be served.
 pub type StaleHours = Int where 0 <= it <= 365 * 24
+
+// An answer of unknown age is past every cap that can be set.
+claim every ttl: Seconds, hours: StaleHours { 1s * ttl + 1h * hours < timeline.beyond_any_answer }
 
 pub shared port Shared = Resolver {
   look_up,

@@ -6,7 +6,7 @@ import settings
 import tasks
 import ./grant { Grant }
 import ./journal
-import ./protocol { Name, Query }
+import ./protocol { Name, Query, Reply }
 import ./resolver { Rate, Shared }
 import ./timeline
 
@@ -92,6 +92,10 @@ fn complete(peer: settings.Peer, take job: Job) {
 
 // Returns none if the request couldn't be sent, as when there's no route to the upstream.
 fn send(peer: settings.Peer, name: Name, is_retry: Bool) -> Request? {
+  // Each request takes a turn from the limiter.
+  claim before Udp.write(_, _) { rate_limit.wait_for_turn returned _ }
+  claim Udp.write.calls.size <= 1
+
   // Connecting may be slow, so it comes before the turn, or requests could leave in a bunch.
   connected = tasks.limit_waits(connect_timeout, () => Udp.connect(peer.host, peer.port))
   :ok(socket) = take connected else return none
@@ -122,6 +126,12 @@ fn receive(take sent: Request?, limit: Duration) -> Response {
 
 // Returns none if the datagram isn't a reply to this query.
 fn response_to(query: Query, asked_at: Moment, datagram: [u8]) -> Response? {
+  // Only a fresh reply with the query's own id and name is believed, and just as it was given.
+  claim if result is some(:granted(grant)) {
+    protocol.parse_reply(datagram) == Reply { query, outcome: :fresh(grant.answer, grant.ttl) }
+      and grant.asked_at == asked_at
+  }
+
   reply = try protocol.parse_reply(datagram)
   if reply.query != query { return none }
   match reply.outcome {
