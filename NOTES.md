@@ -19,3 +19,28 @@
 5. At most one refresh for a name is waiting on the upstream at any moment.
 6. The upstream never gets more requests than its limit, counting misses, refreshes and retries, and
    counting across restarts.
+
+## Other rules
+- An answer's lifetime runs from when the upstream was asked. One that has expired by the time it
+  arrives, as one with a TTL of 0 has, is passed on as stale.
+- That a name is unknown is cached, prefetched and served stale like any other answer.
+- A `stale` or `unavailable` reply from the upstream changes nothing in the cache.
+- A client whose name has no fresh answer waits for the upstream: up to 1.5 seconds if there's a
+  stale answer to fall back on, and otherwise up to 4.
+- A request that gets no reply in a second is given up and sent once more, with 2 seconds to answer.
+- After a refresh during which the upstream said nothing at all, stale answers are given at once,
+  until it replies or 30 seconds pass. Their refreshes still go ahead.
+- A name is popular once it has been asked for three times since its answer arrived. A restart
+  forgets that.
+- A popular name is prefetched in the last tenth of its TTL, taken as at least 3 seconds and at most
+  a minute or half the TTL.
+- The upstream is asked nothing in the first 1.1 seconds after a start, and each request counts
+  toward the limit for 1.1 seconds.
+- Cached names and new names take turns at the upstream, and each kind can queue twice `--rate`
+  refreshes. If that's full, or 2000 clients are waiting, a client is answered at once with the stale
+  answer or `unavailable`. Clients have no quotas of their own.
+- The cache holds 100,000 names, and evicts the one that has gone unused for longest. An answer past
+  the cap is kept too, so restarting with a longer cap brings it back.
+- Moving the date forward ages every answer, and moving it back again doesn't undo that.
+- Replies don't wait for the disk, so a power failure can lose the latest moment's answers. While
+  the disk is failing the resolver goes on from memory, and it catches up within a minute afterward.
