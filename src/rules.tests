@@ -65,15 +65,18 @@ type Day = List<Event> where it.size <= 12
 
 // `expiries` has the latest expiry that a client has seen for each name.
 fn ask_together(machines: [Machine], edit expiries: Map<Machine, Int>) {
+  asked_at = scenarios.now()
   replies =
     tasks.map_index(machines.size, i => (ask(machines[i].name, "desk-{i}"), scenarios.now()))
-  for i, (reply, served_at) in replies {
+  for i, (reply, noticed_at) in replies {
+    // A scene's client notices a reply up to 3 ms after it was sent.
+    served_at = max(asked_at, noticed_at - 3)
     machine = machines[i]
     if check_reply(machine, reply, served_at) is some(expires_at) {
       expiries[machine] = max(expires_at, expiries.get(machine) else 0)
     } else if expiries.get(machine) is some(expires_at) {
       // The resolver's count began when it sent its request, a moment before that arrived.
-      expect served_at >= expires_at + cap_ms - 5
+      expect noticed_at >= expires_at + cap_ms - 5
     }
   }
 }
@@ -112,6 +115,13 @@ test "the rules hold on any day" (day: Day) {
     fill_directory()
     always(has_one_refresh_per_name, () => live_through(day))
     expect Directory.peak_rate() <= rate
+  })
+}
+
+test "the rules hold for a query that comes a whole second into a TTL" {
+  with_office(options, () => {
+    fill_directory()
+    live_through([:pause(:half_hour), :ask(:plotter), :everyone_asks])
   })
 }
 
