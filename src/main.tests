@@ -1,4 +1,5 @@
 // These tests run the real main on a simulated network and clock.
+import sim
 import tasks
 import server/scenarios {
   checkpoint, kill, move_clock, power_loss, send_sigterm, set_disk_fault, wait,
@@ -48,6 +49,7 @@ test "a name that has been removed stays unknown for the TTL" {
 test "clients that ask for a name at once share one request" {
   with_office(() => {
     Directory.set("printer", 60, "10.0.0.7")
+    sim.set_max_delay(50ms)  // A task that resumed seconds late would rightly report less.
     replies = simulate(only: [], () => tasks.map_index(4, i => ask("printer", "desk-{i}")))
     expect replies.all(reply => reply == "fresh 59 is 10.0.0.7")
     expect Directory.count("printer") == 1
