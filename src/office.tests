@@ -13,7 +13,7 @@ import ./main
 pub type Script = List<(Duration, Text)>
 
 // `at` is on the scene's own clock, in milliseconds, which no change of the date moves.
-pub data Heard { name: Text, at: Int, from_port: Int }
+pub data Heard { id: Text, name: Text, at: Int, from_port: Int }
 
 pub shared port Directory = FakeDirectory {
   set,
@@ -54,7 +54,8 @@ pub fn FakeDirectory.peak_rate(self) -> Int {
 }
 
 pub fn FakeDirectory.hear(edit self, take heard: Heard) -> Script {
-  @requests.push(heard)
+  // A copy that the network made gets a reply, but it isn't another request of the resolver's.
+  if not @requests.any(each => each.id == heard.id) { @requests.push(heard) }
   if @is_silent { return [] }
   @scripts.get(heard.name) else [(10ms, "fresh ID NAME 30 unknown")]
 }
@@ -72,7 +73,7 @@ fn run_directory() {
       ["ask", id, name] = text.words().list() else panic("the resolver sent something odd")
       at = scenarios.now()
       from = sender.endpoint() else panic("a datagram has a sender")
-      for (delay, line) in Directory.hear(Heard { name, at, from_port: Int(from.port) }) {
+      for (delay, line) in Directory.hear(Heard { id, name, at, from_port: Int(from.port) }) {
         _ = tasks.sleep(delay)
         _ = Udp.reply(
           socket,
