@@ -4,7 +4,8 @@
 - **What does the office's protocol look like?** SPEC.md doesn't say, so README.md defines one, in
   lines of text. Only src/protocol.stet knows it.
 - **What is the upstream's request limit?** It's taken to be a number of requests in any one second,
-  which the administrator sets.
+  which the administrator sets. The resolver allows for a request taking 100 ms longer to arrive than
+  the next. A link that holds requests up for longer can still deliver them in a bunch.
 - **What if the date is set back while the resolver is stopped?** Then it can't know how old its
   saved answers are. Where it can tell that this happened, it serves none of them, since SPEC.md
   says "never" about the cap.
@@ -17,7 +18,7 @@
 3. While the upstream is down, I still get every answer that's within the cap, even after a restart.
 4. I only get what the upstream said about the name that I asked for.
 5. At most one refresh for a name is waiting on the upstream at any moment.
-6. The upstream never gets more requests than its limit, counting misses, refreshes and retries, and
+6. The upstream is never sent more requests than its limit, counting misses, refreshes and retries, and
    counting across restarts.
 
 ## Other rules

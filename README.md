@@ -11,7 +11,7 @@ A caching name resolver for a small office, over UDP. It keeps each answer for i
 | `--listen HOST:PORT` | Where clients send their queries. Anyone who can reach it may ask, so keep it inside the office. |
 | `--upstream HOST:PORT` | The directory. Give it as an IP address if looking up its name would need the link. |
 | `--data FOLDER` | Where the cache is kept. It's created if it's missing. |
-| `--rate N` | The most requests that the upstream may get in any second, from 1 to 1000. The default is 20. |
+| `--rate N` | The most requests to send the upstream in any second, from 1 to 1000. The default is 20. |
 | `--stale-hours N` | For how long after its expiry an answer may be served, from 0 to 8760. The default is 24. |
 
 To ask it something, from bash:

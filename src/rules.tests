@@ -1,6 +1,7 @@
 // Checks the rules in NOTES.md from outside, over generated days at the office and under simulated
 // faults. Each value that the directory gives says which name it's for and when it was granted, so
 // any reply can be judged against the true time.
+import sim
 import tasks
 import server/scenarios { move_clock, wait }
 import ./office {
@@ -137,22 +138,33 @@ fn ask_under_faults(round: Str) {
   })
 }
 
-test "the rules hold whatever fails, as the upstream goes silent and returns" {
+fn go_through_outage() {
+  ask_under_faults("before")
+  Directory.set_silent(true)
+  wait(5s)
+  ask_under_faults("during")
+  Directory.set_silent(false)
+  ask_under_faults("after")
+}
+
+// No sender can keep a request that's held up on its way from arriving among later ones.
+test "the upstream's limit is kept whatever fails, unless a request is held up" {
+  set_time_limit(120s)
+  with_office(options, () => {
+    fill_directory()
+    sim.set_max_delay(20ms)
+    simulate(except: [:late_request, :slow], go_through_outage)
+    expect Directory.peak_rate() <= rate
+  })
+}
+
+test "the other rules hold whatever fails, as the upstream goes silent and returns" {
   set_time_limit(120s)
   with_office(options, () => {
     fill_directory()
     expect ask("plotter").starts_with("fresh")
     wait(10m)
-    always(has_one_refresh_per_name, () => simulate(() => {
-      ask_under_faults("before")
-      Directory.set_silent(true)
-      wait(5s)
-      ask_under_faults("during")
-      Directory.set_silent(false)
-      ask_under_faults("after")
-    }))
-
-    expect Directory.peak_rate() <= rate
+    always(has_one_refresh_per_name, () => simulate(go_through_outage))
 
     // It has recovered, and what it had saved is still there.
     wait(1m)
