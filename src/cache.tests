@@ -40,3 +40,5 @@ test "popular names are due for a prefetch near their expiry, soonest first" {
   expect cache.due_for_prefetch(noon + 95s) == ["sooner", "later"]
   expect cache.due_for_prefetch(noon + 101s) == ["later"]
 }
+
+test "the cache holds 100,000 names" { expect Cache().entries.max_entries == 100_000 }
