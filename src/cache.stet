@@ -43,25 +43,33 @@ pub fn Cache.new(max_names: Int = 100_000) -> Cache {
 
 // If the cache is full, this evicts the name that has gone unused for longest, and returns it.
 pub fn Cache.store(edit self, name: Name, take grant: Grant) -> Name? {
-  spec is_new = (old self).grant_for(name) is none
-
-  claim @grant_for(name) == old grant
-
-  // No other answer changes, and one is lost only if its room is needed.
-  claim every other: Name {
-    other == name
-      or @grant_for(other) == if result == other { none } else { (old self).grant_for(other) }
-  }
-
-  claim (result is not none) == (is_new and (old self).size() == @max_names())
-  claim if result is some(evicted) { (old self).grant_for(evicted) is not none }
-  claim @size() == (old self).size() + if is_new and result is none { 1 } else { 0 }
-  claim @max_names() == (old self).max_names()
+  claim @has_stored(name, old grant, result, old self)
 
   needs_room = @entries.size() >= @entries.max_entries and not @has(name)
   evicted = if needs_room { @pop_oldest()?.0 } else { none }
   _ = @entries.put(name, Entry { grant }, weight: 0)
   evicted
+}
+
+// Whether it's `before` with this answer stored. No other answer has changed, and one has been
+// evicted only if its room was needed.
+pub spec fn Cache.has_stored(
+  self,
+  name: Name,
+  grant: Grant,
+  evicted: Name?,
+  before: Cache,
+) -> Bool {
+  is_new = before.grant_for(name) is none
+  @grant_for(name) == grant
+    and (every other: Name {
+      other == name
+        or @grant_for(other) == if evicted == other { none } else { before.grant_for(other) }
+    })
+    and (evicted is not none) == (is_new and before.size() == before.max_names())
+    and (if evicted is some(other) { before.grant_for(other) is not none } else { true })
+    and @size() == before.size() + (if is_new and evicted is none { 1 } else { 0 })
+    and @max_names() == before.max_names()
 }
 
 pub fn Cache.pop_oldest(edit self) -> (Name, Grant)? {

@@ -217,6 +217,29 @@ test "in an outage an answer is fresh, then stale until the cap, and then gone" 
   })
 }
 
+// Expects the answer from `begin_outage` to be served until this long after its expiry.
+fn expect_cap(cap: Duration) {
+  move_clock(60s + cap - 3s)
+  expect ask("printer") == "stale is 10.0.0.7"
+  wait(2s)
+  expect ask("printer") == "unavailable"
+}
+
+test "the cap is the one that was set, up to a year" {
+  hours = each(1, 3, 25, 8760)
+  with_office(["--stale-hours", "{hours}"], () => {
+    begin_outage()
+    expect_cap(1h * hours)
+  })
+}
+
+test "the cap is 24 hours unless it's set" {
+  with_office(() => {
+    begin_outage()
+    expect_cap(24h)
+  })
+}
+
 test "an answer that passes the cap while its client waits isn't served" {
   with_office(["--stale-hours", "1"], () => {
     begin_outage()
@@ -303,6 +326,14 @@ test "restarts don't extend the cap" {
     stop(how)
     restart(["--stale-hours", "1"])
     expect ask("printer") == "unavailable"
+  })
+}
+
+test "restarting with a shorter cap applies it to the saved answers" {
+  with_office(["--stale-hours", "48"], () => {
+    begin_outage()
+    restart(["--stale-hours", "3"])
+    expect_cap(3h)
   })
 }
 

@@ -39,16 +39,25 @@ pub shared port Shared = Resolver {
 }
 
 pub type Resolver {
-  stale_cap: Duration,
-  cache: Cache,
-  refreshes: Refreshes,
+  pub readonly stale_cap: Duration,
+  pub readonly cache: Cache,
+  pub readonly refreshes: Refreshes,
   link: Link,
   waiting: Size = 0,
 }
+  claim @stale_cap >= 0s
+  claim every method { @stale_cap == old @stale_cap }
+  claim every method except [store] { @cache.holds_same_as(old @cache) }
+  claim every method except [start_refresh, end_refresh] {
+    @refreshes.in_flight == old @refreshes.in_flight
+  }
 
 // About two seconds' worth of each kind of refresh may be queued. Any more would come too late for
 // the clients that are waiting.
 pub fn Resolver.new(rate: Rate, stale_hours: StaleHours, take cache: Cache) -> Resolver {
+  claim result.stale_cap.micros() == stale_hours * 3_600_000_000
+  claim identical(result.cache, old cache)
+
   Resolver {
     stale_cap: 1h * stale_hours,
     cache,
@@ -57,7 +66,11 @@ pub fn Resolver.new(rate: Rate, stale_hours: StaleHours, take cache: Cache) -> R
   }
 }
 
-pub fn Resolver.copy_of_cache(self) -> Cache { @cache }
+pub fn Resolver.copy_of_cache(self) -> Cache {
+  claim identical(result, @cache)
+
+  @cache
+}
 
 // ## Queries
 
@@ -66,6 +79,10 @@ pub fn Resolver.copy_of_cache(self) -> Cache { @cache }
 pub type Decision = reply(Outcome) | wait(Duration)
 
 pub fn Resolver.look_up(edit self, name: Name, now: Moment) -> Decision {
+  // A reply that's given at once is judged like any other, and nobody waits for a fresh answer.
+  claim if result is :reply(outcome) { @is_right(outcome, name, now) }
+  claim if result is :wait(_) { (old self).best_outcome(name, now) is not :fresh(_, _) }
+
   @cache.note_use(name)
   outcome = @best_outcome(name, now)
   if outcome is :fresh(_, _) { return :reply(outcome) }
@@ -85,7 +102,23 @@ pub fn Resolver.stop_waiting(edit self) {
 }
 
 pub fn Resolver.best_outcome(self, name: Name, now: Moment) -> Outcome {
+  claim @is_right(result, name, now)
+
   @cache.outcome(name, now, @stale_cap)
+}
+
+// Rules 1 to 4 of NOTES.md, for the answer that's held for this name. It uses none of the code that
+// works an outcome out.
+pub spec fn Resolver.is_right(self, outcome: Outcome, name: Name, now: Moment) -> Bool {
+  grant = @cache.grant_for(name) else return outcome is :unavailable
+  left = grant.asked_at.micros() + grant.ttl * 1_000_000 - now.micros()
+  is_usable = grant.asked_at <= now and -left < @stale_cap.micros()
+  match outcome {
+    :fresh(answer, lifetime) =>
+      is_usable and answer == grant.answer and left > 0 and lifetime == left / 1_000_000
+    :stale(answer) => is_usable and answer == grant.answer and left <= 0
+    :unavailable => not is_usable
+  }
 }
 
 // ## Refreshes
@@ -98,10 +131,20 @@ pub fn Resolver.queue_prefetches(edit self, now: Moment) {
   }
 }
 
-pub fn Resolver.start_refresh(edit self) -> Name? { @refreshes.start_next() }
+pub fn Resolver.start_refresh(edit self) -> Name? {
+  claim if result is some(name) {
+    not (old @refreshes).in_flight.has(name) and @refreshes.in_flight.has(name)
+  }
+
+  claim every name in old @refreshes.in_flight { @refreshes.in_flight.has(name) }
+
+  @refreshes.start_next()
+}
 
 // Returns the name that was evicted to make room, if any.
 pub fn Resolver.store(edit self, name: Name, take grant: Grant) -> Name? {
+  claim @cache.has_stored(name, old grant, result, old @cache)
+
   @cache.store(name, grant)
 }
 
@@ -111,4 +154,9 @@ pub fn Resolver.note_silence(edit self, started_at: Moment, now: Moment) {
   @link.note_silence(started_at, now)
 }
 
-pub fn Resolver.end_refresh(edit self, name: Name) { @refreshes.finish(name) }
+pub fn Resolver.end_refresh(edit self, name: Name) {
+  claim not @refreshes.in_flight.has(name)
+  claim every other in old @refreshes.in_flight { other == name or @refreshes.in_flight.has(other) }
+
+  @refreshes.finish(name)
+}
