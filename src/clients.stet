@@ -35,6 +35,17 @@ fn next_request(socket: net.Socket) -> tasks.Next<Request> {
 }
 
 fn respond(socket: net.Socket, request: Request) {
+  // The client that asked gets one reply, with its own id and name and that name's outcome.
+  claim Udp.reply.calls.size == 1
+  claim before Udp.reply(_, client, datagram) {
+    identical(client, request.client)
+      and last resolve(request.query.name) returned outcome
+      and datagram == Reply { query: request.query, outcome }.line().bytes
+  }
+
+  // The outcome doesn't grow old before it's sent.
+  claim never uses tasks except [resolve, as_cleanup]
+
   reply = Reply { query: request.query, outcome: resolve(request.query.name) }
 
   // A client that was waiting at a shutdown is answered too. One whose reply is lost asks again.
@@ -42,6 +53,22 @@ fn respond(socket: net.Socket, request: Request) {
 }
 
 fn resolve(name: Name) -> Outcome {
+  // The outcome is the resolver's, for this name at the time that was last read.
+  claim before Shared.look_up(asked, now) { asked == name and timeline.was_just_read(now) }
+  claim before Shared.best_outcome(asked, now) { asked == name and timeline.was_just_read(now) }
+  claim if upstream.wait_for_refresh never called {
+    last Shared.look_up returned :reply(outcome) and outcome == result
+  } else {
+    last Shared.best_outcome returned outcome and outcome == result
+  }
+
+  // A client that has waited gets an outcome and a time from after its wait. It has no other wait.
+  claim never uses tasks except [upstream.wait_for_refresh, tasks.Notify.wake_all]
+  claim after upstream.wait_for_refresh returned _ { Shared.best_outcome called }
+  claim before Shared.best_outcome(_, _) {
+    after upstream.wait_for_refresh returned _ { timeline.now called }
+  }
+
   decision = Shared.look_up(name, timeline.now())
 
   // Any name without a fresh answer may have been queued, even if its client needn't wait.
@@ -50,7 +77,7 @@ fn resolve(name: Name) -> Outcome {
     :reply(outcome) => outcome
     :wait(limit) => {
       _waiter = Waiter {}
-      _ = upstream.refresh_ended(name).wait(limit)
+      upstream.wait_for_refresh(name, limit)
       Shared.best_outcome(name, timeline.now())
     }
   }

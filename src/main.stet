@@ -19,6 +19,15 @@ import ./upstream
 claim never uses Udp.write except [upstream.send]
 claim never uses Udp.send
 
+// Nor is there a way to a client that skips the rules.
+claim never uses Udp.reply except [clients.respond]
+
+// The resolver gets the cap that was set, and the answers that were saved.
+claim before Resolver.new(_, stale_hours, cache) {
+  (last cli.read<Options> returned options and stale_hours == options.stale_hours)
+    and any journal.open returned opened { identical(cache, opened.1.cache) }
+}
+
 data Options is cli.Cli {
   listen: net.Address,           // where clients send their queries
   data: cli.File,                // the folder that holds the cache

@@ -84,7 +84,7 @@ pub fn Resolver.look_up(edit self, name: Name, now: Moment) -> Decision {
   claim if result is :wait(_) { (old self).best_outcome(name, now) is not :fresh(_, _) }
 
   @cache.note_use(name)
-  outcome = @best_outcome(name, now)
+  outcome = @cache.outcome(name, now, @stale_cap)
   if outcome is :fresh(_, _) { return :reply(outcome) }
 
   is_pending = @refreshes.request(name, if @cache.has(name) { :renewal } else { :miss })

@@ -64,3 +64,5 @@ pub fn mark() -> Mark {
 }
 
 pub fn now() -> Moment { mark().time }
+
+pub spec fn was_just_read(time: Moment) -> Bool { last now returned latest and latest == time }

@@ -25,7 +25,9 @@ shared port Limit = rate_limit.Limiter
 pub const refresh_queued = tasks.Notify.new()
 const any_refresh_ended = tasks.Notify.new()
 
-pub fn refresh_ended(name: Name) -> tasks.Notify { any_refresh_ended.derive_from_text(name) }
+fn refresh_ended(name: Name) -> tasks.Notify { any_refresh_ended.derive_from_text(name) }
+
+pub fn wait_for_refresh(name: Name, limit: Duration) { _ = refresh_ended(name).wait(limit) }
 
 // A name is in flight for as long as its Refresh exists, however the task that owns it ends.
 unique type Refresh { name: Name } cleanup end_refresh(name)
