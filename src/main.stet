@@ -18,9 +18,18 @@ import ./upstream
 // There's no way to the upstream that skips the limiter.
 claim never uses Udp.write except [upstream.send]
 claim never uses Udp.send
+claim never uses upstream.send except [upstream.next_job, upstream.complete]
 
 // Nor is there a way to a client that skips the rules.
 claim never uses Udp.reply except [clients.respond]
+
+// An answer only gets into the cache from the upstream, by way of the log.
+claim never uses Shared.store except [journal.store]
+claim never uses journal.store except [upstream.complete]
+
+// Refreshes begin and end in one place each.
+claim never uses Shared.start_refresh except [upstream.next_job]
+claim never uses Shared.end_refresh except [upstream.end_refresh]
 
 // The resolver gets the cap that was set, and the answers that were saved.
 claim before Resolver.new(_, stale_hours, cache) {

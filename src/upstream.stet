@@ -33,6 +33,8 @@ pub fn wait_for_refresh(name: Name, limit: Duration) { _ = refresh_ended(name).w
 unique type Refresh { name: Name } cleanup end_refresh(name)
 
 fn end_refresh(name: Name) {
+  claim before Shared.end_refresh(ended) { ended == name }
+
   Shared.end_refresh(name)
   refresh_ended(name).wake_all()
 }
@@ -44,6 +46,7 @@ type Request { socket: net.Socket, query: Query, asked_at: Moment }
 type Response = granted(Grant) | declined | silence
 
 type Job { refresh: Refresh, first_try: Request? }
+  claim if @first_try is some(request) { request.query.name == @refresh.name }
 
 // Runs until it's canceled.
 pub fn run(peer: settings.Peer, rate: Rate) {
@@ -74,12 +77,43 @@ fn run_refreshes(peer: settings.Peer) {
 // Only one task is in here at a time. So names wait for the limit in the resolver's queue, which is
 // bounded and decides their order.
 fn next_job(peer: settings.Peer) -> tasks.Next<Job> {
+  // The upstream is only asked about a name that the queue has just handed out.
+  claim before send(_, asked, _) {
+    last Shared.start_refresh returned some(name) and name == asked
+  }
+
+  claim send.calls.size <= 1
+  claim if result is :ok(job) {
+    last Shared.start_refresh returned some(name)
+      and job.refresh.name == name
+      and end_refresh never called
+  }
+
   :ok(name) = refresh_queued.wait_for_item(() => Shared.start_refresh()) else return :done
   refresh = Refresh { name }
   :ok(Job { refresh, first_try: send(peer, name, is_retry: false) })
 }
 
 fn complete(peer: settings.Peer, take job: Job) {
+  spec name = old job.refresh.name
+
+  // What's stored for a name is an answer to a query for that name, and no answer goes unstored.
+  claim before journal.store(stored_name, grant) {
+    stored_name == name
+      and end_refresh never called
+      and any response_to(query, _, _) returned response {
+        query.name == name and response == some(:granted(grant))
+      }
+  }
+
+  claim after receive returned :granted(grant) { journal.store(_, grant) called }
+
+  // There's one retry at most, once the first try has been given up, and before the refresh ends.
+  claim send.calls.size <= 1
+  claim before send(_, asked, _) {
+    asked == name and receive returned :silence and end_refresh never called
+  }
+
   Job { refresh, first_try } = take job
   started_at = timeline.now()
   var response = receive(first_try, first_timeout)
@@ -98,6 +132,14 @@ fn send(peer: settings.Peer, name: Name, is_retry: Bool) -> Request? {
   claim before Udp.write(_, _) { rate_limit.wait_for_turn returned _ }
   claim Udp.write.calls.size <= 1
 
+  // The result describes what was sent. Its time was read before that, so it's never too late.
+  claim before timeline.now { Udp.write never called }
+  claim if result is some(request) {
+    request.query.name == name
+      and timeline.was_just_read(request.asked_at)
+      and any Udp.write(_, datagram) returned :sent { datagram == request.query.line().bytes }
+  }
+
   // Connecting may be slow, so it comes before the turn, or requests could leave in a bunch.
   connected = tasks.limit_waits(connect_timeout, () => Udp.connect(peer.host, peer.port))
   :ok(socket) = take connected else return none
@@ -111,6 +153,21 @@ fn send(peer: settings.Peer, name: Name, is_retry: Bool) -> Request? {
 
 // Waits for the request's reply, ignoring any other datagram, and then closes its socket.
 fn receive(take sent: Request?, limit: Duration) -> Response {
+  // An answer comes from a datagram on the request's own socket.
+  claim before Udp.receive(socket, _, _) {
+    old sent is some(request) and identical(socket, request.socket)
+  }
+
+  claim before response_to(_, _, datagram) {
+    any Udp.receive(_, received, _) returned :ok(_, _) { received == datagram }
+  }
+
+  claim if result is :granted(_) {
+    old sent is some(request) and any response_to(query, asked_at, _) returned response {
+      query == request.query and asked_at == request.asked_at and response == some(result)
+    }
+  }
+
   request = take sent else return :silence
   tasks.limit_waits(limit, () => {
     loop {
@@ -132,6 +189,13 @@ fn response_to(query: Query, asked_at: Moment, datagram: [u8]) -> Response? {
   claim if result is some(:granted(grant)) {
     protocol.parse_reply(datagram) == Reply { query, outcome: :fresh(grant.answer, grant.ttl) }
       and grant.asked_at == asked_at
+  }
+
+  // Such a reply is always believed.
+  claim if protocol.parse_reply(datagram) is some(reply)
+      and reply.query == query
+      and reply.outcome is :fresh(_, _) {
+    result is some(:granted(_))
   }
 
   reply = try protocol.parse_reply(datagram)
