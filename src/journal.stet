@@ -28,8 +28,8 @@ Record is Bytes
 
 pub data Recovered { cache: Cache, last_mark: Mark? = none }
 
-pub fn open(folder: Path) -> (wal.Writer, Recovered) {
-  var recovered = Recovered { cache: Cache() }
+pub fn open(folder: Path, take empty: Cache = Cache()) -> (wal.Writer, Recovered) {
+  var recovered = Recovered { cache: empty }
   log = wal.open(folder, "answers", encoded => {
     record = bytes.try_decode<Record>(encoded) else return false
     recovered.apply(record)
@@ -40,6 +40,16 @@ pub fn open(folder: Path) -> (wal.Writer, Recovered) {
 }
 
 fn Recovered.apply(edit self, record: Record) {
+  claim @last_mark == record.mark
+  claim if record.stored is none { @cache.holds_same_as(old @cache) }
+
+  // Replaying a record gives the cache the answers that it had once that one was stored.
+  claim if record.stored is some(Stored { name, grant, evicted }) {
+    every live: Cache {
+      if live.has_stored(name, grant, evicted, old @cache) { @cache.holds_same_as(live) }
+    }
+  }
+
   @last_mark = record.mark
   Stored { name, grant, evicted } = record.stored else return
   if evicted is some(other) { @cache.remove(other) }
@@ -63,11 +73,26 @@ pub fn Refusals.take_refusal(edit self) -> Bool { replace(edit @has_any, false) 
 // Puts an answer in the cache and in the log. Nothing may wait between the two, or a checkpoint
 // could begin there.
 pub fn store(name: Name, grant: Grant) {
+  // The log is given the whole of what happened to the cache, eviction included.
+  claim Shared.store(name, grant) called and Shared.store.calls.size == 1
+  claim wal.write.calls.size == 1
+  claim before wal.write(encoded) {
+    (last Shared.store returned evicted)
+      and (last timeline.mark returned mark)
+      and encoded == bytes.encode(Record { mark, stored: Stored { name, grant, evicted } })
+  }
+
+  claim never uses tasks except [wal.write]
+
   evicted = Shared.store(name, grant)
   _ = write(Record { mark: timeline.mark(), stored: Stored { name, grant, evicted } })
 }
 
 fn write(record: Record) -> Bool {
+  // No refusal goes unnoted.
+  claim result == wal.write returned _
+  claim result or Backlog.note_refusal called
+
   _ = wal.write(bytes.encode(record)) catch e {
     if Backlog.note_refusal() { Log.line("couldn't save the cache, and will try again: {e}") }
     return false
@@ -121,14 +146,44 @@ fn is_mark_due(mark: Mark, saved: Mark?) -> Bool {
 // This works from a copy, so that queries are answered meanwhile. The oldest name goes first, so a
 // replay restores the order of eviction.
 fn dump(checkpoint: wal.Checkpoint) -> Bool {
+  // A checkpoint that's finished has every answer, and it never has any other.
+  claim if result {
+    last Shared.copy_of_cache returned whole and every name: Name { is_dumped(whole, name) }
+  }
+
+  claim before put(_, record) {
+    if record.stored is some(Stored { name, grant, evicted }) {
+      last Shared.copy_of_cache returned whole
+        and whole.grant_for(name) == grant
+        and evicted is none
+    }
+  }
+
   mark = timeline.mark()
   var cache = Shared.copy_of_cache(), count = 0
-  checkpoint.put(bytes.encode(Record { mark }))
+  spec whole = cache
+  put(checkpoint, Record { mark })
   while cache.pop_oldest() is some((name, grant)) {
-    checkpoint.put(bytes.encode(Record { mark, stored: Stored { name, grant } }))
+    invariant every each: Name {
+      cache.grant_for(each) is none or cache.grant_for(each) == whole.grant_for(each)
+    }
+
+    invariant every each: Name { cache.grant_for(each) is not none or is_dumped(whole, each) }
+
+    put(checkpoint, Record { mark, stored: Stored { name, grant } })
     count += 1
     if count % records_between_yields == 0 and not checkpoint.yield_now() { return false }
   }
 
   true
+}
+
+fn put(checkpoint: wal.Checkpoint, record: Record) {
+  claim wal.Checkpoint.put(_, bytes.encode(record)) called
+
+  checkpoint.put(bytes.encode(record))
+}
+
+spec fn is_dumped(cache: Cache, name: Name) -> Bool {
+  cache.grant_for(name) is none or any put(_, record) returned _ { record.stored?.name == name }
 }

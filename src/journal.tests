@@ -1,3 +1,8 @@
+import system { FakeDisk }
+import ./protocol { Outcome, Seconds }
+import ./resolver { Resolver }
+import ./timeline { Time, Timeline }
+
 const noon = Moment.from_seconds(1_800_014_400)
 
 fn record_of(name: Name, evicted: Name? = none) -> Record {
@@ -12,4 +17,64 @@ test "a replay evicts the name that was evicted, and not the one that was stored
   }
 
   expect recovered.cache.has("a") and recovered.cache.has("c") and not recovered.cache.has("b")
+}
+
+// ## A small cache, through the real log
+
+const names: List<Name> = ["a", "b", "c", "d"]
+const max_names = 2
+
+type Index = Int where 0 <= it < 4
+type Step = store(Index) | look_up(Index) | checkpoint
+type Run = List<Step> where it.size <= 8
+type Runs = List<Run> where it.size <= 3
+
+with Fs, Disk, FileInfo, FileControl = FakeDisk.new()
+
+// Starts from the log, takes the steps and stops. Returns what the cache held at either end.
+fn run_process(steps: [Step]) -> (List<Outcome>, List<Outcome>) {
+  (log, recovered) = open("data", Cache(max_names))
+  with wal.Wal = take log,
+      Backlog = Refusals(),
+      Time = Timeline(Clock.now(), Clock.monotonic(), recovered.last_mark),
+      Shared = Resolver(rate: 1, stale_hours: 1, take recovered.cache) {
+    at_start = held()
+    while_open(() => {
+      for at, step in steps {
+        match step {
+          :store(i) =>
+            store(names[i], Grant { answer: :unknown, asked_at: noon, ttl: Seconds(at + 1) })
+          :look_up(i) => _ = Shared.look_up(names[i], noon)
+          :checkpoint => expect wal.checkpoint_now()
+        }
+      }
+    })
+
+    (at_start, held())
+  }
+}
+
+fn held() -> List<Outcome> { names.map(name => Shared.best_outcome(name, noon)) }
+
+test "a full cache comes back with the same names" {
+  (_, at_stop) = run_process([:store(0), :store(1), :look_up(0), :store(2)])
+  expect at_stop == [:fresh(:unknown, 1), :unavailable, :fresh(:unknown, 4), :unavailable]
+  expect run_process([]).0 == at_stop
+}
+
+test "a checkpoint keeps the order of eviction" {
+  _ = run_process([:store(0), :store(1), :look_up(0), :checkpoint])
+  (_, at_stop) = run_process([:store(2)])
+  expect at_stop == [:fresh(:unknown, 1), :unavailable, :fresh(:unknown, 1), :unavailable]
+}
+
+test "each process starts with the answers that the last one stopped with" (runs: Runs) {
+  var expected = List.filled(names.size, Outcome.unavailable)
+  for steps in runs {
+    (at_start, at_stop) = run_process(steps)
+    expect at_start == expected
+    expected = at_stop
+  }
+
+  expect run_process([]).0 == expected
 }

@@ -3,7 +3,8 @@
 
 It fills the cache with names and values of the largest size, cuts the upstream off, floods the
 resolver, kills it, and expects every answer back. PROGRAM is the resolver, PORT and the port after
-it are free, and NAMES is how many names to use.
+it are free, and NAMES is how many names to use. If they fill the cache, it adds more to evict
+some.
 """
 import collections
 import os
@@ -14,6 +15,7 @@ import time
 
 PORT = int(os.environ["PORT"])
 NAMES = int(os.environ.get("NAMES", 2000))
+CACHE_SIZE = 100_000
 TTL = 2
 COMMAND = [
     os.environ["PROGRAM"],
@@ -64,6 +66,18 @@ def flood(names):
     time.sleep(1)  # The resolver's socket drops datagrams until it has been drained.
 
 
+def overfill(names, link_is_up, count=50):
+    """Adds names to a full cache. Returns the names that it should now have, and those evicted."""
+    # With the link down, using the oldest names leaves no trace in the log.
+    link_is_up.clear()
+    assert ask_all(names[:count]) == {"stale": count}
+    time.sleep(4)  # Their refreshes are given up.
+    link_is_up.set()
+    added = [f"added-{index}" for index in range(count)]
+    assert ask_all(added) == {"fresh": count}
+    return names[:count] + names[2 * count :] + added, names[count : 2 * count]
+
+
 def start():
     resolver = subprocess.Popen(COMMAND, stdout=subprocess.PIPE, text=True)
     assert resolver.stdout.readline().startswith("listening on")
@@ -82,6 +96,9 @@ def main():
     try:
         assert ask_all(names) == {"fresh": NAMES}
         assert subprocess.run(COMMAND, capture_output=True).returncode == 3, "the data is in use"
+        evicted = []
+        if NAMES == CACHE_SIZE:
+            names, evicted = overfill(names, link_is_up)
 
         link_is_up.clear()
         time.sleep(TTL)
@@ -93,6 +110,7 @@ def main():
             assert resolver.wait(20) == exit_code
             resolver = start()
             assert ask_all(names) == {"stale": NAMES}
+            assert ask_all(evicted)["unavailable"] == len(evicted)
 
         link_is_up.set()
         deadline = time.monotonic() + 30
