@@ -37,6 +37,14 @@ claim before Resolver.new(_, stale_hours, cache) {
     and any journal.open returned opened { identical(cache, opened.1.cache) }
 }
 
+// The upstream is the one that was named, and it gets the limit that was set.
+claim before upstream.run(peer, rate) {
+  upstream.run never called
+    and last cli.read<Options> returned options
+    and identical(peer, options.upstream)
+    and rate == options.rate
+}
+
 data Options is cli.Cli {
   listen: net.Address,           // where clients send their queries
   data: cli.File,                // the folder that holds the cache

@@ -19,15 +19,18 @@ pub shared port Directory = FakeDirectory {
   set,
   set_script,
   set_silent,
+  set_lag,
   hear,
   heard,
   count,
   peak_rate,
+  peak_within,
 }
 
 pub type FakeDirectory {
   scripts: Map<Text, Script> = Map(),
   is_silent: Bool = false,
+  lag: Duration = 0s,
   requests: List<Heard> = [],
 }
 
@@ -43,19 +46,27 @@ pub fn FakeDirectory.set_script(edit self, name: Str, take script: Script) {
 
 pub fn FakeDirectory.set_silent(edit self, is_silent: Bool) { @is_silent = is_silent }
 
+// From now on, requests count as taking this much longer to arrive.
+pub fn FakeDirectory.set_lag(edit self, lag: Duration) { @lag = lag }
+
 pub fn FakeDirectory.heard(self) -> List<Heard> { @requests }
 
 pub fn FakeDirectory.count(self, name: Str) -> Int { @requests.count(heard => heard.name == name) }
 
-// The most requests that arrived in any one second.
-pub fn FakeDirectory.peak_rate(self) -> Int {
-  counts = @requests.map(first => @requests.count(each => 0 <= each.at - first.at <= 1000))
+pub fn FakeDirectory.peak_rate(self) -> Int { @peak_within(1s) }
+
+// The most requests that arrived in any one period, counting both of its ends.
+pub fn FakeDirectory.peak_within(self, period: Duration) -> Int {
+  counts = @requests.map(first => @requests.count(each => 0 <= each.at - first.at <= period.ms()))
   counts.max() else 0
 }
 
 pub fn FakeDirectory.hear(edit self, take heard: Heard) -> Script {
   // A copy that the network made gets a reply, but it isn't another request of the resolver's.
-  if not @requests.any(each => each.id == heard.id) { @requests.push(heard) }
+  if not @requests.any(each => each.id == heard.id) {
+    @requests.push(Heard { ..heard, at: heard.at + @lag.ms() })
+  }
+
   if @is_silent { return [] }
   @scripts.get(heard.name) else [(10ms, "fresh ID NAME 30 unknown")]
 }

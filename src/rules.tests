@@ -115,7 +115,9 @@ test "the rules hold on any day" (day: Day) {
   with_office(options, () => {
     fill_directory()
     always(has_one_refresh_per_name, () => live_through(day))
-    expect Directory.peak_rate() <= rate
+
+    // Nothing is held up here, so the whole margin of 100 ms has to be left.
+    expect Directory.peak_within(1099ms) <= rate
   })
 }
 
@@ -154,6 +156,20 @@ test "the upstream's limit is kept whatever fails, unless a request is held up" 
     fill_directory()
     sim.set_max_delay(20ms)
     simulate(except: [:late_request, :slow], go_through_outage)
+    expect Directory.peak_rate() <= rate
+  })
+}
+
+// Here names queue for the limit, so each request leaves as early as it may.
+test "the upstream's limit is kept under a backlog, with delays that are within the margin" {
+  set_time_limit(120s)
+  with_office(options, () => {
+    // The simulator can delay a request three times before the directory notes it, so 99 ms in all.
+    sim.set_max_delay(33ms)
+    simulate(except: [:late_request, :slow], () => {
+      tasks.each_index(3 * rate, i => { _ = ask("host-{i}", "desk-{i}") })
+    })
+
     expect Directory.peak_rate() <= rate
   })
 }

@@ -50,6 +50,15 @@ type Job { refresh: Refresh, first_try: Request? }
 
 // Runs until it's canceled.
 pub fn run(peer: settings.Peer, rate: Rate) {
+  // There's one limiter, with the numbers that NOTES.md promises. They're written out here so that
+  // a change to a constant can't change the claim too.
+  claim rate_limit.Limiter.new.calls.size <= 1
+  claim before rate_limit.Limiter.new(limit, margin) {
+    limit.n == rate and limit.per == 1s and margin == 100ms
+  }
+
+  claim before run_refreshes(_) { rate_limit.Limiter.pause(_, 1100ms) returned _ }
+
   limit = rate_limit.WindowLimit { n: rate, per: rate_period }
   with Limit = rate_limit.Limiter.new(limit, margin: rate_margin) {
     // The process before this one may have just used the whole allowance.
