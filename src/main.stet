@@ -37,6 +37,12 @@ claim before Resolver.new(_, stale_hours, cache) {
     and any journal.open returned opened { identical(cache, opened.1.cache) }
 }
 
+// The time goes on from the last mark that was saved.
+claim before Timeline.new(date, _, last_mark) {
+  (last Clock.now returned reading and reading == date)
+    and any journal.open returned opened { last_mark == opened.1.last_mark }
+}
+
 // The upstream is the one that was named, and it gets the limit that was set.
 claim before upstream.run(peer, rate) {
   upstream.run never called

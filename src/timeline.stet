@@ -35,34 +35,85 @@ fn Mark.resumed_at(self, date: Moment) -> Moment {
 
 pub type Timeline {
   time: Moment,
-  steady: MonotonicTime,  // when the clocks were last read
-  lead: Duration,         // how far the date has been set back, in all
+  steady: MonotonicTime,    // when the clocks were last read
+  date: ProofOnly<Moment>,  // what the date was then
+  lead: Duration,           // how far the date has been set back, in all
 }
+  claim @date + @lead <= @time and @time - @date <= @lead + jitter
 
 pub fn Timeline.new(date: Moment, steady: MonotonicTime, last_mark: Mark? = none) -> Timeline {
+  claim result.date == date and result.steady == steady
+  claim result.time == if last_mark is some(last) { last.resumed_at(date) } else { date }
+
   time = if last_mark is some(last) { last.resumed_at(date) } else { date }
-  Timeline { time, steady, lead: time - date }
+  Timeline { time, steady, date: proof_only(date), lead: time - date }
 }
 
 // Returns the time, given new readings of the machine's clocks.
 pub fn Timeline.advance(edit self, date: Moment, steady: MonotonicTime) -> Moment {
-  claim result == @time and @steady == steady
+  claim result == @time and @steady == steady and @date == date
 
   // Whatever the date is, time never goes back, or runs slower than the steady clock.
   claim if steady >= old @steady { result >= old @time }
   claim result >= old @time + (steady - old @steady)
 
+  // A date that moves forward, as it does while the machine sleeps, ages the answers too.
+  claim result >= old @time + (date - old @date - 10ms)
+
+  // The time never moves on by more than one of the clocks has.
+  claim if steady >= old @steady {
+    result <= old @time + max(steady - old @steady, date - old @date)
+  }
+
   @time = max(@time + (steady - @steady), date + @lead)
   @steady = steady
+  @date = proof_only(date)
   if @time - date > @lead + jitter { @lead = @time - date }
   @time
 }
 
+// Nor do small differences between the clocks add up. However often they're read, the time stays
+// within 5 ms of the steady clock for as long as the date does. This is only here to be proved.
+pub fn keeps_pace(
+  date: Moment,
+  steady: MonotonicTime,
+  last_mark: Mark?,
+  readings: [(Moment, MonotonicTime)],
+) -> Bool {
+  claim result
+
+  var timeline = Timeline(date, steady, last_mark)
+  start = timeline.time
+  for (later_date, later_steady) in readings {
+    invariant timeline.lead == start - date
+    invariant (timeline.time - start - (timeline.steady - steady)).abs() <= 5ms
+
+    elapsed = later_steady - steady
+    if (later_date - date - elapsed).abs() > 5ms or not is_far_from_ends(start + elapsed) { break }
+    if (timeline.advance(later_date, later_steady) - start - elapsed).abs() > 5ms { return false }
+  }
+
+  true
+}
+
+fn is_far_from_ends(time: Moment) -> Bool { (time - Moment.epoch()).abs() < 24h * 365 * 18_000 }
+
 pub fn mark() -> Mark {
+  claim before Time.advance(date, steady) {
+    (last Clock.now returned reading and reading == date)
+      and (last Clock.monotonic returned tick and tick == steady)
+  }
+
+  claim last Time.advance(date, _) returned time and result == Mark { date, time }
+
   date = Clock.now()
   Mark { date, time: Time.advance(date, Clock.monotonic()) }
 }
 
-pub fn now() -> Moment { mark().time }
+pub fn now() -> Moment {
+  claim last mark returned latest and latest.time == result
+
+  mark().time
+}
 
 pub spec fn was_just_read(time: Moment) -> Bool { last now returned latest and latest == time }

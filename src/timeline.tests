@@ -31,3 +31,13 @@ test "a later process goes on from the last mark, unless the date is before it" 
   expect later.advance(noon + 2m, boot + 1m) == noon + 5h + 2m
   expect set_back.advance(noon, boot + 1s) == noon + 5h + beyond_any_answer + 1s
 }
+
+test "each jump forward of the date counts once, and no jump back does" (jumps: List<i16>) {
+  boot = Clock.monotonic()
+  var timeline = Timeline(noon, boot), date = noon, expected = noon
+  for at, jump in jumps {
+    date += 1s + 1m * Int(jump)
+    expected += 1s + 1m * max(Int(jump), 0)
+    expect timeline.advance(date, boot + 1s * (at + 1)) == expected
+  }
+}
