@@ -42,6 +42,8 @@
   answer or `unavailable`. Clients have no quotas of their own.
 - The cache holds 100,000 names, and evicts the one that has gone unused for longest. An answer past
   the cap is kept too, so restarting with a longer cap brings it back.
-- Moving the date forward ages every answer, and moving it back again doesn't undo that.
+- Moving the date forward ages every answer, and moving it back again doesn't undo that. Once
+  such moves add up to 8,000 years, as they can if the machine always starts in 1970, the next start
+  empties the cache.
 - Replies don't wait for the disk, so a power failure can lose the latest moment's answers. While
   the disk is failing the resolver goes on from memory, and it catches up within a minute afterward.

@@ -88,6 +88,13 @@ pub fn Cache.remove(edit self, name: Name) {
   @entries.remove(name)
 }
 
+pub fn Cache.clear(edit self) {
+  claim every name: Name { @grant_for(name) is none }
+  claim @size() == 0 and @max_names() == (old self).max_names()
+
+  @entries = Lru.new(max_entries: @entries.max_entries, max_weight: 0)
+}
+
 // Whether it holds what `before` did, apart from any answer for this name.
 pub spec fn Cache.lacks_only(self, name: Name, before: Cache) -> Bool {
   @size() == before.size() - (if before.grant_for(name) is none { 0 } else { 1 })

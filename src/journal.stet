@@ -29,14 +29,33 @@ Record is Bytes
 pub data Recovered { cache: Cache, last_mark: Mark? = none }
 
 pub fn open(folder: Path, take empty: Cache = Cache()) -> (wal.Writer, Recovered) {
+  claim if succeeds {
+    if result.1.last_mark is some(mark) { not mark.is_past_horizon() }
+  }
+
   var recovered = Recovered { cache: empty }
   log = wal.open(folder, "answers", encoded => {
     record = bytes.try_decode<Record>(encoded) else return false
+
+    // The process that wrote this record had started over.
+    if recovered.is_past_horizon() and not record.mark.is_past_horizon() { recovered.start_over() }
     recovered.apply(record)
     true
   })
 
+  if recovered.is_past_horizon() {
+    Log.line("the date has jumped by thousands of years in all, so the cache starts again empty")
+    recovered.start_over()
+  }
+
   (log, recovered)
+}
+
+fn Recovered.is_past_horizon(self) -> Bool { @last_mark is some(mark) and mark.is_past_horizon() }
+
+fn Recovered.start_over(edit self) {
+  @cache.clear()
+  @last_mark = none
 }
 
 fn Recovered.apply(edit self, record: Record) {

@@ -475,6 +475,52 @@ test "if the date was set back while it was stopped, no saved answer is served a
   })
 }
 
+test "answers still expire on a machine that has often started with its date in 1970" {
+  decades = 24h * 365 * 57
+  with_office(["--stale-hours", "1"], () => {
+    for _ in 0..320 {
+      kill()
+      move_clock(-decades)
+      restart(["--stale-hours", "1"])
+      move_clock(decades)
+      wait(1100ms)
+    }
+
+    begin_outage()
+    wait(1s)
+    kill()
+    restart(["--stale-hours", "1"])
+    expect_cap(1h - 1s)
+  })
+}
+
+test "when the time starts over, the answers from before don't come back" {
+  centuries = 24h * 365 * 200
+  with_office(() => {
+    begin_outage()
+    for _ in 0..40 {
+      for jump in [centuries, -centuries] {
+        move_clock(jump)
+        wait(2s)
+      }
+    }
+
+    since = checkpoint()
+    restart()
+    expect ask("printer") == "unavailable"
+    expect since.was_logged("the cache starts again empty")
+
+    // The log still has the old answer, before this process's records.
+    Directory.set_silent(false)
+    expect ask("scanner") == "fresh 29 unknown"
+    Directory.set_silent(true)
+    wait(1m)
+    restart()
+    expect ask("printer") == "unavailable"
+    expect ask("scanner") == "stale unknown"
+  })
+}
+
 test "time that the machine spends asleep counts" {
   with_office(["--stale-hours", "1"], () => {
     begin_outage()

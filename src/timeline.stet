@@ -10,6 +10,10 @@ const jitter = 10ms
 // Longer than the longest TTL and the longest stale cap together.
 pub const beyond_any_answer = 24h * 365 * 3
 
+// On a machine that starts with its date in 1970, the time gains decades at each start. It would
+// stand still if it came to the end of a Moment's range, which is 10,000 years after this.
+const horizon = Moment.epoch() + 24h * 365 * 8000
+
 pub shared port Time = Timeline { advance }
 
 // The time that it was at some date. A later process works out its own time from this.
@@ -19,6 +23,9 @@ pub data Mark { date: Moment, time: Moment }
 pub fn Mark.is_set_back_since(self, earlier: Mark) -> Bool {
   @time - @date > earlier.time - earlier.date + jitter
 }
+
+// If it is, the next process drops the answers and takes its time from the date again.
+pub fn Mark.is_past_horizon(self) -> Bool { @time > horizon }
 
 // The time at which a process starts, given the last mark of the one before it. If the date has
 // been set back since then, there's no telling how long it was stopped, so this assumes the worst.
