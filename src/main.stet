@@ -38,8 +38,8 @@ claim before Resolver.new(_, stale_hours, cache) {
 }
 
 // The time goes on from the last mark that was saved.
-claim before Timeline.new(date, _, last_mark) {
-  (last Clock.now returned reading and reading == date)
+claim before Timeline.new(date, steady, last_mark) {
+  (last timeline.read_clocks returned clocks and clocks == (date, steady))
     and any journal.open returned opened { last_mark == opened.1.last_mark }
 }
 
@@ -89,9 +89,10 @@ fn main() -> u8 {
   socket = net.listen_udp(options.listen.host, options.listen.port)
   Console.line("listening on {options.listen}")
 
+  (date, steady) = timeline.read_clocks()
   with wal.Wal = take log,
       Backlog = Refusals(),
-      Time = Timeline(Clock.now(), Clock.monotonic(), recovered.last_mark),
+      Time = Timeline(date, steady, recovered.last_mark),
       Shared = Resolver(options.rate, options.stale_hours, take recovered.cache) {
     was_told_to_stop = journal.while_open(() => serve(socket, options))
     if was_told_to_stop { 0 } else { io.report(1, "resolver: the socket failed") }

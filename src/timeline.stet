@@ -105,16 +105,29 @@ pub fn keeps_pace(
 
 fn is_far_from_ends(time: Moment) -> Bool { (time - Moment.epoch()).abs() < 24h * 365 * 18_000 }
 
+// If the process is held up between the two clocks, it looks as if the date has been set back and
+// then forward, and the delay would count twice. So then they're read again.
+pub fn read_clocks() -> (Moment, MonotonicTime) {
+  claim last Clock.now returned date and date == result.0
+  claim last Clock.monotonic returned steady and steady == result.1
+
+  loop {
+    before = Clock.monotonic()
+    date = Clock.now()
+    steady = Clock.monotonic()
+    if steady - before <= jitter / 2 { return (date, steady) }
+  }
+}
+
 pub fn mark() -> Mark {
   claim before Time.advance(date, steady) {
-    (last Clock.now returned reading and reading == date)
-      and (last Clock.monotonic returned tick and tick == steady)
+    last read_clocks returned clocks and clocks == (date, steady)
   }
 
   claim last Time.advance(date, _) returned time and result == Mark { date, time }
 
-  date = Clock.now()
-  Mark { date, time: Time.advance(date, Clock.monotonic()) }
+  (date, steady) = read_clocks()
+  Mark { date, time: Time.advance(date, steady) }
 }
 
 pub fn now() -> Moment {

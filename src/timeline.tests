@@ -41,3 +41,29 @@ test "each jump forward of the date counts once, and no jump back does" (jumps: 
     expect timeline.advance(date, boot + 1s * (at + 1)) == expected
   }
 }
+
+// Two clocks that agree, in a process that's held up for a second after one of its readings.
+shared type HeldUp { boot: MonotonicTime, readings_left: Int, passed: Duration = 0s }
+
+fn HeldUp.read(edit self) -> Duration {
+  passed = @passed
+  @readings_left -= 1
+  if @readings_left == 0 { @passed += 1s }
+  passed
+}
+
+HeldUp is Clock {
+  fn now(edit self) -> Moment { noon + @read() }
+
+  fn monotonic(edit self) -> MonotonicTime { @boot + @read() }
+
+  fn monotonic_micros(edit self) -> Int { @read().micros() }
+}
+
+test "being held up between reading one clock and the other doesn't add to the time" {
+  boot = Clock.monotonic()
+  with Clock = HeldUp { boot, readings_left: each(1..=6) }, Time = Timeline(noon, boot) {
+    for _ in 0..4 { _ = now() }
+    expect now() == noon + 1s
+  }
+}
