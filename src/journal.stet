@@ -35,6 +35,10 @@ pub fn open(folder: Path, take empty: Cache = Cache()) -> (wal.Writer, Recovered
 
   var recovered = Recovered { cache: empty }
   log = wal.open(folder, "answers", encoded => {
+    // Every record is replayed, and one that can't be read stops the start.
+    claim result == (bytes.try_decode<Record> returned some(_))
+    claim after bytes.try_decode<Record> returned some(record) { Recovered.apply(_, record) called }
+
     record = bytes.try_decode<Record>(encoded) else return false
 
     // The process that wrote this record had started over.
@@ -122,6 +126,13 @@ fn write(record: Record) -> Bool {
 
 // Saves a mark. If the disk takes that after refusing earlier records, saves the whole cache too.
 fn save_mark(mark: Mark) -> Bool {
+  claim last write(Record { mark }) returned saved and saved == result
+
+  // A refusal isn't forgotten until the cache has been saved.
+  claim after Backlog.take_refusal returned true {
+    wal.checkpoint_now returned true or Backlog.note_refusal called
+  }
+
   if not write(Record { mark }) { return false }
   if Backlog.take_refusal() {
     if tasks.limit_waits(checkpoint_timeout, wal.checkpoint_now) {
@@ -169,6 +180,10 @@ fn dump(checkpoint: wal.Checkpoint) -> Bool {
   claim if result {
     last Shared.copy_of_cache returned whole and every name: Name { is_dumped(whole, name) }
   }
+
+  // It has the time too, even if the cache is empty.
+  claim put called
+  claim before put(_, record) { last timeline.mark returned mark and record.mark == mark }
 
   claim before put(_, record) {
     if record.stored is some(Stored { name, grant, evicted }) {

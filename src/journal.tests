@@ -68,6 +68,18 @@ test "a checkpoint keeps the order of eviction" {
   expect at_stop == [:fresh(:unknown, 1), :unavailable, :fresh(:unknown, 1), :unavailable]
 }
 
+test "a record that can't be read stops the start" {
+  (log, _) = open("data")
+  with wal.Wal = take log {
+    tasks.cancel_when(
+      () => { expect wal.wait_synced(wal.write("junk")) },
+      () => wal.run_writer(_ => true, _ => true),
+    )
+  }
+
+  expect open("data") fails _
+}
+
 test "each process starts with the answers that the last one stopped with" (runs: Runs) {
   var expected = List.filled(names.size, Outcome.unavailable)
   for steps in runs {

@@ -37,6 +37,9 @@ claim before Resolver.new(_, stale_hours, cache) {
     and any journal.open returned opened { identical(cache, opened.1.cache) }
 }
 
+// The saved answers are read into a cache that has room for all of them.
+claim before journal.open(_, empty) { empty.size() == 0 and empty.max_names() == 100_000 }
+
 // The time goes on from the last mark that was saved.
 claim before Timeline.new(date, steady, last_mark) {
   (last timeline.read_clocks returned clocks and clocks == (date, steady))

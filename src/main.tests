@@ -317,6 +317,8 @@ test "a name that was removed before an outage doesn't come back in it" {
 
     Directory.set_silent(true)
     expect ask("printer") == "stale unknown"
+    restart()
+    expect ask("printer") == "stale unknown"
   })
 }
 
@@ -447,6 +449,32 @@ test "a date that was set back is still allowed for after a restart" {
     restart(["--stale-hours", "1"])
     expect ask("printer") == "stale is 10.0.0.7"
     wait(1m)
+    expect ask("printer") == "unavailable"
+  })
+}
+
+test "even a small change of the date is saved within a second" {
+  running = each(0s, 500ms, 1s, 1500ms)
+  with_office(() => {
+    begin_outage()
+    wait(10s + running)
+    move_clock(-1s)
+    wait(1050ms)
+    kill()
+    wait(5s - running)
+    restart()
+    expect ask("printer") == "fresh 43 is 10.0.0.7"
+  })
+}
+
+test "the date is saved every minute, so a crash doesn't hide a longer change of it" {
+  running = each(60s, 120s, 2h)
+  with_office(() => {
+    begin_outage()
+    wait(running)
+    kill()
+    move_clock(-61s)
+    restart()
     expect ask("printer") == "unavailable"
   })
 }

@@ -21,6 +21,11 @@ pub data Mark { date: Moment, time: Moment }
 
 // Whether the date was set back between an earlier mark and this one.
 pub fn Mark.is_set_back_since(self, earlier: Mark) -> Bool {
+  spec time_passed = @time.micros() - earlier.time.micros()
+  spec date_moved = @date.micros() - earlier.date.micros()
+
+  claim result == (time_passed - date_moved > 10_000)
+
   @time - @date > earlier.time - earlier.date + jitter
 }
 
