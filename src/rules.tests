@@ -66,6 +66,7 @@ type Day = List<Event> where it.size <= 12
 
 // `expiries` has the latest expiry that a client has seen for each name.
 fn ask_together(machines: [Machine], edit expiries: Map<Machine, Int>) {
+  seen_before = expiries
   asked_at = scenarios.now()
   replies =
     tasks.map_index(machines.size, i => (ask(machines[i].name, "desk-{i}"), scenarios.now()))
@@ -74,6 +75,11 @@ fn ask_together(machines: [Machine], edit expiries: Map<Machine, Int>) {
     served_at = max(asked_at, noticed_at - 3)
     machine = machines[i]
     if check_reply(machine, reply, served_at) is some(expires_at) {
+      // The answer hasn't aged early, and isn't older than one from before this round. A stale
+      // one has less than no time left.
+      seconds = reply.strip_prefix("fresh ")?.cut(' ').0.to_int() else -1
+      expect noticed_at + (seconds + 1) * 1000 >= expires_at - 5
+      expect expires_at >= (seen_before.get(machine) else 0)
       expiries[machine] = max(expires_at, expiries.get(machine) else 0)
     } else if expiries.get(machine) is some(expires_at) {
       // The resolver's count began when it sent its request, a moment before that arrived.
