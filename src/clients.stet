@@ -69,6 +69,9 @@ fn resolve(name: Name) -> Outcome {
     after upstream.wait_for_refresh returned _ { timeline.now called }
   }
 
+  // A client gives up its place among those that wait, or in time nobody could wait at all.
+  claim Shared.stop_waiting.calls.size == upstream.wait_for_refresh.calls.size
+
   decision = Shared.look_up(name, timeline.now())
 
   // Any name without a fresh answer may have been queued, even if its client needn't wait.

@@ -11,6 +11,13 @@ test "silence counts as an outage until there's a reply, or for half a minute" {
   expect not link.seems_down(noon + 1s)
 }
 
+test "a reply from before a refresh began doesn't hide an outage" {
+  var link = Link()
+  link.note_reply(noon - 3s)
+  link.note_silence(started_at: noon - 3s, now: noon)
+  expect link.seems_down(noon)
+}
+
 test "silence about one name isn't an outage while others get replies" {
   var link = Link()
   link.note_reply(noon - 1s)

@@ -101,6 +101,19 @@ test "a lost request is sent again, once" {
   })
 }
 
+test "a request has a second to be answered, and its retry has two" {
+  (delay, reply, requests) = each(
+    (990ms, "fresh 59 is 10.0.0.7", 1),
+    (1010ms, "fresh 58 is 10.0.0.7", 2),
+    (1990ms, "fresh 58 is 10.0.0.7", 2),
+    (2010ms, "unavailable", 2),
+  )
+  with_office(() => {
+    Directory.set_script("printer", [(delay, "fresh ID NAME 60 is 10.0.0.7")])
+    expect ask("printer") == reply and Directory.count("printer") == requests
+  })
+}
+
 test "the time that a slow reply took counts against its TTL" {
   with_office(() => {
     Directory.set_script("printer", [(1500ms, "fresh ID NAME 60 is 10.0.0.7")])
@@ -294,6 +307,36 @@ test "once an outage is noticed nobody waits for a stale answer, and its end is 
     expect ask("printer", limit: 50ms) == "stale is 10.0.0.7"
     wait(20ms)  // The directory takes 10 ms to reply.
     expect ask("printer", limit: 50ms) == "fresh 59 is 10.0.0.8"
+  })
+}
+
+test "once the upstream has replied, clients wait for it again" {
+  with_office(() => {
+    begin_outage()
+    wait(2m)
+    expect ask("scanner") == "unavailable"
+    Directory.set_silent(false)
+    expect ask("scanner") == "fresh 29 unknown"
+    expect ask("printer") == "fresh 59 is 10.0.0.7"
+  })
+}
+
+test "a crowd of waiting clients doesn't hold up an answer from the cache" {
+  with_office(() => {
+    begin_outage()
+    :ok(crowd) = Udp.connect("127.0.0.1", 8090) else panic("the resolver isn't there")
+    for id in 0..2100 {
+      expect Udp.write(crowd, "ask {id} scanner\n") is :sent
+      if id % 50 == 0 { wait(1ms) }  // Otherwise the socket would drop them.
+    }
+
+    expect ask("printer", limit: 50ms) == "fresh 59 is 10.0.0.7"
+    expect ask("scanner", limit: 50ms) == "unavailable"
+
+    // Once they've been answered, there's room to wait again.
+    wait(5s)
+    Directory.set_silent(false)
+    expect ask("scanner") == "fresh 29 unknown"
   })
 }
 

@@ -3,12 +3,20 @@ const noon = Moment.from_seconds(1_800_014_400)
 test "once too many clients are waiting, the next is answered at once" {
   var resolver = Resolver(rate: 1, stale_hours: 1, cache: Cache())
   _ = resolver.store("printer", Grant { answer: :unknown, asked_at: noon - 1m, ttl: 10 })
-  for _ in 0..max_waiting { expect resolver.look_up("scanner", noon) == :wait(4s) }
+  for _ in 0..2000 { expect resolver.look_up("scanner", noon) == :wait(4s) }
 
   expect resolver.look_up("scanner", noon) == :reply(:unavailable)
   expect resolver.look_up("printer", noon) == :reply(:stale(:unknown))
 
   resolver.stop_waiting()
+  expect resolver.look_up("printer", noon) == :wait(1500ms)
+}
+
+test "a cached name is renewed even when the queue is full of new ones" {
+  var resolver = Resolver(rate: 1, stale_hours: 1, cache: Cache())
+  _ = resolver.store("printer", Grant { answer: :unknown, asked_at: noon - 1m, ttl: 10 })
+  expect resolver.look_up("a", noon) == :wait(4s) and resolver.look_up("b", noon) == :wait(4s)
+  expect resolver.look_up("c", noon) == :reply(:unavailable)
   expect resolver.look_up("printer", noon) == :wait(1500ms)
 }
 
