@@ -19,6 +19,13 @@ test "a replay evicts the name that was evicted, and not the one that was stored
   expect recovered.cache.has("a") and recovered.cache.has("c") and not recovered.cache.has("b")
 }
 
+test "a mark is due at first, and then after a minute" {
+  saved = Mark { date: noon, time: noon }
+  expect is_mark_due(saved, none)
+  expect not is_mark_due(Mark { date: noon + 59s, time: noon + 59s }, saved)
+  expect is_mark_due(Mark { date: noon + 60s, time: noon + 60s }, saved)
+}
+
 // ## A small cache, through the real log
 
 const names: List<Name> = ["a", "b", "c", "d"]

@@ -98,6 +98,10 @@ fn next_job(peer: settings.Peer) -> tasks.Next<Job> {
       and end_refresh never called
   }
 
+  claim if result is :ok(job) and job.first_try is some(request) {
+    any send returned some(sent) { sent.asked_at == request.asked_at }
+  }
+
   :ok(name) = refresh_queued.wait_for_item(() => Shared.start_refresh()) else return :done
   refresh = Refresh { name }
   :ok(Job { refresh, first_try: send(peer, name, is_retry: false) })
@@ -116,6 +120,15 @@ fn complete(peer: settings.Peer, take job: Job) {
   }
 
   claim after receive returned :granted(grant) { journal.store(_, grant) called }
+
+  // Its lifetime runs from when the latest request was sent.
+  claim before journal.store(_, grant) {
+    if send never called {
+      old job.first_try is some(request) and grant.asked_at == request.asked_at
+    } else {
+      any send returned some(request) { grant.asked_at == request.asked_at }
+    }
+  }
 
   // There's one retry at most, once the first try has been given up, and before the refresh ends.
   claim send.calls.size <= 1
