@@ -9,6 +9,10 @@
 - **What if the date is set back while the resolver is stopped?** Then it can't know how old its
   saved answers are. Where it can tell that this happened, it serves none of them, since SPEC.md
   says "never" about the cap.
+- **May the cache be emptied to keep the cap?** Answers age by every forward move of the date, and
+  the resolver can't count those for ever. So once they add up to 8,000 years, as they can on a
+  machine that always starts in 1970, the next start empties the cache. That puts rules 1 and 2
+  before rule 3.
 
 ## What must always hold
 1. A fresh answer never promises me more time than the upstream granted, less the time that the
@@ -41,9 +45,8 @@
   refreshes. If that's full, or 2000 clients are waiting, a client is answered at once with the stale
   answer or `unavailable`. Clients have no quotas of their own.
 - The cache holds 100,000 names, and evicts the one that has gone unused for longest. An answer past
-  the cap is kept too, so restarting with a longer cap brings it back.
-- Moving the date forward ages every answer, and moving it back again doesn't undo that. Once
-  such moves add up to 8,000 years, as they can if the machine always starts in 1970, the next start
-  empties the cache.
+  the cap is kept too, so restarting with a longer cap brings it back. A restart forgets the uses
+  since the log's last checkpoint.
+- Moving the date forward ages every answer, and moving it back again doesn't undo that.
 - Replies don't wait for the disk, so a power failure can lose the latest moment's answers. While
   the disk is failing the resolver goes on from memory, and it catches up within a minute afterward.

@@ -42,13 +42,27 @@ Each datagram is one line of UTF-8, with one space between words. The line endin
 Anything that isn't a query gets no reply. A datagram can be lost, so a client should ask again after five seconds of silence.
 
 ## What's proved
-- Given an answer and the time, it's fresh until it expires, with the granted lifetime less the time held, rounded down. Then it's stale until the cap, and after that it isn't served.
-- The time that answers age by never goes back or runs slower than the machine's steady clock, whatever happens to the date. A restart adds at least as much as the date has moved since the last saved record. If the date is before that record's, it adds more than any TTL and cap together.
-- The queue of refreshes never hands out a name that has one in flight.
-- Every request to the upstream is sent by one function, which first takes a turn from the rate limiter.
-- A datagram from the upstream yields an answer only if it parses as a fresh reply with the request's id and name.
+The numbers are those of the rules in NOTES.md. The proofs take Stet's libraries on trust, including the log and the rate limiter. None says that the resolver keeps running, or how soon it replies.
+
+**Replies (1 to 4).** Once a query has been read, its client is sent one reply, with the query's id and name. That comes from the answer that the cache holds for the name, judged by the cap that was set and by a time that's read after any wait for the upstream. It's fresh until the answer expires, with the granted lifetime less the time held, rounded down. Then it's stale until the cap. It's `unavailable` only after that, or if the cache has no answer or one that's dated in the future. *Reading the query, and spelling out the reply, are only tested.*
+
+**The cache (3, 4).** It holds the latest answer that was stored for each name. While the resolver runs, an answer is only lost when a new name needs its room among 100,000. *Which name is evicted is only tested.*
+
+**The upstream's answers (1, 4).** While the resolver runs, an answer is only stored if a datagram on a request's own socket parsed as a fresh reply with that request's id and name. It's stored under that name, as it was given, and dated before the request was sent. Such a reply is always believed. *The parser is only tested.*
+
+**The time (1 to 3).** The time that answers age by never goes back, or runs slower than the machine's steady clock. When the date moves forward, so does the time, less 10 ms at most. It never moves on by more than one of those clocks has, and for as long as they keep within 5 ms of each other, it keeps within 5 ms of the steady one. A restart adds as much as the date has moved since the last saved record. If the date is before that record's, it adds more than any TTL and cap together. *All of that stops at the year 20,000, where the time would stand still. A start never goes on from a record that's past the year 10,000, and it's only tested that the old answers then stay gone. Reading the two clocks close together is only tested too.*
+
+**Restarts (2, 3).** Each answer that's stored is handed to the log, with the name that it evicted. Replaying that record on the answers from before gives the answers from after. A finished checkpoint has just the answers that the cache had, and the time. At a start every record is replayed, and the resolver begins with the cache and the last record's time that the log gave. *Those are proofs of single steps. That they add up to the same cache after a restart is only tested, and so are encoding records, saving the time when it's due, and catching up after the disk has failed.*
+
+**One refresh for a name (5).** The queue never hands out a name that has one in flight. The upstream is only asked about a name that was handed out, and at most once more, after that request has been given up and before the refresh ends. *That nothing ends a refresh from outside it is only tested.*
+
+**The limit (6).** Every request to the upstream is sent by one function, which first takes a turn from the rate limiter. The limiter is set to `--rate` in a second with a margin of 100 ms, and is paused for the first 1.1 seconds. *That a request leaves promptly after its turn is only tested, and so is the count that the upstream sees.*
 
 ## What's only tested
-The code that joins those parts is only tested: parsing, finding a name's latest answer, passing it the right time and cap, ending a refresh, setting up the limiter, prefetching, and saving and restoring the cache. src/rules.tests checks the rules in NOTES.md from outside, over generated days and under simulated crashes, lost datagrams and disk faults. test/outage.py takes the built program through an outage, and slow/full_cache.sh does that with a full cache of the largest answers, which takes about 200 MB of memory.
+Besides the parts in italics above, that's the options and their defaults, prefetching, noticing an outage, the timeouts and the bounds on queues.
 
-One thing can't be checked. If the date is set back while the resolver is stopped, or in its last second before a crash, it notices only if it then starts at a date before its last saved record. It saves one at least every minute, and at a clean stop. Otherwise its answers seem younger by that change.
+src/rules.tests checks the rules from outside, over generated days and under simulated crashes, lost datagrams and disk faults. src/journal.tests takes a small cache through evictions, checkpoints and restarts. test/outage.py takes the built program through an outage, and slow/full_cache.sh does that with an overfull cache of the largest answers, which takes about 200 MB of memory.
+
+The limits on names, values, TTLs and options are checked at run time, as each is read.
+
+One thing can't be checked. If the date is set back while the resolver is stopped, in its last second before a crash, or while its disk is failing and it stops before that's over, it notices only if it then starts at a date before its last saved record. It saves one at least every minute, and at a clean stop. Otherwise its answers seem younger by that change.
