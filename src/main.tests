@@ -4,7 +4,9 @@ import tasks
 import server/scenarios {
   checkpoint, kill, move_clock, power_loss, send_sigterm, set_disk_fault, wait,
 }
-import ./office { Directory, FakeDirectory, Stop, ask, restart, send, stop, with_office }
+import ./office {
+  Directory, FakeDirectory, Stop, ask, fail_to_start, restart, send, stop, with_office,
+}
 
 with scenarios, Directory = FakeDirectory()
 
@@ -543,6 +545,22 @@ test "if the date was set back while it was stopped, no saved answer is served a
     wait(1s)  // The refresh that went unanswered ends.
     Directory.set_silent(false)
     expect ask("printer") == "fresh 59 is 10.0.0.7"
+  })
+}
+
+test "a date that was set back isn't forgotten if the start that noticed it fails" {
+  how = each(Stop.all)
+  with_office(["--stale-hours", "1"], () => {
+    begin_outage()
+    wait(1s)
+    stop(how)
+    wait(2h)
+    move_clock(-2h - 2m)
+    fail_to_start()
+
+    wait(5m)  // The date is after the last saved record's again.
+    restart(["--stale-hours", "8760"])
+    expect ask("printer") == "unavailable"
   })
 }
 

@@ -120,6 +120,12 @@ pub fn with_office(options: [Text] = [], scene: fn()) {
 // Stops the resolver if it's running, and starts it.
 pub fn restart(options: [Text] = []) { start(places + options) }
 
+// Starts the resolver while something else has its port, and expects it to give up.
+pub fn fail_to_start() {
+  _taken = Udp.listen("127.0.0.1", 8090)
+  expect scenarios.run_command(places.join(" ")).exit_code == 1
+}
+
 // Sends a datagram, and returns the reply, or "" if none comes in time.
 pub fn send(datagram: Str, client: Str = "desk", limit: Duration = 5s) -> Text {
   udp_connect_to(client, 8090)
