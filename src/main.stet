@@ -79,6 +79,9 @@ fn serve(socket: net.Socket, options: Options) -> Bool {
 // The exit code is 2 for a bad option, 3 if the data is in use, 4 if it's damaged, and 1 for any
 // other failure.
 fn main() -> u8 {
+  // However it ends, it hands the log its time, which may show that the date has been set back.
+  claim after journal.open returned _ { journal.save_mark called }
+
   system.private_file_modes()
   options = cli.read<Options>("resolver")
   _serving = serving.begin()
