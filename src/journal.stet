@@ -146,7 +146,11 @@ fn save_mark(mark: Mark) -> Bool {
 }
 
 // Runs `serve` with the log's background work beside it, and then closes the log.
-pub fn while_open<R: Owned>(serve: fn() -> R) -> R {
+pub fn while_open<R: Owned, E>(serve: fn() -> R fails E) -> R fails E {
+  claim save_mark called
+
+  // If the date was set back before this start, the next one has to know, even if `serve` fails.
+  _ = save_mark(timeline.mark())
   tasks.cancel_when(
     () => {
       result = tasks.cancel_when(serve, keep_marks)

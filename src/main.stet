@@ -63,7 +63,9 @@ data Options is cli.Cli {
 }
 
 // Returns true if it was told to stop, and false if the socket failed.
-fn serve(socket: net.Socket, options: Options) -> Bool {
+fn serve(options: Options) -> Bool {
+  socket = net.listen_udp(options.listen.host, options.listen.port)
+  Console.line("listening on {options.listen}")
   tasks.cancel_when(
     () => {
       clients.serve(socket)
@@ -86,21 +88,18 @@ fn main() -> u8 {
   options = cli.read<Options>("resolver")
   _serving = serving.begin()
   (log, recovered) = journal.open(options.data.path())
-  if recovered.last_mark is some(mark) and Clock.now() < mark.date {
+  (date, steady) = timeline.read_clocks()
+  if recovered.last_mark is some(mark) and date < mark.date {
     Log.line(
       "the date is before {mark.date}, when the cache was saved, so its answers can't be used"
     )
   }
 
-  socket = net.listen_udp(options.listen.host, options.listen.port)
-  Console.line("listening on {options.listen}")
-
-  (date, steady) = timeline.read_clocks()
   with wal.Wal = take log,
       Backlog = Refusals(),
       Time = Timeline(date, steady, recovered.last_mark),
       Shared = Resolver(options.rate, options.stale_hours, take recovered.cache) {
-    was_told_to_stop = journal.while_open(() => serve(socket, options))
+    was_told_to_stop = journal.while_open(() => serve(options))
     if was_told_to_stop { 0 } else { io.report(1, "resolver: the socket failed") }
   }
 }
