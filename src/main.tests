@@ -512,6 +512,43 @@ test "even a small change of the date is saved within a second" {
   })
 }
 
+test "setting the date back while it's stopped doesn't extend the cap" {
+  how = each(Stop.all)
+  with_office(["--stale-hours", "1"], () => {
+    begin_outage()
+    wait(1s)
+    stop(how)
+    wait(2h)
+    move_clock(-90m)
+    restart(["--stale-hours", "1"])
+    expect ask("printer") == "unavailable"
+  })
+}
+
+test "a date that's set back just before a crash doesn't make an answer younger" {
+  with_office(() => {
+    begin_outage()
+    move_clock(-20s)
+    kill()
+    wait(29s)
+    restart()
+    expect ask("printer") == "fresh 30 is 10.0.0.7"
+  })
+}
+
+test "a date that's set back while the disk is failing doesn't extend the cap" {
+  with_office(["--stale-hours", "1"], () => {
+    begin_outage()
+    set_disk_fault(:full)
+    wait(2h)
+    move_clock(-90m)
+    wait(1m)
+    expect ask("printer") == "unavailable"
+    restart(["--stale-hours", "1"])
+    expect ask("printer") == "unavailable"
+  })
+}
+
 test "the date is saved every minute, so a crash doesn't hide a longer change of it" {
   running = each(60s, 120s, 2h)
   with_office(() => {
