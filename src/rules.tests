@@ -3,7 +3,7 @@
 // any reply can be judged against the true time.
 import sim
 import tasks
-import server/scenarios { move_clock, wait }
+import server/scenarios { checkpoint, move_clock, set_disk_fault, wait }
 import ./office {
   Directory, FakeDirectory, Stop, ask, has_one_refresh_per_name, restart, stop, with_office,
 }
@@ -131,6 +131,45 @@ test "the rules hold for a query that comes a whole second into a TTL" {
   with_office(options, () => {
     fill_directory()
     live_through([:pause(:half_hour), :ask(:plotter), :everyone_asks])
+  })
+}
+
+// ## A date that can't be trusted
+
+// A process runs for a while and is stopped, and the next starts after a while.
+type Turn {
+  is_disk_full: Bool,
+  running: Pause,
+  set_back_before_stop: Pause?,
+  how: Stop,
+  stopped: Pause,
+  set_back_before_start: Pause?,
+}
+
+type Turns = List<Turn> where 1 <= it.size <= 3
+
+test "answers keep their true age through an outage, whenever the date is set back" (turns: Turns) {
+  set_time_limit(120s)
+  with_office(options, () => {
+    fill_directory()
+    var expiries = Map<Machine, Int>(), latest_date = 0
+    ask_together(Machine.all, edit expiries)
+    Directory.set_silent(true)
+    wait(100ms)  // A power loss may take an answer that has only just arrived.
+    for turn in turns {
+      set_disk_fault(if turn.is_disk_full { :full } else { :ok }, optional: true)
+      wait(turn.running.length, jumps: 10)
+      latest_date = max(latest_date, checkpoint().at)
+      move_clock(-(turn.set_back_before_stop?.length else 0s))
+      stop(turn.how)
+      wait(turn.stopped.length, jumps: 10)
+      move_clock(-(turn.set_back_before_start?.length else 0s))
+
+      // A start may give the answers up, but only if the resolver has run at a later date.
+      if checkpoint().at <= latest_date { expiries.clear() }
+      restart(options)
+      ask_together(Machine.all, edit expiries)
+    }
   })
 }
 
