@@ -6,9 +6,12 @@
 - **What is the upstream's request limit?** It's taken to be a number of requests in any one second,
   which the administrator sets. The resolver allows for a request taking 100 ms longer to arrive than
   the next. A link that holds requests up for longer can still deliver them in a bunch.
-- **What if the date is set back while the resolver is stopped?** Then it can't know how old its
-  saved answers are. Where it can tell that this happened, it serves none of them, since SPEC.md
-  says "never" about the cap.
+- **What if the date is set back while the resolver is stopped?** If it starts at a date before its
+  last saved record's, it serves none of its saved answers again, since SPEC.md says "never" about
+  the cap. So a machine that boots in 1970, and starts the resolver before its date is set, loses the
+  cache at every boot. At any later date the answers age by the date or the machine's uptime,
+  whichever shows more. That's exact unless the machine has booted again too. Then the cap can be
+  passed by as much as the date was set back, and the only cure is to drop the cache at every boot.
 - **May the cache be emptied to keep the cap?** Answers age by every forward move of the date, and
   the resolver can't count those for ever. So once they add up to 8,000 years, as they can on a
   machine that always starts in 1970, the next start empties the cache. That puts rules 1 and 2
@@ -48,5 +51,7 @@
   the cap is kept too, so restarting with a longer cap brings it back. A restart forgets the uses
   since the log's last checkpoint.
 - Moving the date forward ages every answer, and moving it back again doesn't undo that.
+- If the data folder is moved to a machine that has been up for longer, its answers age by the
+  difference.
 - Replies don't wait for the disk, so a power failure can lose the latest moment's answers. While
   the disk is failing the resolver goes on from memory, and it catches up within a minute afterward.

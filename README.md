@@ -50,7 +50,7 @@ The numbers are those of the rules in NOTES.md. The proofs take Stet's libraries
 
 **The upstream's answers (1, 4).** While the resolver runs, an answer is only stored if a datagram on a request's own socket parsed as a fresh reply with that request's id and name. It's stored under that name, as it was given, and dated before the request was sent. Such a reply is always believed. *The parser is only tested.*
 
-**The time (1 to 3).** The time that answers age by never goes back, or runs slower than the machine's steady clock. When the date moves forward, so does the time, less 10 ms at most. It never moves on by more than one of those clocks has, and for as long as they keep within 5 ms of each other, it keeps within 5 ms of the steady one. A restart adds as much as the date has moved since the last saved record. If the date is before that record's, it adds more than any TTL and cap together. *All of that stops at the year 20,000, where the time would stand still. A start never goes on from a record that's past the year 10,000, and it's only tested that the old answers then stay gone. Reading the two clocks close together is only tested too.*
+**The time (1 to 3).** The time that answers age by never goes back, or runs slower than the machine's uptime, which counts its sleep. When the date moves forward, so does the time, less 10 ms at most. It never moves on by more than one of those clocks has, and for as long as they keep within 5 ms of each other, it keeps within 5 ms of the uptime. A restart adds at least as much as the date has moved since the last saved record, and if the machine has stayed up, at least as much as the uptime has. If the date is before that record's, it adds more than any TTL and cap together, and otherwise no more than one of the clocks shows. However the resolver exits once its log is open, it has handed the log its time. *All of that stops at the year 20,000, where the time would stand still. A start never goes on from a record that's past the year 10,000, and it's only tested that the old answers then stay gone. Reading the two clocks close together is only tested too.*
 
 **Restarts (2, 3).** Each answer that's stored is handed to the log, with the name that it evicted. Replaying that record on the answers from before gives the answers from after. A finished checkpoint has just the answers that the cache had, and the time. At a start every record is replayed, and the resolver begins with the cache and the last record's time that the log gave. *Those are proofs of single steps. That they add up to the same cache after a restart is only tested, and so are encoding records, saving the time when it's due, and catching up after the disk has failed.*
 
@@ -65,4 +65,4 @@ src/rules.tests checks the rules from outside, over generated days and under sim
 
 The limits on names, values, TTLs and options are checked at run time, as each is read.
 
-One thing can't be checked. If the date is set back while the resolver is stopped, in its last second before a crash, or while its disk is failing and it stops before that's over, it notices only if it then starts at a date before its last saved record. It saves one at least every minute, and at a clean stop. Otherwise its answers seem younger by that change.
+One thing can't be checked: a date that's set back, together with a boot of the machine. The change is missed if it's made while the resolver is stopped, in its last second before a crash, or while its disk is failing and it stops before that's over, unless it then starts at a date before its last saved record. It saves one every minute, at a start and at a clean stop. If the change is missed, its answers can seem younger by that much.

@@ -1,4 +1,6 @@
+import codec
 import system { FakeDisk }
+import unix { FakeProcess }
 import ./protocol { Outcome, Seconds }
 import ./resolver { Resolver }
 import ./timeline { Time, Timeline }
@@ -19,6 +21,14 @@ test "a replay evicts the name that was evicted, and not the one that was stored
   expect recovered.cache.has("a") and recovered.cache.has("c") and not recovered.cache.has("b")
 }
 
+test "a record that was saved with no uptime can be read" {
+  saved = codec.from_hex(
+    "82da23b393822b08d8c61e0010e7821a65061e0010e7821a650683df30e13838d64161416283e45b5f9d70ff1e"
+      + "0010e7821a6506c0cc04183c"
+  ) else panic("that's hex")
+  expect bytes.try_decode<Record>(saved) == record_of("a", evicted: "b")
+}
+
 test "a mark is due at first, and then after a minute" {
   saved = Mark { date: noon, time: noon }
   expect is_mark_due(saved, none)
@@ -36,14 +46,15 @@ type Step = store(Index) | look_up(Index) | checkpoint
 type Run = List<Step> where it.size <= 8
 type Runs = List<Run> where it.size <= 3
 
-with Fs, Disk, FileInfo, FileControl = FakeDisk.new()
+with Fs, Disk, FileInfo, FileControl = FakeDisk.new(), Process = FakeProcess.new()
 
 // Starts from the log, takes the steps and stops. Returns what the cache held at either end.
 fn run_process(steps: [Step]) -> (List<Outcome>, List<Outcome>) {
   (log, recovered) = open("data", Cache(max_names))
+  (date, uptime) = timeline.read_clocks()
   with wal.Wal = take log,
       Backlog = Refusals(),
-      Time = Timeline(Clock.now(), Clock.monotonic(), recovered.last_mark),
+      Time = Timeline(date, uptime, recovered.last_mark),
       Shared = Resolver(rate: 1, stale_hours: 1, take recovered.cache) {
     at_start = held()
     while_open(() => {

@@ -41,8 +41,8 @@ claim before Resolver.new(_, stale_hours, cache) {
 claim before journal.open(_, empty) { empty.size() == 0 and empty.max_names() == 100_000 }
 
 // The time goes on from the last mark that was saved.
-claim before Timeline.new(date, steady, last_mark) {
-  (last timeline.read_clocks returned clocks and clocks == (date, steady))
+claim before Timeline.new(date, uptime, last_mark) {
+  (last timeline.read_clocks returned clocks and clocks == (date, uptime))
     and any journal.open returned opened { last_mark == opened.1.last_mark }
 }
 
@@ -88,7 +88,7 @@ fn main() -> u8 {
   options = cli.read<Options>("resolver")
   _serving = serving.begin()
   (log, recovered) = journal.open(options.data.path())
-  (date, steady) = timeline.read_clocks()
+  (date, uptime) = timeline.read_clocks()
   if recovered.last_mark is some(mark) and date < mark.date {
     Log.line(
       "the date is before {mark.date}, when the cache was saved, so its answers can't be used"
@@ -97,7 +97,7 @@ fn main() -> u8 {
 
   with wal.Wal = take log,
       Backlog = Refusals(),
-      Time = Timeline(date, steady, recovered.last_mark),
+      Time = Timeline(date, uptime, recovered.last_mark),
       Shared = Resolver(options.rate, options.stale_hours, take recovered.cache) {
     was_told_to_stop = journal.while_open(() => serve(options))
     if was_told_to_stop { 0 } else { io.report(1, "resolver: the socket failed") }

@@ -5,10 +5,11 @@ import server/scenarios {
   checkpoint, kill, move_clock, power_loss, send_sigterm, set_disk_fault, wait,
 }
 import ./office {
-  Directory, FakeDirectory, Stop, ask, fail_to_start, restart, send, stop, with_office,
+  Directory, FakeDirectory, Stop, Uptime, UptimeShift, ask, fail_to_start, reboot, restart, send,
+  sleep_machine, stop, with_office,
 }
 
-with scenarios, Directory = FakeDirectory()
+with scenarios, Directory = FakeDirectory(), Uptime = UptimeShift()
 
 // ## Queries
 
@@ -376,6 +377,7 @@ test "answers come back after a restart, older by the time that it was stopped" 
     wait(1s)
     stop(how)
     wait(29s)
+    if each(false, true) { reboot() }
     restart()
     expect ask("printer") == "fresh 29 is 10.0.0.7"
   })
@@ -383,12 +385,14 @@ test "answers come back after a restart, older by the time that it was stopped" 
 
 test "restarts don't extend the cap" {
   how = each(Stop.all)
+  is_reboot = each(false, true)
   with_office(() => {
     begin_outage()
     for _ in 0..3 {
       wait(1m)
       stop(how)
       wait(19m)
+      if is_reboot { reboot() }
       restart(["--stale-hours", "1"])
       expect ask("printer") == "stale is 10.0.0.7"
     }
@@ -491,6 +495,7 @@ test "a date that was set back is still allowed for after a restart" {
     wait(2s)
     stop(how)
     wait(1h)
+    if each(false, true) { reboot() }
     restart(["--stale-hours", "1"])
     expect ask("printer") == "stale is 10.0.0.7"
     wait(1m)
@@ -507,6 +512,7 @@ test "even a small change of the date is saved within a second" {
     wait(1050ms)
     kill()
     wait(5s - running)
+    if each(false, true) { reboot() }
     restart()
     expect ask("printer") == "fresh 43 is 10.0.0.7"
   })
@@ -654,6 +660,16 @@ test "time that the machine spends asleep counts" {
     expect ask("printer") == "fresh 29 is 10.0.0.7"
     move_clock(2h)
     expect ask("printer") == "unavailable"
+  })
+}
+
+test "a sleep counts once, even if the date is set back as the machine wakes" {
+  set_back = each(0s, 20s, 1h)
+  with_office(() => {
+    begin_outage()
+    sleep_machine(30s)
+    move_clock(-set_back)
+    expect ask("printer") == "fresh 29 is 10.0.0.7"
   })
 }
 

@@ -3,8 +3,11 @@
 import fake_net
 import net
 import tasks
-import server/scenarios { kill, power_loss, send_sigterm, start, udp_connect_to, wait, write_bytes }
-import ./main
+import unix
+import server/scenarios {
+  kill, move_clock, power_loss, send_sigterm, start, udp_connect_to, wait, write_bytes,
+}
+import ./main as program
 
 // ## The directory
 
@@ -102,6 +105,60 @@ pub fn has_one_refresh_per_name() -> Bool {
   Set.of(waiting.map(heard => heard.name)).size == waiting.size
 }
 
+// ## The resolver's machine
+
+// A scene's machine never sleeps or boots again, so this keeps how far those have moved its uptime.
+pub shared port Uptime = UptimeShift { shift, move_by }
+
+pub type UptimeShift { total: Duration = 0s }
+
+pub fn UptimeShift.new() -> UptimeShift { UptimeShift {} }
+
+pub fn UptimeShift.shift(self) -> Duration { @total }
+
+pub fn UptimeShift.move_by(edit self, change: Duration) { @total += change }
+
+fn uptime() -> Duration {
+  1us * (Process.read_clock(:since_boot) / 1000) + Uptime.shift()
+}
+
+// The machine has just booted. Call it while the resolver is stopped.
+pub fn reboot() { Uptime.move_by(-uptime()) }
+
+pub fn sleep_machine(length: Duration) {
+  Uptime.move_by(length)
+  move_clock(length)
+}
+
+shared type ShiftedProcess {}
+
+ShiftedProcess is Process {
+  forward pid,
+    user,
+    group,
+    identity,
+    groups,
+    is_alive,
+    resource_limit,
+    priority,
+    host_name,
+    program_name,
+    program_path,
+    system,
+    uname,
+    cpu_count,
+    cpus,
+    resource_usage
+
+  fn read_clock(self, which: unix.SystemClock) -> Int {
+    if which is :since_boot { uptime().micros() * 1000 } else { Process.read_clock(which) }
+  }
+}
+
+fn main() -> u8 {
+  with Process = ShiftedProcess {} { program.main() }
+}
+
 // ## The resolver and its clients
 
 const places: List<Text> = [
@@ -110,7 +167,7 @@ const places: List<Text> = [
 
 // Runs a scene in which the resolver has been started with these options.
 pub fn with_office(options: [Text] = [], scene: fn()) {
-  scenarios.run(main.main, autostart: false, beside: run_directory, () => {
+  scenarios.run(main, autostart: false, beside: run_directory, () => {
     restart(options)
     wait(2s)  // The resolver asks the upstream nothing in its first second.
     scene()

@@ -5,10 +5,11 @@ import sim
 import tasks
 import server/scenarios { checkpoint, move_clock, set_disk_fault, wait }
 import ./office {
-  Directory, FakeDirectory, Stop, ask, has_one_refresh_per_name, restart, stop, with_office,
+  Directory, FakeDirectory, Stop, Uptime, UptimeShift, ask, has_one_refresh_per_name, reboot,
+  restart, stop, with_office,
 }
 
-with scenarios, Directory = FakeDirectory()
+with scenarios, Directory = FakeDirectory(), Uptime = UptimeShift()
 
 const options: List<Text> = ["--rate", "2", "--stale-hours", "1"]
 const rate = 2
@@ -59,7 +60,7 @@ type Event =
   | pause(Pause)
   | drop_link
   | restore_link
-  | restart(Stop, Pause?)
+  | restart(Stop, Pause?, is_reboot: Bool)
   | set_date_back(Pause)
 
 type Day = List<Event> where it.size <= 12
@@ -99,10 +100,11 @@ fn live_through(day: [Event]) {
       :pause(pause) => wait(pause.length, jumps: 10)
       :drop_link => Directory.set_silent(true)
       :restore_link => Directory.set_silent(false)
-      :restart(how, pause) => {
+      :restart(how, pause, is_reboot) => {
         wait(100ms)  // A power loss may take an answer that has only just arrived.
         stop(how)
         wait(pause?.length else 0s, jumps: 10)
+        if is_reboot { reboot() }
         restart(options)
       }
       :set_date_back(pause) => {
