@@ -460,6 +460,18 @@ test "answers are served while the disk is failing, and saved once it works agai
   })
 }
 
+test "a slow disk catches up once, and isn't rewritten every minute" {
+  with_office(() => {
+    set_disk_fault(:full)
+    begin_outage()
+    set_disk_fault(:slow(4s))
+    wait(5m)
+    writes = scenarios.count_writes_containing("10.0.0.7")
+    wait(5m)
+    expect writes > 0 and scenarios.count_writes_containing("10.0.0.7") == writes
+  })
+}
+
 test "it starts on a full disk, and serves what it had saved" {
   how = each(Stop.all)
   with_office(() => {
