@@ -460,17 +460,31 @@ test "answers are served while the disk is failing, and saved once it works agai
   })
 }
 
-test "a slow disk catches up once, and isn't rewritten every minute" {
+// Expects a disk that has refused an answer to be given it once, if each sync then takes this long.
+fn expect_catch_up(sync_time: Duration) {
   with_office(() => {
+    since = checkpoint()
     set_disk_fault(:full)
     begin_outage()
-    set_disk_fault(:slow(4s))
+    set_disk_fault(:slow(sync_time))
     wait(5m)
     writes = scenarios.count_writes_containing("10.0.0.7")
     wait(5m)
     expect writes > 0 and scenarios.count_writes_containing("10.0.0.7") == writes
+    expect since.was_logged("the cache has been saved again")
+
+    power_loss()
+    set_disk_fault(:ok)
+    restart()
+    expect ask("printer") == "stale is 10.0.0.7"
   })
 }
+
+test "a slow disk catches up once, and isn't rewritten every minute" { expect_catch_up(4s) }
+
+type SyncMillis = Int where 1 <= it <= 20_000
+
+test "a disk catches up however slow it is" (millis: SyncMillis) { expect_catch_up(1ms * millis) }
 
 test "it starts on a full disk, and serves what it had saved" {
   how = each(Stop.all)
