@@ -54,4 +54,5 @@
 - If the data folder is moved to a machine that has been up for longer, its answers age by the
   difference.
 - Replies don't wait for the disk, so a power failure can lose the latest moment's answers. While
-  the disk is failing the resolver goes on from memory, and it catches up within a minute afterward.
+  the disk is failing the resolver goes on from memory, and it begins to catch up within a minute
+  afterward. A clean stop waits up to 10 seconds for that.

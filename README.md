@@ -65,4 +65,4 @@ src/rules.tests checks the rules from outside, over generated days and under sim
 
 The limits on names, values, TTLs and options are checked at run time, as each is read.
 
-One thing can't be checked: a date that's set back, together with a boot of the machine. The change is missed if it's made while the resolver is stopped, in its last second before a crash, or while its disk is failing and it stops before that's over, unless it then starts at a date before its last saved record. It saves one every minute, at a start and at a clean stop. If the change is missed, its answers can seem younger by that much.
+One thing can't be checked: a date that's set back, together with a boot of the machine. The change is missed if it's made while the resolver is stopped, in its last second before a crash, or while its disk is failing and it stops before it has caught up, unless it then starts at a date before its last saved record. It saves one every minute, at a start and at a clean stop. If the change is missed, its answers can seem younger by that much.

@@ -13,7 +13,7 @@ import ./timeline { Mark }
 
 const upkeep_interval = 1s
 const mark_interval = 1m
-const checkpoint_timeout = 10s
+const last_save_timeout = 10s
 const records_between_yields = 1000
 
 // The last record's mark says how the times in all of them relate to the date.
@@ -135,7 +135,7 @@ fn save_mark(mark: Mark) -> Bool {
 
   if not write(Record { mark }) { return false }
   if Backlog.take_refusal() {
-    if tasks.limit_waits(checkpoint_timeout, wal.checkpoint_now) {
+    if wal.checkpoint_now() {
       Log.line("the cache has been saved again")
     } else {
       _ = Backlog.note_refusal()
@@ -154,7 +154,7 @@ pub fn while_open<R: Owned, E>(serve: fn() -> R fails E) -> R fails E {
   tasks.cancel_when(
     () => {
       result = tasks.cancel_when(serve, keep_marks)
-      _ = save_mark(timeline.mark())
+      _ = tasks.limit_waits(last_save_timeout, () => save_mark(timeline.mark()))
       result
     },
     () => wal.run_writer(dump, encoded => bytes.try_decode<Record>(encoded) is not none),
