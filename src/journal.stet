@@ -33,6 +33,10 @@ pub fn open(folder: Path, take empty: Cache = Cache()) -> (wal.Writer, Recovered
     if result.1.last_mark is some(mark) { not mark.is_past_horizon() }
   }
 
+  // The saved answers are given up for no other reason.
+  claim before Recovered.start_over(held) { held.is_past_horizon() }
+  claim never uses Cache.clear except [Recovered.start_over]
+
   var recovered = Recovered { cache: empty }
   log = wal.open(folder, "answers", encoded => {
     // Every record is replayed, and one that can't be read stops the start.
@@ -112,7 +116,8 @@ pub fn store(name: Name, grant: Grant) {
 }
 
 fn write(record: Record) -> Bool {
-  // No refusal goes unnoted.
+  // The log is given the record as it is, and no refusal goes unnoted.
+  claim wal.write(bytes.encode(record)) called
   claim result == wal.write returned _
   claim result or Backlog.note_refusal called
 
@@ -148,6 +153,9 @@ fn save_mark(mark: Mark) -> Bool {
 // Runs `serve` with the log's background work beside it, and then closes the log.
 pub fn while_open<R: Owned, E>(serve: fn() -> R fails E) -> R fails E {
   claim save_mark called
+  claim before save_mark(mark) {
+    any timeline.mark returned made { made == mark }
+  } except [serve]
 
   // If the date was set back before this start, the next one has to know, even if `serve` fails.
   _ = save_mark(timeline.mark())

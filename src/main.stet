@@ -31,6 +31,9 @@ claim never uses journal.store except [upstream.complete]
 claim never uses Shared.start_refresh except [upstream.next_job]
 claim never uses Shared.end_refresh except [upstream.end_refresh]
 
+// The time only moves by readings of the machine's clocks.
+claim never uses Time.advance except [timeline.mark]
+
 // The resolver gets the cap that was set, and the answers that were saved.
 claim before Resolver.new(_, stale_hours, cache) {
   (last cli.read<Options> returned options and stale_hours == options.stale_hours)

@@ -33,7 +33,11 @@ pub fn Mark.is_set_back_since(self, earlier: Mark) -> Bool {
 }
 
 // If it is, the next process drops the answers and takes its time from the date again.
-pub fn Mark.is_past_horizon(self) -> Bool { @time > horizon }
+pub fn Mark.is_past_horizon(self) -> Bool {
+  claim result == (@time.micros() > 8000 * 365 * 86_400_000_000)
+
+  @time > horizon
+}
 
 // The time at which a process starts, given the last mark of the one before it. If the date is
 // before the mark's, there may have been a boot too, and then there's no telling how long it was

@@ -154,6 +154,9 @@ fn send(peer: settings.Peer, name: Name, is_retry: Bool) -> Request? {
   claim before Udp.write(_, _) { rate_limit.wait_for_turn returned _ }
   claim Udp.write.calls.size <= 1
 
+  // Connecting may be slow, so it comes before the turn, or requests could leave in a bunch.
+  claim before Udp.connect(_, _) { rate_limit.wait_for_turn never called }
+
   // The result describes what was sent. Its time was read before that, so it's never too late.
   claim before timeline.now { Udp.write never called }
   claim if result is some(request) {
@@ -162,7 +165,6 @@ fn send(peer: settings.Peer, name: Name, is_retry: Bool) -> Request? {
       and any Udp.write(_, datagram) returned :sent { datagram == request.query.line().bytes }
   }
 
-  // Connecting may be slow, so it comes before the turn, or requests could leave in a bunch.
   connected = tasks.limit_waits(connect_timeout, () => Udp.connect(peer.host, peer.port))
   :ok(socket) = take connected else return none
   rate_limit.wait_for_turn(Limit, is_follow_up: is_retry) catch _ { return none }
@@ -188,6 +190,11 @@ fn receive(take sent: Request?, limit: Duration) -> Response {
     old sent is some(request) and any response_to(query, asked_at, _) returned response {
       query == request.query and asked_at == request.asked_at and response == some(result)
     }
+  }
+
+  // An answer that has been read isn't dropped.
+  claim every response_to returned response {
+    if response is some(:granted(grant)) { result == :granted(grant) }
   }
 
   request = take sent else return :silence
