@@ -16,6 +16,17 @@
   the resolver can't count those for ever. So once they add up to 8,000 years, as they can on a
   machine that always starts in 1970, the next start empties the cache. That puts rules 1 and 2
   before rule 3.
+- **Should a date that jumps forward by mistake age the answers?** It does, for good, so a jump past
+  the cap loses them all. Going by the uptime alone would keep them, but would miss any time for
+  which a virtual machine was paused.
+- **May one client crowd the others out?** SPEC.md gives no sizes or quotas. A client that keeps
+  asking for new names takes the others' turns for misses, and at the default rate it fills the cache
+  in about 90 minutes. That evicts any name that hasn't been used meanwhile, despite rule 3.
+- **How slow can the upstream be?** A reply that takes over 2 seconds is never heard, so a link
+  that's always that slow counts as an outage. Waiting longer would make a lost request take longer
+  to replace.
+- **Is an answer that arrives expired held to the cap?** It is, so with `--stale-hours 0` a name whose
+  TTL is 0 is always `unavailable`. It could instead go to the waiting clients as fresh for 0 seconds.
 
 ## What must always hold
 1. A fresh answer never promises me more time than the upstream granted, less the time that the
@@ -30,7 +41,7 @@
 
 ## Other rules
 - An answer's lifetime runs from when the upstream was asked. One that has expired by the time it
-  arrives, as one with a TTL of 0 has, is passed on as stale.
+  arrives, as one with a TTL of 0 has, is passed on as stale if the cap allows.
 - That a name is unknown is cached, prefetched and served stale like any other answer.
 - A `stale` or `unavailable` reply from the upstream changes nothing in the cache.
 - A client whose name has no fresh answer waits for the upstream: up to 1.5 seconds if there's a

@@ -22,7 +22,7 @@ To ask it something, from bash:
 
 That prints `fresh 7 printer.office 59 is 10.0.0.7`, say, or `unavailable 7 printer.office` if there's no directory.
 
-SIGTERM stops it cleanly. It exits with 2 for a bad option, 3 if another resolver has the folder, 4 if the cache is damaged, and 1 for any other failure. To start again with an empty cache, remove the folder.
+SIGTERM stops it cleanly. It exits with 2 for a bad option, 3 if another resolver has the folder, 4 if the cache is damaged, and 1 for any other failure. To start again with an empty cache, remove the folder. An earlier release may refuse a later one's cache, also with 4.
 
 ## The protocol
 Each datagram is one line of UTF-8, with one space between words. The line ending is optional in what the resolver reads. Clients speak this to the resolver, and the resolver speaks it to the upstream.
@@ -50,13 +50,13 @@ The numbers are those of the rules in NOTES.md. The proofs take Stet's libraries
 
 **The upstream's answers (1, 4).** While the resolver runs, an answer is only stored if a datagram on a request's own socket parsed as a fresh reply with that request's id and name. It's stored under that name, as it was given, and dated before the request was sent. Such a reply is always believed. *The parser is only tested.*
 
-**The time (1 to 3).** The time that answers age by never goes back, or runs slower than the machine's uptime, which counts its sleep. When the date moves forward, so does the time, less 10 ms at most. It never moves on by more than one of those clocks has, and for as long as they keep within 5 ms of each other, it keeps within 5 ms of the uptime. A restart adds at least as much as the date has moved since the last saved record, and if the machine has stayed up, at least as much as the uptime has. If the date is before that record's, it adds more than any TTL and cap together, and otherwise no more than one of the clocks shows. However the resolver exits once its log is open, it has handed the log its time. *All of that stops at the year 20,000, where the time would stand still. A start never goes on from a record that's past the year 10,000, and it's only tested that the old answers then stay gone. Reading the two clocks close together is only tested too.*
+**The time (1 to 3).** The time that answers age by never goes back, or runs slower than the machine's uptime, which counts its sleep. When the date moves forward, so does the time, less 10 ms at most. It never moves on by more than one of those clocks has, and for as long as they keep within 5 ms of each other, it keeps within 5 ms of the uptime. A restart adds at least as much as the date has moved since the last saved record, and if the machine has stayed up, at least as much as the uptime has. If the date is before that record's, it adds more than any TTL and cap together, and otherwise no more than one of the clocks shows. A start that has opened the log hands it the time, even if it then fails. *All of that stops at the year 20,000, where the time would stand still. A start never goes on from a record that's past the year 10,000, and it's only tested that the old answers then stay gone. Reading the two clocks close together is only tested too.*
 
 **Restarts (2, 3).** Each answer that's stored is handed to the log, with the name that it evicted. Replaying that record on the answers from before gives the answers from after. A finished checkpoint has just the answers that the cache had, and the time. At a start every record is replayed, and the resolver begins with the cache and the last record's time that the log gave. *Those are proofs of single steps. That they add up to the same cache after a restart is only tested, and so are encoding records, saving the time when it's due, and catching up after the disk has failed.*
 
 **One refresh for a name (5).** The queue never hands out a name that has one in flight. The upstream is only asked about a name that was handed out, and at most once more, after that request has been given up and before the refresh ends. *That nothing ends a refresh from outside it is only tested.*
 
-**The limit (6).** Every request to the upstream is sent by one function, which first takes a turn from the rate limiter. The limiter is set to `--rate` in a second with a margin of 100 ms, and is paused for the first 1.1 seconds. *That a request leaves promptly after its turn is only tested, and so is the count that the upstream sees.*
+**The limit (6).** Every request to the upstream is sent by one function, which connects and then takes a turn from the rate limiter before it sends. The limiter is set to `--rate` in a second with a margin of 100 ms, and is paused for the first 1.1 seconds. *That a request leaves promptly after its turn is only tested, and so is the count that the upstream sees.*
 
 ## What's only tested
 Besides the parts in italics above, that's the options and their defaults, prefetching, noticing an outage, the timeouts and the bounds on queues.

@@ -169,8 +169,9 @@ pub fn while_open<R: Owned, E>(serve: fn() -> R fails E) -> R fails E {
   )
 }
 
-// The next process has to learn of it whenever the date is set back. A recent mark also lets it
-// notice most such changes that are made while the resolver is stopped.
+// After a boot the next process goes by the date, so it has to learn of it whenever that's set
+// back. A recent mark also lets it notice more such changes that are made while the resolver is
+// stopped.
 fn keep_marks() {
   var saved: Mark? = none
   loop {
