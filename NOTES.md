@@ -1,32 +1,12 @@
 # Notes
 
 ## Open questions
-- **What does the office's protocol look like?** SPEC.md doesn't say, so README.md defines one, in
-  lines of text. Only src/protocol.stet knows it.
-- **What is the upstream's request limit?** It's taken to be a number of requests in any one second,
-  which the administrator sets. The resolver allows for a request taking 100 ms longer to arrive than
-  the next. A link that holds requests up for longer can still deliver them in a bunch.
-- **What if the date is set back while the resolver is stopped?** If it starts at a date before its
-  last saved record's, it serves none of its saved answers again, since SPEC.md says "never" about
-  the cap. So a machine that boots in 1970, and starts the resolver before its date is set, loses the
-  cache at every boot. At any later date the answers age by the date or the machine's uptime,
-  whichever shows more. That's exact unless the machine has booted again too. Then the cap can be
-  passed by as much as the date was set back, and the only cure is to drop the cache at every boot.
-- **May the cache be emptied to keep the cap?** Answers age by every forward move of the date, and
-  the resolver can't count those for ever. So once they add up to 8,000 years, as they can on a
-  machine that always starts in 1970, the next start empties the cache. That puts rules 1 and 2
-  before rule 3.
-- **Should a date that jumps forward by mistake age the answers?** It does, for good, so a jump past
-  the cap loses them all. Going by the uptime alone would keep them, but would miss any time for
-  which a virtual machine was paused.
 - **May one client crowd the others out?** SPEC.md gives no sizes or quotas. A client that keeps
   asking for new names takes the others' turns for misses, and at the default rate it fills the cache
   in about 90 minutes. That evicts any name that hasn't been used meanwhile, despite rule 3.
 - **How slow can the upstream be?** A reply that takes over 2 seconds is never heard, so a link
   that's always that slow counts as an outage. Waiting longer would make a lost request take longer
   to replace.
-- **Is an answer that arrives expired held to the cap?** It is, so with `--stale-hours 0` a name whose
-  TTL is 0 is always `unavailable`. It could instead go to the waiting clients as fresh for 0 seconds.
 
 ## What must always hold
 1. A fresh answer never promises me more time than the upstream granted, less the time that the
@@ -40,8 +20,10 @@
    counting across restarts.
 
 ## Other rules
+- The protocol is the one in README.md. Only src/protocol.stet knows it.
 - An answer's lifetime runs from when the upstream was asked. One that has expired by the time it
-  arrives, as one with a TTL of 0 has, is passed on as stale if the cap allows.
+  arrives, as one with a TTL of 0 has, is held to the cap like any other. So with `--stale-hours 0`
+  such a name is always `unavailable`.
 - That a name is unknown is cached, prefetched and served stale like any other answer.
 - A `stale` or `unavailable` reply from the upstream changes nothing in the cache.
 - A client whose name has no fresh answer waits for the upstream: up to 1.5 seconds if there's a
@@ -53,15 +35,23 @@
   forgets that.
 - A popular name is prefetched in the last tenth of its TTL, taken as at least 3 seconds and at most
   a minute or half the TTL.
-- The upstream is asked nothing in the first 1.1 seconds after a start, and each request counts
-  toward the limit for 1.1 seconds.
+- The upstream's limit is for any one second. It's asked nothing in the first 1.1 seconds after a
+  start, and each request counts toward the limit for 1.1 seconds. A link that holds a request up
+  for over 100 ms longer than the next can still deliver them in a bunch.
 - Cached names and new names take turns at the upstream, and each kind can queue twice `--rate`
   refreshes. If that's full, or 2000 clients are waiting, a client is answered at once with the stale
-  answer or `unavailable`. Clients have no quotas of their own.
+  answer or `unavailable`.
+- Clients have no quotas, so one that keeps asking for new names takes the others' turns for misses.
 - The cache holds 100,000 names, and evicts the one that has gone unused for longest. An answer past
   the cap is kept too, so restarting with a longer cap brings it back. A restart forgets the uses
   since the log's last checkpoint.
-- Moving the date forward ages every answer, and moving it back again doesn't undo that.
+- Moving the date forward ages every answer, even if it's a mistake, and moving it back again doesn't
+  undo that. Once such jumps add up to 8,000 years, the next start empties the cache. That puts rules
+  1 and 2 before rule 3.
+- A start at a date before the last saved record's serves none of the saved answers again. So a
+  machine that starts the resolver with its date in 1970 loses the cache at every boot. At any later
+  date the answers age by the date or the machine's uptime, whichever shows more. README.md gives the
+  limit of that, for a date that's set back together with a boot.
 - If the data folder is moved to a machine that has been up for longer, its answers age by the
   difference.
 - Replies don't wait for the disk, so a power failure can lose the latest moment's answers. While
