@@ -42,3 +42,33 @@ test "popular names are due for a prefetch near their expiry, soonest first" {
 }
 
 test "the cache holds 100,000 names" { expect Cache().entries.max_entries == 100_000 }
+
+// ## A full cache
+
+const no_such_name = Grant { answer: :unknown, asked_at: noon, ttl: 100 }
+
+fn numbered(prefix: Str, number: Int) -> Name { Name("{prefix}{number}") }
+
+// It has `is` answers for k1 to k90000, and then u1 to u10000 are unknown.
+fn full_cache() -> Cache {
+  var cache = Cache()
+  for i in 1..=90_000 { expect cache.store(numbered("k", i), grant_of("1")) is none }
+  for i in 1..=10_000 { expect cache.store(numbered("u", i), no_such_name) is none }
+
+  cache
+}
+
+test "an unknown name is evicted if there are 10,000 of them, and otherwise a known one is" {
+  var cache = full_cache()
+  expect cache.store("a", grant_of("1")) == "u1"
+  expect cache.store("b", no_such_name) == "k1"
+  expect cache.store("c", no_such_name) == "u2"
+}
+
+test "a name counts by its latest answer, which evicts nothing" {
+  var cache = full_cache()
+  expect cache.store("k1", no_such_name) is none
+  expect cache.store("a", grant_of("1")) == "u1"
+  expect cache.store("b", grant_of("1")) == "u2"
+  expect cache.store("c", grant_of("1")) == "k2"
+}

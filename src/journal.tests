@@ -1,7 +1,7 @@
 import codec
 import system { FakeDisk }
 import unix { FakeProcess }
-import ./protocol { Outcome, Seconds }
+import ./protocol { Answer, Outcome, Seconds, Value }
 import ./resolver { Resolver }
 import ./timeline { Time, Timeline }
 
@@ -107,4 +107,35 @@ test "each process starts with the answers that the last one stopped with" (runs
   }
 
   expect run_process([]).0 == expected
+}
+
+// ## A cache of the real size
+
+// Starts from the log and stores these answers. Returns what `asked` get once they've expired.
+fn store_and_ask(answers: [(Name, Answer)], asked: [Name]) -> List<Outcome> {
+  (log, recovered) = open("data")
+  (date, uptime) = timeline.read_clocks()
+  with wal.Wal = take log,
+      Backlog = Refusals(),
+      Time = Timeline(date, uptime, recovered.last_mark),
+      Shared = Resolver(rate: 1, stale_hours: 24, take recovered.cache) {
+    while_open(() => {
+      for (name, answer) in answers { store(name, Grant { answer, asked_at: noon, ttl: 60 }) }
+    })
+
+    asked.map(name => Shared.best_outcome(name, noon + 1h))
+  }
+}
+
+test "the office's names outlast a flood of unknown ones, and a restart" {
+  set_time_limit(120s)
+  office = List.filled_by(200, i => (Name("office{i + 1}"), Answer.known(Value("10.0.0.{i + 1}"))))
+  junk = List.filled_by(100_000, i => (Name("junk{i + 1}"), Answer.unknown))
+  asked = (office + junk[..201]).map(((name, _)) => name)
+  expected = office.map(((_, answer)) => Outcome.stale(answer))
+    + List.filled(200, Outcome.unavailable)
+    + [Outcome.stale(:unknown)]
+
+  expect store_and_ask(office + junk, asked) == expected
+  expect store_and_ask([], asked) == expected
 }
