@@ -26,6 +26,10 @@ pub spec fn Cache.grant_for(self, name: Name) -> Grant? { lru.value_of(@entries,
 
 pub spec fn Cache.size(self) -> Int { @entries.entries.size }
 
+pub spec fn Cache.known_count(self) -> Int {
+  @entries.entries.count(entry => entry.value.grant.answer is :known(_))
+}
+
 pub spec fn Cache.max_names(self) -> Int { @entries.max_entries }
 
 pub spec fn Cache.holds_same_as(self, other: Cache) -> Bool {
@@ -44,6 +48,15 @@ pub fn Cache.new(max_names: Int = 100_000) -> Cache {
 // If the cache is full, this evicts the name that has gone unused for longest, and returns it.
 pub fn Cache.store(edit self, name: Name, take grant: Grant) -> Name? {
   claim @has_stored(name, old grant, result, old self)
+
+  // No flood can cost another name its `is` answer, unless there are over 90,000 of those.
+  claim if @max_names() == 100_000 and (old self).known_count() <= 90_000 {
+    every other: Name {
+      if other != name and (old self).grant_for(other) is some(held) and held.answer is :known(_) {
+        @grant_for(other) == held
+      }
+    }
+  }
 
   needs_room = @entries.size() >= @entries.max_entries and not @has(name)
   evicted = if needs_room { @pop_oldest()?.0 } else { none }

@@ -72,3 +72,45 @@ test "a name counts by its latest answer, which evicts nothing" {
   expect cache.store("b", grant_of("1")) == "u2"
   expect cache.store("c", grant_of("1")) == "k2"
 }
+
+// ## A small cache, beside a plain list
+
+type Index = Int where 0 <= it < 30
+type Step = store(Index, is_known: Bool) | use(Index)
+
+// With 20 names in place of 100,000, the rule's 10,000 is 2. The cache starts full.
+test "the cache evicts what a plain list does" (first_unknown: [Index], steps: [Step]) {
+  var cache = Cache(max_names: 20)
+  var model = List<(Name, Bool)>()  // The name that has gone unused for longest is first.
+  for step in List.filled_by(20, i => Step.store(Index(i), not first_unknown.has(Index(i))))
+      + steps {
+    match step {
+      :store(index, is_known) => {
+        name = numbered("n", index)
+        model.retain(held => held.0 != name)
+        var evicted: Name? = none
+        if model.size == 20 {
+          evicts_known = model.count(held => not held.1) < 2
+          oldest = model.find_where(held => held.1 == evicts_known) else panic("it has some")
+          evicted = model.remove(oldest).0
+        }
+
+        model.push((name, is_known))
+        expect cache.store(name, if is_known { grant_of("1") } else { no_such_name }) == evicted
+      }
+      :use(index) => {
+        name = numbered("n", index)
+        cache.note_use(name)
+        if model.find_where(held => held.0 == name) is some(at) {
+          used = model.remove(at)
+          model.push(used)
+        }
+      }
+    }
+  }
+
+  for index in 0..30 {
+    name = numbered("n", index)
+    expect cache.has(name) == model.any(held => held.0 == name)
+  }
+}

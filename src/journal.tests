@@ -42,7 +42,7 @@ const names: List<Name> = ["a", "b", "c", "d"]
 const max_names = 2
 
 type Index = Int where 0 <= it < 4
-type Step = store(Index) | look_up(Index) | checkpoint
+type Step = store(Index) | store_known(Index) | look_up(Index) | checkpoint
 type Run = List<Step> where it.size <= 8
 type Runs = List<Run> where it.size <= 3
 
@@ -60,8 +60,8 @@ fn run_process(steps: [Step]) -> (List<Outcome>, List<Outcome>) {
     while_open(() => {
       for at, step in steps {
         match step {
-          :store(i) =>
-            store(names[i], Grant { answer: :unknown, asked_at: noon, ttl: Seconds(at + 1) })
+          :store(i) => store_and_check(i, :unknown, Seconds(at + 1))
+          :store_known(i) => store_and_check(i, :known("1"), Seconds(at + 1))
           :look_up(i) => _ = Shared.look_up(names[i], noon)
           :checkpoint => expect wal.checkpoint_now()
         }
@@ -73,6 +73,16 @@ fn run_process(steps: [Step]) -> (List<Outcome>, List<Outcome>) {
 }
 
 fn held() -> List<Outcome> { names.map(name => Shared.best_outcome(name, noon)) }
+
+// No other name loses its `is` answer while those take up nine tenths of the cache or less.
+fn store_and_check(index: Index, answer: Answer, ttl: Seconds) {
+  before = held()
+  store(names[index], Grant { answer, asked_at: noon, ttl })
+  if 10 * before.count(outcome => outcome is :fresh(:known(_), _)) > 9 * max_names { return }
+  for other, outcome in held() {
+    if other != index and before[other] is :fresh(:known(_), _) { expect outcome == before[other] }
+  }
+}
 
 test "a full cache comes back with the same names" {
   (_, at_stop) = run_process([:store(0), :store(1), :look_up(0), :store(2)])
