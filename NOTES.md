@@ -1,9 +1,6 @@
 # Notes
 
 ## Open questions
-- **May one client crowd the others out?** SPEC.md gives no sizes or quotas. A client that keeps
-  asking for new names takes the others' turns for misses, and at the default rate it fills the cache
-  in about 90 minutes. That evicts any name that hasn't been used meanwhile, despite rule 3.
 - **How slow can the upstream be?** A reply that takes over 2 seconds is never heard, so a link
   that's always that slow counts as an outage. Waiting longer would make a lost request take longer
   to replace.
@@ -13,7 +10,9 @@
    resolver has held it.
 2. An expired answer is always flagged as stale, and I never get one more than the cap after its
    expiry, whether or not the resolver restarted in between.
-3. While the upstream is down, I still get every answer that's within the cap, even after a restart.
+3. While the upstream is down, I still get every answer that's within the cap, even after a restart,
+   unless it has been evicted. The cache holds 100,000 names. An `is` answer is never evicted while
+   it holds 90,000 or fewer of them, however many unknown names are asked for, and across restarts.
 4. I only get what the upstream said about the name that I asked for.
 5. At most one refresh for a name is waiting on the upstream at any moment.
 6. The upstream is never sent more requests than its limit, counting misses, refreshes and retries, and
@@ -42,9 +41,12 @@
   refreshes. If that's full, or 2000 clients are waiting, a client is answered at once with the stale
   answer or `unavailable`.
 - Clients have no quotas, so one that keeps asking for new names takes the others' turns for misses.
-- The cache holds 100,000 names, and evicts the one that has gone unused for longest. An answer past
-  the cap is kept too, so restarting with a longer cap brings it back. A restart forgets the uses
-  since the log's last checkpoint.
+- When a new name needs room, the cache evicts the `unknown` answer that has gone unused for longest
+  if it holds 10,000 or more of them, and otherwise the `is` answer that has. A name counts by its
+  latest answer, however old that is. A new answer for a cached name evicts nothing, and counts as a
+  use. An evicted name stays gone after a restart, which forgets the queries since the log's last
+  checkpoint.
+- An answer past the cap is kept too, so restarting with a longer cap brings it back.
 - Moving the date forward ages every answer, even if it's a mistake, and moving it back again doesn't
   undo that. Once such jumps add up to 8,000 years, the next start empties the cache. That puts rules
   1 and 2 before rule 3.

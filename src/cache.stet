@@ -2,35 +2,30 @@
 // past the stale cap, so that restarting with a longer cap brings it back.
 must only panic explicitly
 
-import lru { Lru }
 import ./grant { Grant }
 import ./protocol { Name, Outcome }
+import ./shelf { Shelf }
 
-// A name is popular once it has been asked for this many times since its answer arrived. The count
-// starts again with each answer, so a name that nobody wants any more stops being prefetched.
-const popular_hits = 3
+// Either kind of answer may fill the cache, so each shelf has room for all of it.
+pub type Cache { known: Shelf, unknown: Shelf }
+  claim @known.max_names() == @unknown.max_names()
+  claim @known.size() + @unknown.size() <= @known.max_names()
 
-type Entry { grant: Grant, hits: Int = 0 } where 0 <= hits <= popular_hits
-
-fn Entry.is_due_for_prefetch(self, now: Moment) -> Bool {
-  @hits == popular_hits and @grant.is_near_expiry(now)
-}
-
-pub type Cache { entries: Lru<Name, Entry> }
-  // The Lru never drops an entry for its weight or its age.
-  claim lru.is_well_formed(@entries) and lru.is_within_limits(@entries) and @entries.max_weight == 0
-  claim every entry in @entries.entries { lru.never_expires(entry) }
+  // A name is on the shelf for its latest answer, and not on the other.
+  claim every name: Name {
+    (if @known.grant_for(name) is some(grant) { grant.answer is :known(_) } else { true })
+      and (if @unknown.grant_for(name) is some(grant) { grant.answer is :unknown } else { true })
+      and (@known.grant_for(name) is none or @unknown.grant_for(name) is none)
+  }
 
 // The answer that's held for a name. Claims about the cache are in terms of this.
-pub spec fn Cache.grant_for(self, name: Name) -> Grant? { lru.value_of(@entries, name)?.grant }
-
-pub spec fn Cache.size(self) -> Int { @entries.entries.size }
-
-pub spec fn Cache.known_count(self) -> Int {
-  @entries.entries.count(entry => entry.value.grant.answer is :known(_))
+pub spec fn Cache.grant_for(self, name: Name) -> Grant? {
+  @known.grant_for(name) else @unknown.grant_for(name)
 }
 
-pub spec fn Cache.max_names(self) -> Int { @entries.max_entries }
+pub spec fn Cache.size(self) -> Int { @known.size() + @unknown.size() }
+
+pub spec fn Cache.max_names(self) -> Int { @known.max_names() }
 
 pub spec fn Cache.holds_same_as(self, other: Cache) -> Bool {
   @size() == other.size()
@@ -42,26 +37,35 @@ pub fn Cache.new(max_names: Int = 100_000) -> Cache {
   claim result.size() == 0 and result.max_names() == max(max_names, 1)
   claim every name: Name { result.grant_for(name) is none }
 
-  Cache { entries: Lru.new(max_entries: max_names, max_weight: 0) }
+  Cache { known: Shelf(max_names), unknown: Shelf(max_names) }
 }
 
-// If the cache is full, this evicts the name that has gone unused for longest, and returns it.
+// If the name is new and the cache is full, this evicts another, and returns it.
 pub fn Cache.store(edit self, name: Name, take grant: Grant) -> Name? {
   claim @has_stored(name, old grant, result, old self)
+  claim @spares_known_names(name, old self)
 
-  // No flood can cost another name its `is` answer, unless there are over 90,000 of those.
-  claim if @max_names() == 100_000 and (old self).known_count() <= 90_000 {
-    every other: Name {
-      if other != name and (old self).grant_for(other) is some(held) and held.answer is :known(_) {
-        @grant_for(other) == held
-      }
-    }
+  // An unknown name is evicted if there are 10,000 of them, and otherwise a known one is.
+  claim if @max_names() == 100_000 and result is some(other) {
+    ((old self).grant_for(other)?.answer is some(:unknown)) == ((old @unknown).size() >= 10_000)
   }
 
-  needs_room = @entries.size() >= @entries.max_entries and not @has(name)
-  evicted = if needs_room { @pop_oldest()?.0 } else { none }
-  _ = @entries.put(name, Entry { grant }, weight: 0)
+  @remove(name)
+  is_full = @known.size() + @unknown.size() >= @known.max_names()
+  evicted = if is_full { @evict() } else { none }
+  match grant.answer {
+    :known(_) => @known.add(name, grant)
+    :unknown => @unknown.add(name, grant)
+  }
+
   evicted
+}
+
+// Once unknown names have a tenth of the cache, room is made at their expense.
+fn Cache.evict(edit self) -> Name? {
+  has_its_share = 10 * @unknown.size() >= @unknown.max_names()
+  oldest = if has_its_share { @unknown.pop_oldest() } else { @known.pop_oldest() }
+  oldest?.0
 }
 
 // Whether it's `before` with this answer stored. No other answer has changed, and one has been
@@ -85,27 +89,39 @@ pub spec fn Cache.has_stored(
     and @max_names() == before.max_names()
 }
 
+// Whether every other name still has the `is` answer that it had in `before`, unless there were
+// over 90,000 of those.
+pub spec fn Cache.spares_known_names(self, name: Name, before: Cache) -> Bool {
+  if before.max_names() != 100_000 or before.known.size() > 90_000 { return true }
+  every other: Name {
+    other == name
+      or before.grant_for(other)?.answer is not some(:known(_))
+      or @grant_for(other) == before.grant_for(other)
+  }
+}
+
+// Takes out the unknown names and then the known ones, each from the longest unused on.
 pub fn Cache.pop_oldest(edit self) -> (Name, Grant)? {
   claim (result is none) == ((old self).size() == 0)
   claim if result is some((name, grant)) {
     (old self).grant_for(name) == grant and @lacks_only(name, old self)
   }
 
-  (name, entry) = try @entries.pop_oldest()
-  (name, entry.grant)
+  @unknown.pop_oldest() else @known.pop_oldest()
 }
 
 pub fn Cache.remove(edit self, name: Name) {
   claim @lacks_only(name, old self)
 
-  @entries.remove(name)
+  @known.remove(name)
+  @unknown.remove(name)
 }
 
 pub fn Cache.clear(edit self) {
   claim every name: Name { @grant_for(name) is none }
   claim @size() == 0 and @max_names() == (old self).max_names()
 
-  @entries = Lru.new(max_entries: @entries.max_entries, max_weight: 0)
+  self = Cache(@known.max_names())
 }
 
 // Whether it holds what `before` did, apart from any answer for this name.
@@ -117,10 +133,12 @@ pub spec fn Cache.lacks_only(self, name: Name, before: Cache) -> Bool {
     }
 }
 
+fn Cache.get(self, name: Name) -> read Grant? { @known.get(name) else @unknown.get(name) }
+
 pub fn Cache.has(self, name: Name) -> Bool {
   claim result == (@grant_for(name) is not none)
 
-  @entries.peek_index(name) is not none
+  @get(name) is not none
 }
 
 pub fn Cache.outcome(self, name: Name, now: Moment, stale_cap: Duration) -> Outcome {
@@ -130,25 +148,21 @@ pub fn Cache.outcome(self, name: Name, now: Moment, stale_cap: Duration) -> Outc
     result is :unavailable
   }
 
-  index = @entries.peek_index(name) else return :unavailable
-  @entries.value(index).grant.outcome(now, stale_cap)
+  held = @get(name) else return :unavailable
+  held.outcome(now, stale_cap)
 }
 
 // Notes that a client has asked for a name.
 pub fn Cache.note_use(edit self, name: Name) {
   claim @holds_same_as(old self)
 
-  index = @entries.find_index(name) else return
-  spec before = @entries
-  edit entry = @entries.value(index)
-  if entry.hits < popular_hits { entry.hits += 1 }
-  proof lru.value_of_after_update(@entries, before, index, name)
+  @known.note_use(name)
+  @unknown.note_use(name)
 }
 
 // The popular names that are about to expire, soonest first.
 pub fn Cache.due_for_prefetch(self, now: Moment) -> List<Name> {
-  @entries.entries
-    .filter(entry => entry.value.is_due_for_prefetch(now))
-    .sorted_by(entry => entry.value.grant.time_left(now))
-    .map(entry => entry.key)
+  (@known.due_for_prefetch(now) + @unknown.due_for_prefetch(now))
+    .sorted_by(((_, time_left)) => time_left)
+    .map(((name, _)) => name)
 }

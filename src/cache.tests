@@ -1,4 +1,4 @@
-import ./protocol { Value }
+import ./protocol { Answer, Value }
 
 const noon = Moment.from_seconds(1_800_014_400)
 
@@ -27,7 +27,7 @@ test "a full cache evicts the name that has gone unused for longest" {
 test "popular names are due for a prefetch near their expiry, soonest first" {
   var cache = Cache()
   _ = cache.store("later", Grant { ..grant_of("1"), ttl: 102 })
-  _ = cache.store("sooner", grant_of("2"))
+  _ = cache.store("sooner", Grant { ..grant_of("2"), answer: each(Answer.known("2"), :unknown) })
   _ = cache.store("rare", grant_of("3"))
   for _ in 0..3 {
     cache.note_use("later")
@@ -41,7 +41,7 @@ test "popular names are due for a prefetch near their expiry, soonest first" {
   expect cache.due_for_prefetch(noon + 101s) == ["later"]
 }
 
-test "the cache holds 100,000 names" { expect Cache().entries.max_entries == 100_000 }
+test "the cache holds 100,000 names" { expect Cache().known.max_names() == 100_000 }
 
 // ## A full cache
 

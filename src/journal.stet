@@ -186,8 +186,8 @@ fn is_mark_due(mark: Mark, saved: Mark?) -> Bool {
   mark.is_set_back_since(last) or mark.time - last.time >= mark_interval
 }
 
-// This works from a copy, so that queries are answered meanwhile. The oldest name goes first, so a
-// replay restores the order of eviction.
+// This works from a copy, so that queries are answered meanwhile. The oldest name of each kind goes
+// first, so a replay restores the order of eviction.
 fn dump(checkpoint: wal.Checkpoint) -> Bool {
   // A checkpoint that's finished has every answer, and it never has any other.
   claim if result {

@@ -21,6 +21,14 @@ test "a replay evicts the name that was evicted, and not the one that was stored
   expect recovered.cache.has("a") and recovered.cache.has("c") and not recovered.cache.has("b")
 }
 
+test "a log from a release that evicted either kind of answer opens with the answers that it had" {
+  var recovered = Recovered { cache: Cache(max_names: 2) }
+  _ = recovered.cache.store("a", Grant { answer: :known("1"), asked_at: noon, ttl: 60 })
+  for record in [record_of("b"), record_of("c", evicted: "a")] { recovered.apply(record) }
+
+  expect recovered.cache.has("b") and recovered.cache.has("c") and not recovered.cache.has("a")
+}
+
 test "a record that was saved with no uptime can be read" {
   saved = codec.from_hex(
     "82da23b393822b08d8c61e0010e7821a65061e0010e7821a650683df30e13838d64161416283e45b5f9d70ff1e"
@@ -94,6 +102,12 @@ test "a checkpoint keeps the order of eviction" {
   _ = run_process([:store(0), :store(1), :look_up(0), :checkpoint])
   (_, at_stop) = run_process([:store(2)])
   expect at_stop == [:fresh(:unknown, 1), :unavailable, :fresh(:unknown, 1), :unavailable]
+}
+
+test "a checkpoint keeps the order of eviction among known names too" {
+  _ = run_process([:store_known(0), :store_known(1), :look_up(0), :checkpoint])
+  (_, at_stop) = run_process([:store(2)])
+  expect at_stop == [:fresh(:known("1"), 1), :unavailable, :fresh(:unknown, 1), :unavailable]
 }
 
 test "a record that can't be read stops the start" {

@@ -144,6 +144,7 @@ pub fn Resolver.start_refresh(edit self) -> Name? {
 // Returns the name that was evicted to make room, if any.
 pub fn Resolver.store(edit self, name: Name, take grant: Grant) -> Name? {
   claim @cache.has_stored(name, old grant, result, old @cache)
+  claim @cache.spares_known_names(name, old @cache)
 
   @cache.store(name, grant)
 }
