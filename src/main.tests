@@ -6,7 +6,7 @@ import server/scenarios {
 }
 import ./office {
   Directory, FakeDirectory, Stop, Uptime, UptimeShift, ask, fail_to_start, reboot, restart, send,
-  sleep_machine, stop, with_office,
+  sleep_machine, stop, timed_ask, with_office,
 }
 
 with scenarios, Directory = FakeDirectory(), Uptime = UptimeShift()
@@ -121,6 +121,58 @@ test "the time that a slow reply took counts against its TTL" {
   with_office(() => {
     Directory.set_script("printer", [(1500ms, "fresh ID NAME 60 is 10.0.0.7")])
     expect ask("printer") == "fresh 58 is 10.0.0.7"
+  })
+}
+
+// ## A slow upstream
+
+fn answer_after(delay: Duration) {
+  Directory.set_script("printer.office", [(delay, "fresh ID NAME 60 is 10.0.0.7")])
+}
+
+test "an upstream that always takes 2.2 seconds is heard" {
+  with_office(() => {
+    answer_after(2200ms)
+    expect timed_ask("printer.office") == ("fresh 57 is 10.0.0.7", 3200ms)
+    expect Directory.count("printer.office") == 2
+  })
+}
+
+test "an answer that comes after its client has been replied to is stored" {
+  with_office(() => {
+    answer_after(4500ms)
+    expect timed_ask("printer.office") == ("unavailable", 4s)
+    wait(2500ms)
+    expect timed_ask("printer.office") == ("fresh 54 is 10.0.0.7", 0s)
+    expect Directory.count("printer.office") == 2
+  })
+}
+
+test "a reply that takes over 5 seconds is never heard" {
+  with_office(() => {
+    answer_after(5500ms)
+    expect timed_ask("printer.office") == ("unavailable", 4s)
+    wait(3s)
+    expect timed_ask("printer.office") == ("unavailable", 4s)
+  })
+}
+
+test "an outage is noticed while the second request is still waiting, and no more are sent" {
+  with_office(() => {
+    for name in ["a", "b"] {
+      Directory.set(name, 60, "10.0.0.7")
+      expect ask(name) == "fresh 59 is 10.0.0.7"
+    }
+
+    wait(1m)
+    Directory.set_silent(true)
+    earlier = Directory.count("a")
+    expect timed_ask("a") == ("stale is 10.0.0.7", 1500ms)
+    wait(2s)
+    for name in ["a", "b"] { expect timed_ask(name) == ("stale is 10.0.0.7", 0s) }
+
+    wait(2400ms)
+    expect Directory.count("a") == earlier + 2
   })
 }
 

@@ -194,6 +194,13 @@ pub fn ask(name: Str, client: Str = "desk", limit: Duration = 5s) -> Text {
   send("ask 7 {name}\n", client, limit).replace(" 7 {name}", "").trim_suffix("\n")
 }
 
+// Like `ask`, but it also returns how long the reply took, to the nearest tenth of a second.
+pub fn timed_ask(name: Str, client: Str = "desk") -> (Text, Duration) {
+  asked_at = scenarios.now()
+  reply = ask(name, client)
+  (reply, 100ms * ((scenarios.now() - asked_at + 50) / 100))
+}
+
 pub type Stop = sigterm | kill | power_loss
 
 pub fn stop(how: Stop) {
