@@ -19,6 +19,7 @@ table Machine | ttl: Int | delay: Duration {
   printer     | 5        | 10ms
   scanner     | 60       | 400ms
   plotter     | 600      | 1500ms
+  copier      | 60       | 4500ms
 }
 
 fn fill_directory() {
@@ -133,6 +134,43 @@ test "the rules hold for a query that comes a whole second into a TTL" {
   with_office(options, () => {
     fill_directory()
     live_through([:pause(:half_hour), :ask(:plotter), :everyone_asks])
+  })
+}
+
+// ## A slow upstream
+
+type Tenths = Int where 0 <= it <= 80
+
+test "any reply within 5 seconds is heard, and the rules hold however slow it is" (tenths: Tenths) {
+  set_time_limit(120s)
+  delay = 100ms * tenths + 50ms
+  machines = [Machine.scanner, :plotter, :copier]
+  with_office(options, () => {
+    for machine in machines {
+      Directory.set_script(machine.name, [(delay, "fresh ID NAME {machine.ttl} is NAME NOW")])
+    }
+
+    // Clients keep coming while the refreshes wait.
+    always(has_one_refresh_per_name, () => tasks.each_index(12, i => {
+      wait(700ms * i)
+      machine = machines[i % machines.size]
+      asked_at = scenarios.now()
+      _ = check_reply(machine, ask(machine.name, "desk-{i}"), asked_at)
+      expect scenarios.now() - asked_at <= 4010
+    }))
+
+    wait(10s)
+    Directory.set_silent(true)
+    for machine in machines {
+      if delay < 5s {
+        expect Directory.count(machine.name) == if delay < 1s { 1 } else { 2 }
+      }
+
+      asked_at = scenarios.now()
+      expect (check_reply(machine, ask(machine.name), asked_at) is not none) == (delay < 5s)
+    }
+
+    expect Directory.peak_within(1099ms) <= rate
   })
 }
 
