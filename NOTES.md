@@ -1,9 +1,7 @@
 # Notes
 
 ## Open questions
-- **How slow can the upstream be?** A reply that takes over 2 seconds is never heard, so a link
-  that's always that slow counts as an outage. Waiting longer would make a lost request take longer
-  to replace.
+None.
 
 ## What must always hold
 1. A fresh answer never promises me more time than the upstream granted, less the time that the
@@ -14,7 +12,7 @@
    unless it has been evicted. The cache holds 100,000 names. An `is` answer is never evicted while
    it holds 90,000 or fewer of them, however many unknown names are asked for, and across restarts.
 4. I only get what the upstream said about the name that I asked for.
-5. At most one refresh for a name is waiting on the upstream at any moment.
+5. At most one refresh for a name is waiting on the upstream at any moment, however slow that is.
 6. The upstream is never sent more requests than its limit, counting misses, refreshes and retries, and
    counting across restarts.
 
@@ -27,9 +25,13 @@
 - A `stale` or `unavailable` reply from the upstream changes nothing in the cache.
 - A client whose name has no fresh answer waits for the upstream: up to 1.5 seconds if there's a
   stale answer to fall back on, and otherwise up to 4.
-- A request that gets no reply in a second is given up and sent once more, with 2 seconds to answer.
-- After a refresh during which the upstream said nothing at all, stale answers are given at once,
-  until it replies or 30 seconds pass. Their refreshes still go ahead.
+- A request that gets no reply in a second is given up and sent once more, with 5 seconds to answer.
+  Both are part of one refresh, and a query that comes meanwhile sends nothing more for that name.
+  The answer is stored even if its clients have been replied to. A request that can't be sent, or
+  that the network refuses, is given up at once.
+- Once a second request has had 2 seconds or been given up, and the upstream has said nothing at all
+  since that refresh began, stale answers are given at once. That lasts until it replies or 30
+  seconds pass. Their refreshes still go ahead.
 - A name is popular once it has been asked for three times since its answer arrived. A restart
   forgets that.
 - A popular name is prefetched in the last tenth of its TTL, taken as at least 3 seconds and at most
@@ -39,7 +41,7 @@
   for over 100 ms longer than the next can still deliver them in a bunch.
 - Cached names and new names take turns at the upstream, and each kind can queue twice `--rate`
   refreshes. If that's full, or 2000 clients are waiting, a client is answered at once with the stale
-  answer or `unavailable`.
+  answer or `unavailable`. Up to 1000 refreshes wait on the upstream at once.
 - Clients have no quotas, so one that keeps asking for new names takes the others' turns for misses.
 - When a new name needs room, the cache evicts the `unknown` answer that has gone unused for longest
   if it holds 10,000 or more of them, and otherwise the `is` answer that has. A name counts by its

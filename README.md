@@ -41,6 +41,8 @@ Each datagram is one line of UTF-8, with one space between words. The line endin
 
 Anything that isn't a query gets no reply. A datagram can be lost, so a client should ask again after five seconds of silence.
 
+The resolver gives the upstream a second to reply, and then asks once more and waits 5 seconds. A reply that takes over 5 seconds is never heard. A client waits 4 seconds at most, but an answer that comes after that is kept for the next query.
+
 ## What's proved
 The numbers are those of the rules in NOTES.md. The proofs take Stet's libraries on trust, including the log and the rate limiter. None says that the resolver keeps running, or how soon it replies.
 

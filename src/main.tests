@@ -104,12 +104,14 @@ test "a lost request is sent again, once" {
   })
 }
 
-test "a request has a second to be answered, and its retry has two" {
+test "a request has a second to be answered, and its retry is heard while the client waits" {
   (delay, reply, requests) = each(
     (990ms, "fresh 59 is 10.0.0.7", 1),
     (1010ms, "fresh 58 is 10.0.0.7", 2),
     (1990ms, "fresh 58 is 10.0.0.7", 2),
-    (2010ms, "unavailable", 2),
+    (2010ms, "fresh 57 is 10.0.0.7", 2),
+    (2990ms, "fresh 57 is 10.0.0.7", 2),
+    (3010ms, "unavailable", 2),
   )
   with_office(() => {
     Directory.set_script("printer", [(delay, "fresh ID NAME 60 is 10.0.0.7")])
@@ -148,6 +150,16 @@ test "an answer that comes after its client has been replied to is stored" {
   })
 }
 
+test "the retry has 5 seconds to be answered" {
+  (delay, reply) = each((4990ms, "fresh 54 is 10.0.0.7"), (5010ms, "unavailable"))
+  with_office(() => {
+    answer_after(delay)
+    expect ask("printer.office") == "unavailable"
+    wait(2500ms)
+    expect ask("printer.office") == reply
+  })
+}
+
 test "a reply that takes over 5 seconds is never heard" {
   with_office(() => {
     answer_after(5500ms)
@@ -173,6 +185,54 @@ test "an outage is noticed while the second request is still waiting, and no mor
 
     wait(2400ms)
     expect Directory.count("a") == earlier + 2
+  })
+}
+
+test "an outage counts from when the second request has had 2 seconds, for half a minute" {
+  (at, waited) = each((2900ms, 1500ms), (3100ms, 0s), (32_900ms, 0s), (33_100ms, 1500ms))
+  with_office(() => {
+    begin_outage()
+    wait(1m)
+    expect ask("scanner", "other-desk", limit: 1s) == ""
+    wait(at - 1s)
+    expect timed_ask("printer") == ("stale is 10.0.0.7", waited)
+  })
+}
+
+test "a slow name isn't an outage if another gets a reply meanwhile" {
+  with_office(() => {
+    Directory.set("printer", 60, "10.0.0.7")
+    expect ask("printer") == "fresh 59 is 10.0.0.7"
+    wait(1m)
+    answer_after(4500ms)
+    expect ask("printer.office", "other-desk", limit: 500ms) == ""
+    expect ask("scanner") == "fresh 29 unknown"
+    wait(3s)
+    expect ask("printer") == "fresh 59 is 10.0.0.7"
+  })
+}
+
+test "nobody waits for an upstream whose port is closed" {
+  with_office(() => {
+    scenarios.start([
+      "--listen", "127.0.0.1:8090", "--upstream", "127.0.0.1:9001", "--data", "data",
+    ])
+    wait(2s)
+    expect timed_ask("printer") == ("unavailable", 0s)
+  })
+}
+
+test "160 refreshes a second can go unanswered without holding up another" {
+  with_office(["--rate", "1000"], () => {
+    Directory.set_silent(true)
+    :ok(crowd) = Udp.connect("127.0.0.1", 8090) else panic("the resolver isn't there")
+    for id in 0..1120 {
+      expect Udp.write(crowd, "ask {id} host-{id}\n") is :sent
+      if id % 16 == 15 { wait(100ms) }
+    }
+
+    Directory.set_silent(false)
+    expect timed_ask("scanner") == ("fresh 29 unknown", 0s)
   })
 }
 
@@ -265,9 +325,12 @@ test "a popular name is refreshed shortly before it expires, and a rare one isn'
 
 test "a prefetch that fails is tried again until the answer expires, and costs it nothing" {
   with_office(() => {
-    make_popular("printer")
+    // Its last 12 seconds have room for two refreshes.
+    Directory.set("printer", 120, "10.0.0.7")
+    for _ in 0..4 { expect ask("printer") == "fresh 119 is 10.0.0.7" }
+
     Directory.set_silent(true)
-    wait(58s)
+    wait(118s)
     expect ask("printer") == "fresh 1 is 10.0.0.7"
     wait(5m)
     expect Directory.count("printer") == 5
@@ -370,6 +433,7 @@ test "once the upstream has replied, clients wait for it again" {
     begin_outage()
     wait(2m)
     expect ask("scanner") == "unavailable"
+    wait(3s)  // The refresh that went unanswered ends.
     Directory.set_silent(false)
     expect ask("scanner") == "fresh 29 unknown"
     expect ask("printer") == "fresh 59 is 10.0.0.7"
@@ -388,8 +452,8 @@ test "a crowd of waiting clients doesn't hold up an answer from the cache" {
     expect ask("printer", limit: 50ms) == "fresh 59 is 10.0.0.7"
     expect ask("scanner", limit: 50ms) == "unavailable"
 
-    // Once they've been answered, there's room to wait again.
-    wait(5s)
+    // Once they've been answered, there's room to wait again. The refresh takes 6 seconds to end.
+    wait(7s)
     Directory.set_silent(false)
     expect ask("scanner") == "fresh 29 unknown"
   })
@@ -663,7 +727,7 @@ test "if the date was set back while it was stopped, no saved answer is served a
     restart(["--stale-hours", "1"])
     expect ask("printer") == "unavailable"
 
-    wait(1s)  // The refresh that went unanswered ends.
+    wait(4s)  // The refresh that went unanswered ends.
     Directory.set_silent(false)
     expect ask("printer") == "fresh 59 is 10.0.0.7"
   })

@@ -12,9 +12,12 @@ import ./timeline
 
 const connect_timeout = 1s
 const first_timeout = 1s
-const retry_timeout = 2s
-const max_sockets = 500
+const retry_timeout = 5s
+const outage_timeout = 2s  // how much of that may pass before the link seems down
 const prefetch_interval = 500ms
+
+// A refresh that goes unanswered holds one for 6 seconds. They fit in a limit of 1024 open files.
+const max_sockets = 1000
 
 // The upstream counts a request when it arrives, and some take longer to get there than others.
 const rate_period = 1s
@@ -43,7 +46,8 @@ fn end_refresh(name: Name) {
 // to forge, and keeps a late reply from being taken for the reply to a later request.
 type Request { socket: net.Socket, query: Query, asked_at: Moment }
 
-type Response = granted(Grant) | declined | silence
+// After `:silence` a reply may still come, but not after `:unreachable`.
+type Response = granted(Grant) | declined | silence | unreachable
 
 type Job { refresh: Refresh, first_try: Request? }
   claim if @first_try is some(request) { request.query.name == @refresh.name }
@@ -133,20 +137,30 @@ fn complete(peer: settings.Peer, take job: Job) {
   // There's one retry at most, once the first try has been given up, and before the refresh ends.
   claim send.calls.size <= 1
   claim before send(_, asked, _) {
-    asked == name and receive returned :silence and end_refresh never called
+    asked == name
+      and (finish_first_try returned :silence or finish_first_try returned :unreachable)
+      and end_refresh never called
   }
 
   Job { refresh, first_try } = take job
   started_at = timeline.now()
-  var response = receive(first_try, first_timeout)
-  if response is :silence {
-    response = receive(send(peer, refresh.name, is_retry: true), retry_timeout)
+  var response = finish_first_try(first_try)
+  if response is :silence | :unreachable {
+    retry = send(peer, refresh.name, is_retry: true)
+    response = receive(retry, outage_timeout)
+    if response is :silence | :unreachable { Shared.note_silence(started_at, timeline.now()) }
+
+    // The link may only be slow.
+    if response is :silence { response = receive(retry, retry_timeout - outage_timeout) }
   }
 
-  if response is :silence { return Shared.note_silence(started_at, timeline.now()) }
+  if response is :silence | :unreachable { return }
   Shared.note_reply(timeline.now())
   if response is :granted(grant) { journal.store(refresh.name, grant) }
 }
+
+// This takes the request, so that its socket is closed before a retry is sent.
+fn finish_first_try(take sent: Request?) -> Response { receive(sent, first_timeout) }
 
 // Returns none if the request couldn't be sent, as when there's no route to the upstream.
 fn send(peer: settings.Peer, name: Name, is_retry: Bool) -> Request? {
@@ -175,11 +189,11 @@ fn send(peer: settings.Peer, name: Name, is_retry: Bool) -> Request? {
   Request { socket, query, asked_at }
 }
 
-// Waits for the request's reply, ignoring any other datagram, and then closes its socket.
-fn receive(take sent: Request?, limit: Duration) -> Response {
+// Waits for the request's reply, ignoring any other datagram.
+fn receive(sent: Request?, limit: Duration) -> Response {
   // An answer comes from a datagram on the request's own socket.
   claim before Udp.receive(socket, _, _) {
-    old sent is some(request) and identical(socket, request.socket)
+    sent is some(request) and identical(socket, request.socket)
   }
 
   claim before response_to(_, _, datagram) {
@@ -187,7 +201,7 @@ fn receive(take sent: Request?, limit: Duration) -> Response {
   }
 
   claim if result is :granted(_) {
-    old sent is some(request) and any response_to(query, asked_at, _) returned response {
+    sent is some(request) and any response_to(query, asked_at, _) returned response {
       query == request.query and asked_at == request.asked_at and response == some(result)
     }
   }
@@ -197,12 +211,14 @@ fn receive(take sent: Request?, limit: Duration) -> Response {
     if response is some(:granted(grant)) { result == :granted(grant) }
   }
 
-  request = take sent else return :silence
+  request = sent else return :unreachable
   tasks.limit_waits(limit, () => {
     loop {
       var datagram = List<u8>()
-      if Udp.receive(request.socket, edit datagram, protocol.max_datagram_size) is not :ok(_, _) {
-        return :silence
+      match Udp.receive(request.socket, edit datagram, protocol.max_datagram_size) {
+        :ok(_, _) => {}
+        :timed_out => return :silence
+        :refused | :closed | :canceled | :malformed => return :unreachable
       }
 
       if response_to(request.query, request.asked_at, datagram) is some(response) {

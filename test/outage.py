@@ -71,7 +71,7 @@ def overfill(names, link_is_up, count=50):
     # With the link down, using the oldest names leaves no trace in the log.
     link_is_up.clear()
     assert ask_all(names[:count]) == {"stale": count}
-    time.sleep(4)  # Their refreshes are given up.
+    time.sleep(7)  # Their refreshes are given up.
     link_is_up.set()
     added = [f"added-{index}" for index in range(count)]
     assert ask_all(added) == {"fresh": count}
