@@ -30,7 +30,12 @@ const any_refresh_ended = tasks.Notify.new()
 
 fn refresh_ended(name: Name) -> tasks.Notify { any_refresh_ended.derive_from_text(name) }
 
-pub fn wait_for_refresh(name: Name, limit: Duration) { _ = refresh_ended(name).wait(limit) }
+pub fn wait_for_refresh(name: Name, limit: Duration) {
+  // A wake may be a stray one, so its only wait is one that checks again after each.
+  claim never uses tasks except [tasks.Notify.wait_until]
+
+  _ = refresh_ended(name).wait(limit)
+}
 
 // A name is in flight for as long as its Refresh exists, however the task that owns it ends.
 unique type Refresh { name: Name } cleanup end_refresh(name)

@@ -1,5 +1,7 @@
 // These scenes wake a waiting client for no reason, as the library may.
 import server/scenarios { wait }
+import ./cache { Cache }
+import ./resolver { Resolver }
 import ./office { Directory, FakeDirectory, Uptime, UptimeShift, timed_ask, with_office }
 
 with scenarios, Directory = FakeDirectory(), Uptime = UptimeShift()
@@ -30,4 +32,54 @@ test "a client that gets a stray wake still waits 4 seconds for a silent upstrea
     Directory.set_silent(true)
     expect ask_and_wake([300ms]) == ("unavailable", 4s)
   })
+}
+
+type Millis = Int where 0 <= it <= 1500
+type Wakes = List<Millis> where it.size <= 6
+
+// When the refresh ends, if the upstream sends this line after this delay.
+table Ending | delay: Duration | line: Str                      | ends_at: Duration {
+  quick      | 800ms           | "fresh ID NAME 60 is 10.0.0.7" | 800ms
+  slow       | 2200ms          | "fresh ID NAME 60 is 10.0.0.7" | 3200ms
+  declined   | 600ms           | "unavailable ID NAME"          | 600ms
+  unheard    | 5500ms          | "fresh ID NAME 60 is 10.0.0.7" | 6s
+}
+
+test "a client waits until its refresh ends or its time is up, however it's woken" (
+  wakes: Wakes,
+  ending: Ending,
+  has_stale: Bool,
+) {
+  with_office(() => {
+    if has_stale {
+      expect timed_ask("printer").0 == "fresh 29 unknown"
+      wait(30s)
+    }
+
+    Directory.set_script("printer", [(ending.delay, ending.line)])
+    (reply, waited) = ask_and_wake(wakes.map(millis => 1ms * millis))
+    limit = if has_stale { 1500ms } else { 4s }
+    expect waited == min(ending.ends_at, limit)
+    expect reply.starts_with("fresh") == (ending is not :declined and ending.ends_at < limit)
+  })
+}
+
+test "a client doesn't go on to wait for the name's next refresh"
+    with Shared = Resolver(rate: 1, stale_hours: 1, cache: Cache()) {
+  _ = Shared.look_up("printer", Clock.now())
+  began = Clock.monotonic()
+  _ = tasks.all(
+    () => {
+      wait_for_refresh("printer", 4s)
+      expect (Clock.monotonic() - began).seconds() == 1
+    },
+    () => {
+      expect Shared.start_refresh() == "printer"
+      _ = tasks.sleep(1s)
+      end_refresh("printer")
+
+      // Another query comes before the client's task has run.
+      _ = Shared.look_up("printer", Clock.now())
+    },
+  )
 }
