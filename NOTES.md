@@ -23,8 +23,9 @@ None.
   such a name is always `unavailable`.
 - That a name is unknown is cached, prefetched and served stale like any other answer.
 - A `stale` or `unavailable` reply from the upstream changes nothing in the cache.
-- A client whose name has no fresh answer waits for the upstream: up to 1.5 seconds if there's a
-  stale answer to fall back on, and otherwise up to 4.
+- A client whose name has no fresh answer waits until that name's refresh ends or its time is up:
+  1.5 seconds if there's a stale answer to fall back on, and otherwise 4. A stray wake neither
+  shortens that wait nor lengthens it.
 - A request that gets no reply in a second is given up and sent once more, with 5 seconds to answer.
   Both are part of one refresh, and a query that comes meanwhile sends nothing more for that name.
   The answer is stored even if its clients have been replied to. A request that can't be sent, or

@@ -11,9 +11,17 @@ pub type Refreshes {
   pub readonly max_queued: Size,                 // for each kind
   pub readonly queued: Map<Name, Kind> = Map(),  // oldest first
   pub readonly in_flight: Set<Name> = Set(),
+  pub readonly ids: Map<Name, Int> = Map(),
+  next_id: Int = 0,
   last_started: Kind = :renewal,
 }
   claim every name, _ in @queued { not @in_flight.has(name) }
+
+  // A refresh has an id from when it's queued until it ends, and none has the next id yet.
+  claim every name: Name {
+    @ids.has(name) == (@queued.has(name) or @in_flight.has(name))
+  }
+  claim every _, id in @ids { id < @next_id }
 
 pub fn Refreshes.new(max_queued: Size) -> Refreshes { Refreshes { max_queued } }
 
@@ -30,6 +38,8 @@ pub fn Refreshes.request(edit self, name: Name, kind: Kind) -> Bool {
   if @is_pending(name) { return true }
   if @queued_count(kind) >= @max_queued { return false }
   @queued[name] = kind
+  @ids[name] = @next_id
+  @next_id += 1
   true
 }
 
@@ -61,5 +71,5 @@ pub fn Refreshes.finish(edit self, name: Name) {
   claim not @in_flight.has(name)
   claim every other in old @in_flight { other == name or @in_flight.has(other) }
 
-  @in_flight.swap_remove(name)
+  if @in_flight.swap_remove(name) { _ = @ids.swap_remove(name) }
 }

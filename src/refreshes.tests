@@ -11,6 +11,19 @@ test "a name has one refresh, however often it's requested" {
   expect refreshes.start_next() == "a"
 }
 
+test "a refresh keeps its id until it ends, and the name's next one has another" {
+  var refreshes = Refreshes(max_queued: 5)
+  expect refreshes.request("a", :miss)
+  first = refreshes.ids.get("a") else panic("it's queued")
+  expect refreshes.start_next() == "a" and refreshes.request("a", :miss)
+  expect refreshes.ids.get("a") == first
+
+  refreshes.finish("a")
+  expect refreshes.ids.get("a") is none
+  expect refreshes.request("a", :miss)
+  expect refreshes.ids.get("a") is some(second) and second != first
+}
+
 test "misses and renewals take turns, each in the order that they came" {
   var refreshes = Refreshes(max_queued: 5)
   misses: List<Name> = ["m1", "m2", "m3", "m4"]

@@ -29,6 +29,7 @@ pub shared port Shared = Resolver {
   look_up,
   best_outcome,
   stop_waiting,
+  refresh_id,
   queue_prefetches,
   start_refresh,
   store,
@@ -100,6 +101,8 @@ pub fn Resolver.look_up(edit self, name: Name, now: Moment) -> Decision {
 pub fn Resolver.stop_waiting(edit self) {
   @waiting = Size.of(@waiting - 1) else panic("nobody was waiting")
 }
+
+pub fn Resolver.refresh_id(self, name: Name) -> Int? { @refreshes.ids.get(name) }
 
 pub fn Resolver.best_outcome(self, name: Name, now: Moment) -> Outcome {
   claim @is_right(result, name, now)

@@ -30,11 +30,14 @@ const any_refresh_ended = tasks.Notify.new()
 
 fn refresh_ended(name: Name) -> tasks.Notify { any_refresh_ended.derive_from_text(name) }
 
+// Waits for the refresh that the name has now. By the time that this task runs again, another query
+// may have queued the next one.
 pub fn wait_for_refresh(name: Name, limit: Duration) {
   // A wake may be a stray one, so its only wait is one that checks again after each.
   claim never uses tasks except [tasks.Notify.wait_until]
 
-  _ = refresh_ended(name).wait(limit)
+  awaited = Shared.refresh_id(name) else return
+  _ = refresh_ended(name).wait_until(limit, () => Shared.refresh_id(name) != awaited)
 }
 
 // A name is in flight for as long as its Refresh exists, however the task that owns it ends.
