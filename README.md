@@ -63,7 +63,7 @@ The numbers are those of the rules in NOTES.md. The proofs take Stet's libraries
 ## What's only tested
 Besides the parts in italics above, that's the options and their defaults, prefetching, noticing an outage, the timeouts, how long a client waits and the bounds on queues.
 
-src/rules.tests checks the rules from outside, over generated days and under simulated crashes, lost datagrams and disk faults. src/upstream.tests gives waiting clients stray wakes. src/cache.tests compares evictions with a plain list's. src/journal.tests takes a small cache through evictions, checkpoints and restarts, and a full one through a flood. test/outage.py takes the built program through an outage, and slow/full_cache.sh does that with an overfull cache of the largest answers, which takes about 200 MB of memory.
+src/rules.tests checks the rules from outside, over generated days and under simulated crashes, lost datagrams and disk faults. src/upstream.tests gives waiting clients stray wakes. src/cache.tests compares evictions with a plain list's. src/journal.tests takes a small cache through evictions, checkpoints and restarts, and a full one through a flood. test/outage.py takes the built program through an outage, and slow/full_cache.sh does that with an overfull cache of the largest answers, which takes about 200 MB of memory. slow/flood.py floods it with 100,000 unknown names.
 
 The limits on names, values, TTLs and options are checked at run time, as each is read.
 

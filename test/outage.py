@@ -24,8 +24,8 @@ COMMAND = [
 ]
 
 
-def value_of(name):
-    return (name * 512)[:512]
+def answer_for(name):
+    return "unknown" if name.startswith("junk") else f"is {(name * 512)[:512]}"
 
 
 def run_directory(upstream, link_is_up):
@@ -33,7 +33,7 @@ def run_directory(upstream, link_is_up):
         datagram, sender = upstream.recvfrom(2048)
         _, query_id, name = datagram.decode().split()
         if link_is_up.is_set():
-            upstream.sendto(f"fresh {query_id} {name} {TTL} is {value_of(name)}\n".encode(), sender)
+            upstream.sendto(f"fresh {query_id} {name} {TTL} {answer_for(name)}\n".encode(), sender)
 
 
 def new_client():
@@ -52,9 +52,10 @@ def ask_all(names, at_once=50):
             for index in batch:
                 client.send(f"ask {index} {names[index]}\n".encode())
             for _ in batch:
-                kind, index, name, *rest = client.recv(2048).decode().split()
+                reply = client.recv(2048).decode()
+                kind, index, name, *_ = reply.split()
                 assert name == names[int(index)]
-                assert kind == "unavailable" or rest[-2:] == ["is", value_of(name)]
+                assert kind == "unavailable" or reply.endswith(f" {answer_for(name)}\n")
                 kinds[kind] += 1
     return kinds
 
@@ -84,12 +85,18 @@ def start():
     return resolver
 
 
-def main():
+def start_directory():
+    """Returns the event that says whether the link to it is up."""
     upstream = socket.socket(socket.AF_INET, socket.SOCK_DGRAM)
     upstream.bind(("127.0.0.1", PORT + 1))
     link_is_up = threading.Event()
     link_is_up.set()
     threading.Thread(target=run_directory, args=(upstream, link_is_up), daemon=True).start()
+    return link_is_up
+
+
+def main():
+    link_is_up = start_directory()
     names = [f"{index}.".ljust(253, "n") for index in range(NAMES)]
 
     resolver = start()
@@ -122,4 +129,5 @@ def main():
         resolver.wait()
 
 
-main()
+if __name__ == "__main__":
+    main()
