@@ -12,7 +12,7 @@ None.
    unless it has been evicted. The cache holds 100,000 names. An `is` answer is never evicted while
    it holds 90,000 or fewer of them, however many unknown names are asked for, and across restarts.
 4. I only get what the upstream said about the name that I asked for.
-5. At most one refresh for a name is waiting on the upstream at any moment, however slow that is.
+5. At most one refresh for a name is waiting on the upstream at any moment, however slow the link is.
 6. The upstream is never sent more requests than its limit, counting misses, refreshes and retries, and
    counting across restarts.
 

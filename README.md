@@ -48,7 +48,7 @@ The numbers are those of the rules in NOTES.md. The proofs take Stet's libraries
 
 **Replies (1 to 4).** Once a query has been read, its client is sent one reply, with the query's id and name. That comes from the answer that the cache holds for the name, judged by the cap that was set and by a time that's read after any wait for the upstream. It's fresh until the answer expires, with the granted lifetime less the time held, rounded down. Then it's stale until the cap. It's `unavailable` only after that, or if the cache has no answer or one that's dated in the future. *Reading the query, and spelling out the reply, are only tested.*
 
-**The cache (3, 4).** It holds the latest answer that was stored for each name. While the resolver runs, an answer is only lost when a new name needs its room among 100,000. That's an `unknown` answer if there are 10,000 or more of them, and otherwise an `is` answer. So no `is` answer is lost while there are 90,000 or fewer. *That it's the one of its kind that has gone unused for longest is only tested.*
+**The cache (3, 4).** It holds the latest answer that was stored for each name. While the resolver runs, an answer is only lost when a new name needs its room among 100,000. That's an `unknown` answer if there are 10,000 or more of them, and otherwise an `is` answer. So no `is` answer is evicted while there are 90,000 or fewer. *That it's the one of its kind that has gone unused for longest is only tested.*
 
 **The upstream's answers (1, 4).** While the resolver runs, an answer is only stored if a datagram on a request's own socket parsed as a fresh reply with that request's id and name. It's stored under that name, as it was given, and dated before the request was sent. Such a reply is always believed. *The parser is only tested.*
 
