@@ -1,7 +1,8 @@
 # Notes
 
 ## Open questions
-None.
+- Which kept name goes first after a start? I took every one that has no fresh answer to be due from
+  the start, so they go in the file's order, however long ago each expired.
 
 ## What must always hold
 1. A fresh answer never promises me more time than the upstream granted, less the time that the
@@ -9,12 +10,17 @@ None.
 2. An expired answer is always flagged as stale, and I never get one more than the cap after its
    expiry, whether or not the resolver restarted in between.
 3. While the upstream is down, I still get every answer that's within the cap, even after a restart,
-   unless it has been evicted. The cache holds 100,000 names. An `is` answer is never evicted while
-   it holds 90,000 or fewer of them, however many unknown names are asked for, and across restarts.
+   unless it has been evicted or dropped. The cache holds 100,000 names. An `is` answer is never
+   evicted while it holds 90,000 or fewer of them, however many unknown names are asked for, and
+   across restarts.
 4. I only get what the upstream said about the name that I asked for.
-5. At most one refresh for a name is waiting on the upstream at any moment, however slow the link is.
-6. The upstream is never sent more requests than its limit, counting misses, refreshes and retries, and
-   counting across restarts.
+5. At most one refresh for a name is waiting on the upstream at any moment, however slow the link is,
+   and whatever is dropped or kept.
+6. The upstream is never sent more requests than its limit, counting misses, refreshes, kept names
+   and retries, and counting across restarts.
+7. Once I'm told `dropped`, nobody gets an answer for that name that the upstream was asked for before
+   the drop, even after a power failure.
+8. A kept name is never evicted.
 
 ## Other rules
 - The protocol is the one in README.md. Only src/protocol.stet knows it.
@@ -32,7 +38,17 @@ None.
   that the network refuses, is given up at once.
 - Once a second request has had 2 seconds or been given up, and the upstream has said nothing at all
   since that refresh began, stale answers are given at once. That lasts until it replies or 30
-  seconds pass. Their refreshes still go ahead.
+  seconds pass. Their refreshes still go ahead. The state is `down` from then until it replies,
+  however long that takes. A refresh that's cut short by a stop isn't an outage.
+- Any reply to a request makes the state `up`, even one that has no answer or is thrown away.
+- `status` and `show` ask the upstream nothing, and don't count toward a name's use or popularity.
+- An answer to a request that was sent before a drop is thrown away, and ends its refresh as an
+  `unavailable` would. A request that's sent after the drop counts, even if it's that refresh's second.
+  A client that's waiting at a drop waits as long as it would have, and doesn't get the old answer.
+- A kept name is due when it has no fresh answer, and no refresh that's pending or has ended in this
+  run's last 60 seconds. That goes for one that was dropped, too. It's refreshed within a second if
+  the limit allows. The one that has been due longest goes first, with ties in the file's order.
+- A query for a due name is handled as if it weren't kept. If that's turned away, the name stays due.
 - A name is popular once it has been asked for three times since its answer arrived. A restart
   forgets that.
 - A popular name is prefetched in the last tenth of its TTL, taken as at least 3 seconds and at most
@@ -40,16 +56,20 @@ None.
 - The upstream's limit is for any one second. It's asked nothing in the first 1.1 seconds after a
   start, and each request counts toward the limit for 1.1 seconds. A link that holds a request up
   for over 100 ms longer than the next can still deliver them in a bunch.
-- Cached names and new names take turns at the upstream, and each kind can queue twice `--rate`
-  refreshes. If that's full, or 2000 clients are waiting, a client is answered at once with the stale
-  answer or `unavailable`. Up to 1000 refreshes wait on the upstream at once.
+- New names, cached names and due names take turns at the upstream. The first two kinds can each queue
+  twice `--rate` refreshes. If that's full, or 2000 clients are waiting, a client is answered at once
+  with the stale answer or `unavailable`. Due names are never turned away, and take none of that room.
+  Up to 1000 refreshes wait on the upstream at once.
 - Clients have no quotas, so one that keeps asking for new names takes the others' turns for misses.
 - When a new name needs room, the cache evicts the `unknown` answer that has gone unused for longest
   if it holds 10,000 or more of them, and otherwise the `is` answer that has. A name counts by its
   latest answer, however old that is. A new answer for a cached name evicts nothing, and counts as a
   use. An evicted name stays gone after a restart, which forgets the queries since the log's last
   checkpoint.
-- An answer past the cap is kept too, so restarting with a longer cap brings it back.
+- In place of a kept name, the next unkept one of the same kind is evicted. Kept names count toward
+  the 100,000 and the 10,000, and being passed over isn't a use. Keeping a name doesn't bring back an
+  answer that was evicted earlier.
+- An answer past the cap is held too, so restarting with a longer cap brings it back.
 - Moving the date forward ages every answer, even if it's a mistake, and moving it back again doesn't
   undo that. Once such jumps add up to 8,000 years, the next start empties the cache. That puts rules
   1 and 2 before rule 3.
@@ -59,6 +79,6 @@ None.
   limit of that, for a date that's set back together with a boot.
 - If the data folder is moved to a machine that has been up for longer, its answers age by the
   difference.
-- Replies don't wait for the disk, so a power failure can lose the latest moment's answers. While
+- Queries don't wait for the disk, so a power failure can lose the latest moment's answers. While
   the disk is failing the resolver goes on from memory, and it begins to catch up within a minute
   afterward. A clean stop waits up to 10 seconds for that.
