@@ -5,8 +5,8 @@ import server/scenarios {
   checkpoint, kill, move_clock, power_loss, send_sigterm, set_disk_fault, wait,
 }
 import ./office {
-  Directory, FakeDirectory, Stop, Uptime, UptimeShift, ask, fail_to_start, reboot, restart, send,
-  sleep_machine, stop, timed_ask, with_office,
+  Directory, FakeDirectory, Stop, Uptime, UptimeShift, ask, fail_to_start, link_news, reboot,
+  restart, send, sleep_machine, stop, timed_ask, with_office,
 }
 
 with scenarios, Directory = FakeDirectory(), Uptime = UptimeShift()
@@ -425,6 +425,35 @@ test "once an outage is noticed nobody waits for a stale answer, and its end is 
     expect ask("printer", limit: 50ms) == "stale is 10.0.0.7"
     wait(20ms)  // The directory takes 10 ms to reply.
     expect ask("printer", limit: 50ms) == "fresh 59 is 10.0.0.8"
+  })
+}
+
+test "an outage is logged once as it begins, and once as it ends" {
+  with_office(() => {
+    since = checkpoint()
+    begin_outage()
+    for _ in 0..3 {
+      wait(1m)
+      expect ask("printer") == "stale is 10.0.0.7"
+    }
+
+    wait(1m)
+    expect link_news(since) == ["down"]
+
+    Directory.set_silent(false)
+    for name in ["printer", "scanner"] { expect ask(name).starts_with("fresh") }
+
+    expect link_news(since) == ["down", "back"]
+  })
+}
+
+test "a stop in the middle of a refresh isn't logged as an outage" {
+  with_office(() => {
+    since = checkpoint()
+    Directory.set_silent(true)
+    expect ask("printer", limit: each(500ms, 1500ms)) == ""
+    send_sigterm()
+    expect link_news(since).is_empty()
   })
 }
 

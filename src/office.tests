@@ -201,6 +201,12 @@ pub fn timed_ask(name: Str, client: Str = "desk") -> (Text, Duration) {
   (reply, 100ms * ((scenarios.now() - asked_at + 50) / 100))
 }
 
+// What standard error has said of the link, as "down" or "back" for each line.
+pub fn link_news(since: scenarios.Checkpoint) -> List<Text> {
+  words: List<Text> = ["down", "back"]
+  since.log_lines().flat_map(line => words.filter(word => line.contains("upstream {word}")))
+}
+
 pub type Stop = sigterm | kill | power_loss
 
 pub fn stop(how: Stop) {

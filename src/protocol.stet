@@ -26,6 +26,8 @@ pub type Outcome = fresh(answer: Answer, lifetime: Seconds) | stale(Answer) | un
 pub data Query { id: u64, name: Name }
 pub data Reply { query: Query, outcome: Outcome }
 
+pub type LinkState = untried | up | down
+
 // ## Writing
 
 pub fn Query.line(self) -> Text { "ask {@id} {@name}\n" }

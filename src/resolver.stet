@@ -152,9 +152,11 @@ pub fn Resolver.store(edit self, name: Name, take grant: Grant) -> Name? {
   @cache.store(name, grant)
 }
 
-pub fn Resolver.note_reply(edit self, now: Moment) { @link.note_reply(now) }
+// Returns true if that ends an outage.
+pub fn Resolver.note_reply(edit self, now: Moment) -> Bool { @link.note_reply(now) }
 
-pub fn Resolver.note_silence(edit self, started_at: Moment, now: Moment) {
+// Returns true if an outage begins.
+pub fn Resolver.note_silence(edit self, started_at: Moment, now: Moment) -> Bool {
   @link.note_silence(started_at, now)
 }
 

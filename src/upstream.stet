@@ -156,15 +156,23 @@ fn complete(peer: settings.Peer, take job: Job) {
   if response is :silence | :unreachable {
     retry = send(peer, refresh.name, is_retry: true)
     response = receive(retry, outage_timeout)
-    if response is :silence | :unreachable { Shared.note_silence(started_at, timeline.now()) }
+    if response is :silence | :unreachable { note_silence(started_at) }
 
     // The link may only be slow.
     if response is :silence { response = receive(retry, retry_timeout - outage_timeout) }
   }
 
   if response is :silence | :unreachable { return }
-  Shared.note_reply(timeline.now())
+  if Shared.note_reply(timeline.now()) { Log.line("upstream back: it has replied again") }
   if response is :granted(grant) { journal.store(refresh.name, grant) }
+}
+
+fn note_silence(started_at: Moment) {
+  // A stop cuts every refresh short, which says nothing about the link.
+  if tasks.is_canceled() { return }
+  if Shared.note_silence(started_at, timeline.now()) {
+    Log.line("upstream down: it isn't replying")
+  }
 }
 
 // This takes the request, so that its socket is closed before a retry is sent.
