@@ -2,8 +2,8 @@
 // past the stale cap, so that restarting with a longer cap brings it back.
 must only panic explicitly
 
-import ./grant { Grant }
-import ./protocol { Name, Outcome }
+import ./grant { Grant, Standing }
+import ./protocol { Holding, Name, Outcome }
 import ./shelf { Shelf }
 
 // Either kind of answer may fill the cache, so each shelf has room for all of it.
@@ -150,6 +150,19 @@ pub fn Cache.outcome(self, name: Name, now: Moment, stale_cap: Duration) -> Outc
 
   held = @get(name) else return :unavailable
   held.outcome(now, stale_cap)
+}
+
+pub fn Cache.holding(self, name: Name, now: Moment, stale_cap: Duration) -> Holding {
+  claim result
+    == if @grant_for(name) is some(grant) { grant.holding(now, stale_cap) } else { :nothing }
+
+  held = @get(name) else return :nothing
+  held.holding(now, stale_cap)
+}
+
+pub fn Cache.count(self, standing: Standing, now: Moment, stale_cap: Duration) -> Int {
+  @known.count(grant => grant.standing(now, stale_cap) == standing)
+    + @unknown.count(grant => grant.standing(now, stale_cap) == standing)
 }
 
 // Notes that a client has asked for a name.

@@ -1,7 +1,7 @@
 // One answer from the upstream, and the rules for how it may be served as it ages.
 must only panic explicitly
 
-import ./protocol { Answer, Outcome, Seconds }
+import ./protocol { Answer, Holding, Outcome, Seconds }
 
 // The lifetime runs from when the upstream was asked, since nobody can tell how long its reply
 // spent on the way.
@@ -37,15 +37,42 @@ pub fn Grant.outcome(self, now: Moment, stale_cap: Duration) -> Outcome {
   claim if result is :fresh(_, lifetime) { lifetime <= @ttl }
   claim if result is :stale(answer) { answer == @answer }
 
+  match @standing(now, stale_cap) {
+    :fresh => :fresh(@answer, @time_left(now).seconds())
+    :stale => :stale(@answer)
+    :lapsed => :unavailable
+  }
+}
+
+// A lapsed answer can't be served.
+pub type Standing = fresh | stale | lapsed
+
+pub fn Grant.standing(self, now: Moment, stale_cap: Duration) -> Standing {
   // There's no telling the age of an answer from the future.
-  if now < @asked_at { return :unavailable }
+  if now < @asked_at { return :lapsed }
 
   left = @time_left(now)
-  if left > 0s {
-    :fresh(@answer, left.seconds())
-  } else if -left < stale_cap {
-    :stale(@answer)
-  } else {
-    :unavailable
+  if left > 0s { :fresh } else if -left < stale_cap { :stale } else { :lapsed }
+}
+
+// What the administrator is shown.
+pub fn Grant.holding(self, now: Moment, stale_cap: Duration) -> Holding {
+  // It's what a client would be given, and a stale answer's time is rounded down too.
+  claim match result {
+    :fresh(answer, seconds) => @outcome(now, stale_cap) is :fresh(given, lifetime)
+      and given == answer
+      and lifetime == seconds
+    :stale(answer, seconds) => {
+      until_cap = @asked_at.micros() + @ttl * 1_000_000 + stale_cap.micros() - now.micros()
+      @outcome(now, stale_cap) == :stale(answer) and seconds == until_cap / 1_000_000
+    }
+    :lapsed => @outcome(now, stale_cap) is :unavailable
+    :nothing => false
+  }
+
+  match @standing(now, stale_cap) {
+    :fresh => :fresh(@answer, @time_left(now).seconds())
+    :stale => :stale(@answer, (@time_left(now) + stale_cap).seconds())
+    :lapsed => :lapsed
   }
 }

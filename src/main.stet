@@ -1,4 +1,5 @@
 // resolver --listen HOST:PORT --upstream HOST:PORT --data FOLDER [--rate N] [--stale-hours N]
+//          [--admin HOST:PORT]
 //
 // A caching name resolver that keeps answering while its upstream is down. README.md describes it.
 import cli
@@ -9,6 +10,7 @@ import settings
 import system
 import tasks
 import server/wal
+import ./admin
 import ./clients
 import ./journal { Backlog, Refusals }
 import ./resolver { Rate, Resolver, Shared, StaleHours }
@@ -21,7 +23,7 @@ claim never uses Udp.send
 claim never uses upstream.send except [upstream.next_job, upstream.complete]
 
 // Nor is there a way to a client that skips the rules.
-claim never uses Udp.reply except [clients.respond]
+claim never uses Udp.reply except [clients.respond, admin.respond]
 
 // An answer only gets into the cache from the upstream, by way of the log.
 claim never uses Shared.store except [journal.store]
@@ -63,16 +65,26 @@ data Options is cli.Cli {
   upstream: settings.Peer,       // the directory to ask
   rate: Rate = 20,               // the most requests that it may get in a second
   stale_hours: StaleHours = 24,  // for how long after its expiry an answer may be served
+  admin: net.Address?,           // where the administrator sends commands
 }
 
-// Returns true if it was told to stop, and false if the socket failed.
-fn serve(options: Options) -> Bool {
+// Runs until it's told to stop or a socket fails, and returns the exit code.
+fn serve(options: Options) -> u8 {
   socket = net.listen_udp(options.listen.host, options.listen.port)
+  admin_socket = options.admin.map(address => net.listen_udp(address.host, address.port)) catch e {
+    return io.report(1, "resolver: couldn't open the administrator's address: {e}")
+  }
+
   Console.line("listening on {options.listen}")
   tasks.cancel_when(
     () => {
-      clients.serve(socket)
-      tasks.is_canceled()
+      if admin_socket is some(commands) {
+        tasks.cancel_when(() => clients.serve(socket), () => admin.serve(commands))
+      } else {
+        clients.serve(socket)
+      }
+
+      if tasks.is_canceled() { 0 } else { io.report(1, "resolver: a socket failed") }
     },
     () => tasks.cancel_when(
       () => upstream.run(options.upstream, options.rate),
@@ -102,7 +114,6 @@ fn main() -> u8 {
       Backlog = Refusals(),
       Time = Timeline(date, uptime, recovered.last_mark),
       Shared = Resolver(options.rate, options.stale_hours, take recovered.cache) {
-    was_told_to_stop = journal.while_open(() => serve(options))
-    if was_told_to_stop { 0 } else { io.report(1, "resolver: the socket failed") }
+    journal.while_open(() => serve(options))
   }
 }

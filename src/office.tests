@@ -177,10 +177,15 @@ pub fn with_office(options: [Text] = [], scene: fn()) {
 // Stops the resolver if it's running, and starts it.
 pub fn restart(options: [Text] = []) { start(places + options) }
 
+// Runs the resolver until it gives up.
+pub fn run_to_exit(options: [Text]) -> scenarios.CommandResult {
+  scenarios.run_command((places + options).join(" "))
+}
+
 // Starts the resolver while something else has its port, and expects it to give up.
 pub fn fail_to_start() {
   _taken = Udp.listen("127.0.0.1", 8090)
-  expect scenarios.run_command(places.join(" ")).exit_code == 1
+  expect run_to_exit([]).exit_code == 1
 }
 
 // Sends a datagram, and returns the reply, or "" if none comes in time.
@@ -199,6 +204,14 @@ pub fn timed_ask(name: Str, client: Str = "desk") -> (Text, Duration) {
   asked_at = scenarios.now()
   reply = ask(name, client)
   (reply, 100ms * ((scenarios.now() - asked_at + 50) / 100))
+}
+
+pub const with_admin: List<Text> = ["--admin", "127.0.0.1:8091"]
+
+// Sends a line to the administrator's address, and returns the reply's, or "" if none comes.
+pub fn command(line: Str, client: Str = "admin") -> Text {
+  udp_connect_to(client, 8091)
+  write_bytes(client, "{line}\n", 5s).bytes().utf8_lossy().trim_suffix("\n")
 }
 
 // What standard error has said of the link, as "down" or "back" for each line.

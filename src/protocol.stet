@@ -1,5 +1,6 @@
 // The naming protocol, which clients speak to the resolver and the resolver speaks to the upstream.
-// A datagram is one line of text. README.md describes each kind.
+// The administrator's commands are here too. A datagram is one line of text, and README.md
+// describes each kind.
 must only panic explicitly
 
 pub const max_datagram_size = 1024
@@ -26,7 +27,19 @@ pub type Outcome = fresh(answer: Answer, lifetime: Seconds) | stale(Answer) | un
 pub data Query { id: u64, name: Name }
 pub data Reply { query: Query, outcome: Outcome }
 
+// What the administrator sends, and what's sent back.
+pub type Command = status(id: u64) | show(Query)
+pub type Report = link(id: u64, status: Status) | held(Query, Holding)
+
 pub type LinkState = untried | up | down
+pub data Status { link: LinkState, fresh: Int, stale: Int, lapsed: Int, kept: Int, missing: Int }
+
+// A fresh answer has `seconds` left until it expires, and a stale one until the cap.
+pub type Holding =
+  | fresh(answer: Answer, seconds: Int)
+  | stale(answer: Answer, seconds: Int)
+  | lapsed
+  | nothing
 
 // ## Writing
 
@@ -38,6 +51,26 @@ pub fn Reply.line(self) -> Text {
     :fresh(answer, lifetime) => "fresh {subject} {lifetime} {answer.words()}\n"
     :stale(answer) => "stale {subject} {answer.words()}\n"
     :unavailable => "unavailable {subject}\n"
+  }
+}
+
+pub fn Report.line(self) -> Text {
+  match self {
+    :link(id, status) => "link {id} {status.words()}\n"
+    :held(query, holding) => "held {query.id} {query.name} {holding.words()}\n"
+  }
+}
+
+fn Status.words(self) -> Text {
+  "{@link.name} fresh {@fresh} stale {@stale} lapsed {@lapsed} kept {@kept} missing {@missing}"
+}
+
+fn Holding.words(self) -> Text {
+  match self {
+    :fresh(answer, seconds) => "fresh {seconds} {answer.words()}"
+    :stale(answer, seconds) => "stale {seconds} {answer.words()}"
+    :lapsed => "lapsed"
+    :nothing => "nothing"
   }
 }
 
@@ -70,13 +103,24 @@ pub fn parse_reply(datagram: [u8]) -> Reply? {
   Reply { query, outcome }
 }
 
-// Every datagram begins with a verb, an id and a name.
+pub fn parse_command(datagram: [u8]) -> Command? {
+  if (try line_of(datagram)).strip_prefix("status ") is some(id) { return :status(try id.to_u64()) }
+  match try parse_message(datagram) {
+    Message { verb: "show", query, rest: none } => :show(query)
+    else => none
+  }
+}
+
+fn line_of(datagram: [u8]) -> Str? {
+  text = try datagram.utf8()
+  text.strip_suffix("\r\n") else text.trim_suffix("\n")
+}
+
+// Every datagram but a `status` begins with a verb, an id and a name.
 type Message { verb: Str, query: Query, rest: Str? }
 
 fn parse_message(datagram: [u8]) -> Message? {
-  text = try datagram.utf8()
-  line = text.strip_suffix("\r\n") else text.trim_suffix("\n")
-  (verb, after_verb) = line.cut(' ')
+  (verb, after_verb) = (try line_of(datagram)).cut(' ')
   (id, after_id) = (try after_verb).cut(' ')
   (name, rest) = (try after_id).cut(' ')
   Message {

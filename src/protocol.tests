@@ -46,6 +46,35 @@ test "anything else isn't a reply" {
   expect parse_reply(datagram) is none
 }
 
+test "a command is read with any line ending, and in any case" {
+  ending = each("", "\n", "\r\n")
+  expect parse_command("status 18446744073709551615{ending}") == :status(u64.max_value())
+  expect parse_command("show 7 Printer.OFFICE{ending}") == :show(printer)
+}
+
+test "anything else isn't a command" {
+  datagram = each(
+    "",
+    "status",
+    "status ",
+    "status -7",
+    "status 7 ",
+    "status 7 printer",
+    "status 7\n\n",
+    "status 18446744073709551616",
+    "STATUS 7",
+    "show 7",
+    "show 7 printer office",
+    "show 7 büro",
+    "ask 7 printer",
+  )
+  expect parse_command(datagram) is none
+}
+
+test "a report isn't taken for a command or a query" (report: Report) {
+  expect parse_command(report.line()) is none and parse_query(report.line()) is none
+}
+
 test "what's written reads back the same" (reply: Reply) {
   expect parse_query(reply.query.line()) == reply.query
   expect parse_reply(reply.line()) == reply

@@ -5,7 +5,7 @@ must only panic explicitly
 import ./cache { Cache }
 import ./grant { Grant }
 import ./link { Link }
-import ./protocol { Name, Outcome, Seconds }
+import ./protocol { Holding, Name, Outcome, Seconds, Status }
 import ./refreshes { Refreshes }
 import ./timeline
 
@@ -37,6 +37,8 @@ pub shared port Shared = Resolver {
   note_silence,
   end_refresh,
   copy_of_cache,
+  status,
+  holding,
 }
 
 pub type Resolver {
@@ -165,4 +167,21 @@ pub fn Resolver.end_refresh(edit self, name: Name) {
   claim every other in old @refreshes.in_flight { other == name or @refreshes.in_flight.has(other) }
 
   @refreshes.finish(name)
+}
+
+// ## Commands
+
+pub fn Resolver.status(self, now: Moment) -> Status {
+  Status {
+    link: @link.state(),
+    fresh: @cache.count(:fresh, now, @stale_cap),
+    stale: @cache.count(:stale, now, @stale_cap),
+    lapsed: @cache.count(:lapsed, now, @stale_cap),
+    kept: 0,
+    missing: 0,
+  }
+}
+
+pub fn Resolver.holding(self, name: Name, now: Moment) -> Holding {
+  @cache.holding(name, now, @stale_cap)
 }

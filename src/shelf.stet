@@ -75,6 +75,10 @@ pub fn Shelf.get(self, name: Name) -> read Grant? {
   @entries.value(try @entries.peek_index(name)).grant
 }
 
+pub fn Shelf.count(self, matches: fn(Grant) -> Bool) -> Int {
+  @entries.entries.count(entry => matches(entry.value.grant))
+}
+
 pub fn Shelf.note_use(edit self, name: Name) {
   claim @size() == (old self).size() and @max_names() == (old self).max_names()
   claim every other: Name { @grant_for(other) == (old self).grant_for(other) }

@@ -1,0 +1,53 @@
+// Carries out the commands that come to the administrator's address.
+import net
+import tasks
+import ./protocol { Command, Report }
+import ./resolver { Shared }
+import ./timeline
+
+data Request { sender: net.Peer, command: Command }
+
+// Gives each command a task of its own, until it's canceled or the socket fails.
+pub fn serve(socket: net.Socket) {
+  // A command only looks, so it isn't a use of a name and it queues nothing for the upstream.
+  claim never uses Shared except [Shared.status, Shared.holding]
+
+  tasks.workers<Request>(
+    max_tasks: tasks.unlimited,
+    limits: tasks.request_limits,
+    () => next_request(socket),
+    request => respond(socket, request),
+  )
+}
+
+fn next_request(socket: net.Socket) -> tasks.Next<Request> {
+  var datagram = List<u8>()
+  match Udp.receive(socket, edit datagram, protocol.max_datagram_size) {
+    :ok(_, sender) => {
+      command = protocol.parse_command(datagram) else return :not_yet
+      :ok(Request { sender, command })
+    }
+    :refused | :timed_out => :not_yet
+    :closed | :canceled | :malformed => :done
+  }
+}
+
+fn respond(socket: net.Socket, request: Request) {
+  // Whoever sent the command gets one reply, which reports on that command.
+  claim Udp.reply.calls.size == 1
+  claim before Udp.reply(_, sender, datagram) {
+    identical(sender, request.sender)
+      and last carry_out(request.command) returned report
+      and datagram == report.line().bytes
+  }
+
+  report = carry_out(request.command)
+  _ = as_cleanup(() => Udp.reply(socket, request.sender, report.line()))
+}
+
+fn carry_out(command: Command) -> Report {
+  match command {
+    :status(id) => :link(id, Shared.status(timeline.now()))
+    :show(query) => :held(query, Shared.holding(query.name, timeline.now()))
+  }
+}
