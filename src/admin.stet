@@ -1,6 +1,7 @@
 // Carries out the commands that come to the administrator's address.
 import net
 import tasks
+import ./journal
 import ./protocol { Command, Report }
 import ./resolver { Shared }
 import ./timeline
@@ -9,11 +10,11 @@ data Request { sender: net.Peer, command: Command }
 
 // Gives each command a task of its own, until it's canceled or the socket fails.
 pub fn serve(socket: net.Socket) {
-  // A command only looks, so it isn't a use of a name and it queues nothing for the upstream.
-  claim never uses Shared except [Shared.status, Shared.holding]
+  // No command is a use of a name, or queues anything for the upstream.
+  claim never uses Shared except [Shared.status, Shared.holding, Shared.drop]
 
   tasks.workers<Request>(
-    max_tasks: tasks.unlimited,
+    max_tasks: tasks.unlimited,  // However many drops wait for the disk, the next is done at once.
     limits: tasks.request_limits,
     () => next_request(socket),
     request => respond(socket, request),
@@ -46,8 +47,19 @@ fn respond(socket: net.Socket, request: Request) {
 }
 
 fn carry_out(command: Command) -> Report {
+  // Only a drop changes anything, and it's only confirmed once it has been saved.
+  claim before journal.drop(name) { command is :drop(query) and name == query.name }
+  claim if result is :dropped(query) {
+    command == :drop(query) and journal.drop(query.name) returned true
+  }
+
+  claim if result is :unsaved(query) {
+    command == :drop(query) and journal.drop(query.name) returned false
+  }
+
   match command {
     :status(id) => :link(id, Shared.status(timeline.now()))
     :show(query) => :held(query, Shared.holding(query.name, timeline.now()))
+    :drop(query) => if journal.drop(query.name) { :dropped(query) } else { :unsaved(query) }
   }
 }

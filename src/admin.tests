@@ -1,8 +1,8 @@
 // These scenes send the administrator's commands to the real main.
-import server/scenarios { checkpoint, send_sigterm, wait }
+import server/scenarios { checkpoint, power_loss, send_sigterm, set_disk_fault, wait }
 import ./office {
-  Directory, FakeDirectory, Uptime, UptimeShift, ask, command, link_news, restart, run_to_exit,
-  send, with_admin, with_office,
+  Directory, FakeDirectory, Stop, Uptime, UptimeShift, ask, command, link_news, restart,
+  run_to_exit, send, stop, timed_ask, with_admin, with_office,
 }
 
 with scenarios, Directory = FakeDirectory(), Uptime = UptimeShift()
@@ -17,7 +17,7 @@ fn learn(name: Str) {
 test "commands and queries are only taken at their own addresses" {
   with_office(with_admin, () => {
     learn("a")
-    expect send(each("status 7\n", "show 7 a\n")) == ""
+    expect send(each("status 7\n", "show 7 a\n", "drop 7 a\n")) == ""
     expect command("ask 7 a") == ""
     expect command("show 7 a") == "held 7 a fresh 49 is 10.0.0.7"
   })
@@ -108,5 +108,179 @@ test "a reply with no answer in it shows that the link is up" {
   with_office(with_admin, () => {
     Directory.set_script("a", [(10ms, "unavailable ID NAME")])
     expect ask("a") == "unavailable" and link_state() == "up"
+  })
+}
+
+// ## Dropping
+
+fn restart_in_outage() {
+  Directory.set_silent(true)
+  restart(with_admin)
+}
+
+test "a name that has been dropped stays gone, even if the power fails at once" {
+  with_office(with_admin, () => {
+    for name in ["a", "b"] { learn(name) }
+
+    for _ in 0..each(1, 2) { expect command("drop 7 A") == "dropped 7 a" }
+
+    power_loss()
+    restart_in_outage()
+    expect ask("a") == "unavailable" and ask("b").ends_with("is 10.0.0.7")
+  })
+}
+
+test "the next query treats a dropped name as new" {
+  with_office(with_admin, () => {
+    for _ in 0..4 { learn("a") }
+
+    expect command("drop 7 a") == "dropped 7 a" and command("show 8 a") == "held 8 a nothing"
+    Directory.set("a", 60, "10.0.0.8")
+    expect ask("a") == "fresh 59 is 10.0.0.8"
+
+    // It isn't popular any more, and its new answer outlasts a restart.
+    wait(2m)
+    expect Directory.count("a") == 2
+    restart_in_outage()
+    expect ask("a") == "stale is 10.0.0.8"
+  })
+}
+
+// Returns the reply, and how long it took in milliseconds.
+fn timed_command(line: Str, client: Str = "admin") -> (Text, Int) {
+  sent_at = scenarios.now()
+  (command(line, client), scenarios.now() - sent_at)
+}
+
+test "a drop that the disk doesn't take is unsaved, and can be repeated once it does" {
+  fault = each(scenarios.DiskFault.full, :error)
+  how = each(Stop.all)
+  with_office(with_admin, () => {
+    learn("a")
+    wait(1s)
+    Directory.set_silent(true)
+    set_disk_fault(fault)
+    for _ in 0..2 {
+      (reply, millis) = timed_command("drop 8 a")
+      expect reply == "unsaved 8 a" and millis <= 4000
+    }
+
+    expect ask("a") == "unavailable"
+
+    set_disk_fault(:ok)
+    wait(each(5s, 1m))
+    expect command("drop 9 a") == "dropped 9 a"
+    stop(how)
+    restart_in_outage()
+    expect ask("a") == "unavailable"
+  })
+}
+
+test "an unsaved drop is saved when the resolver catches up" {
+  with_office(with_admin, () => {
+    learn("a")
+    wait(1s)
+    set_disk_fault(:full)
+    expect command("drop 8 a") == "unsaved 8 a"
+    set_disk_fault(:ok)
+    wait(1m)
+    power_loss()
+    restart_in_outage()
+    expect command("show 9 a") == "held 9 a nothing"
+  })
+}
+
+test "a drop waits up to 4 seconds for a slow disk, and nobody else waits with it" {
+  (sync_time, expected, tenths) = each((3900ms, "dropped 1 a", 39), (4100ms, "unsaved 1 a", 40))
+  with_office(with_admin, () => {
+    for name in ["a", "b"] { learn(name) }
+
+    wait(1s)
+    set_disk_fault(:slow(sync_time))
+    ((reply, millis), _) = tasks.all(
+      () => timed_command("drop 1 a"),
+      () => {
+        wait(100ms)
+        expect timed_ask("b") == ("fresh 58 is 10.0.0.7", 0s)
+        (shown, waited) = timed_command("show 2 a", "other-admin")
+        expect shown == "held 2 a nothing" and waited < 10
+      },
+    )
+    expect reply == expected and millis / 100 == tenths
+  })
+}
+
+test "a drop that's waiting at a stop is still confirmed" {
+  with_office(with_admin, () => {
+    wait(1s)
+    set_disk_fault(:slow(1s))
+    (reply, _) = tasks.all(
+      () => command("drop 1 a"),
+      () => {
+        wait(100ms)
+        send_sigterm()
+      },
+    )
+    expect reply == "dropped 1 a"
+  })
+}
+
+// Asks for c, which is dropped meanwhile.
+fn ask_and_drop_after(pause: Duration) -> (Text, Duration) {
+  (reply, _) = tasks.all(
+    () => timed_ask("c"),
+    () => {
+      wait(pause)
+      expect command("drop 1 c") == "dropped 1 c"
+    },
+  )
+  reply
+}
+
+fn answer_after(delay: Duration) {
+  Directory.set_script("c", [(delay, "fresh ID NAME 60 is 10.0.0.7")])
+}
+
+test "an answer that was asked for before a drop is thrown away" {
+  with_office(with_admin, () => {
+    answer_after(800ms)
+    (first, second) = tasks.all(
+      () => ask_and_drop_after(300ms),
+      () => {
+        wait(500ms)
+        timed_ask("c", "other-desk")
+      },
+    )
+    expect first == ("unavailable", 800ms) and second == ("unavailable", 300ms)
+    expect Directory.count("c") == 1 and link_state() == "up"
+
+    wait(200ms)
+    expect timed_ask("c") == ("fresh 59 is 10.0.0.7", 800ms)
+  })
+}
+
+test "a second request counts if it's sent after the drop, and not if it's sent before" {
+  (dropped_at, reply) = each((900ms, "fresh 58 is 10.0.0.7"), (1100ms, "unavailable"))
+  with_office(with_admin, () => {
+    answer_after(1500ms)
+    expect ask_and_drop_after(dropped_at) == (reply, 2500ms)
+    expect Directory.count("c") == 2
+  })
+}
+
+test "a request that's waiting for the limit at a drop counts" {
+  with_office(with_admin + ["--rate", "1"], () => {
+    learn("a")
+    answer_after(10ms)
+    expect ask_and_drop_after(300ms) == ("fresh 59 is 10.0.0.7", 1100ms)
+  })
+}
+
+test "a client that's waiting at a drop doesn't get the stale answer" {
+  with_office(with_admin, () => {
+    learn("c")
+    wait(1m)
+    Directory.set_silent(true)
+    expect ask_and_drop_after(300ms) == ("unavailable", 1500ms)
   })
 }

@@ -1,7 +1,7 @@
 // Keeps the cache in a log on disk, so that it comes back after a restart.
 //
-// Replies don't wait for the disk. Losing a record is no worse than never having asked, since the
-// name's earlier answer still carries its own expiry.
+// Queries don't wait for the disk. Losing an answer's record is no worse than never having asked,
+// since the name's earlier answer still carries its own expiry. Only a drop waits for its record.
 import bytes { Bytes }
 import tasks
 import server/wal
@@ -14,10 +14,11 @@ import ./timeline { Mark }
 const upkeep_interval = 1s
 const mark_interval = 1m
 const last_save_timeout = 10s
+const drop_timeout = 4s
 const records_between_yields = 1000
 
 // The last record's mark says how the times in all of them relate to the date.
-data Record { mark: Mark, stored: Stored? = none }
+data Record { mark: Mark, stored: Stored? = none, dropped: Name? = none }
 
 // Queries aren't logged, so a replay couldn't work out for itself which name was evicted.
 data Stored { name: Name, grant: Grant, evicted: Name? = none }
@@ -68,7 +69,10 @@ fn Recovered.start_over(edit self) {
 
 fn Recovered.apply(edit self, record: Record) {
   claim @last_mark == record.mark
-  claim if record.stored is none { @cache.holds_same_as(old @cache) }
+  claim if record.stored is none and record.dropped is none { @cache.holds_same_as(old @cache) }
+  claim if record.stored is none and record.dropped is some(name) {
+    @cache.lacks_only(name, old @cache)
+  }
 
   // Replaying a record gives the cache the answers that it had once that one was stored.
   claim if record.stored is some(Stored { name, grant, evicted }) {
@@ -78,9 +82,12 @@ fn Recovered.apply(edit self, record: Record) {
   }
 
   @last_mark = record.mark
-  Stored { name, grant, evicted } = record.stored else return
-  if evicted is some(other) { @cache.remove(other) }
-  _ = @cache.store(name, grant)
+  if record.stored is some(Stored { name, grant, evicted }) {
+    if evicted is some(other) { @cache.remove(other) }
+    _ = @cache.store(name, grant)
+  } else if record.dropped is some(name) {
+    @cache.remove(name)
+  }
 }
 
 // ## Writing
@@ -115,30 +122,60 @@ pub fn store(name: Name, grant: Grant) {
   _ = write(Record { mark: timeline.mark(), stored: Stored { name, grant, evicted } })
 }
 
-fn write(record: Record) -> Bool {
-  // The log is given the record as it is, and no refusal goes unnoted.
-  claim wal.write(bytes.encode(record)) called
-  claim result == wal.write returned _
-  claim result or Backlog.note_refusal called
-
-  _ = wal.write(bytes.encode(record)) catch e {
-    if Backlog.note_refusal() { Log.line("couldn't save the cache, and will try again: {e}") }
-    return false
+// Removes a name's answer at once, and returns true when that's safely on disk. It's logged even if
+// nothing was held, since an earlier drop or eviction may not have been saved.
+pub fn drop(name: Name) -> Bool {
+  claim Shared.drop(name) called and Shared.drop.calls.size == 1
+  claim before write(record) {
+    Shared.drop called
+      and last timeline.mark returned mark
+      and record == Record { mark, dropped: name }
   }
 
-  true
+  claim if result {
+    last write returned some(number) and wal.wait_synced(number) returned true
+  }
+
+  // As in `store`, nothing waits between the cache's change and the log's.
+  claim never uses tasks except [wal.write, is_synced_in_time]
+  claim before is_synced_in_time(_) { write returned _ }
+
+  Shared.drop(name)
+  number = write(Record { mark: timeline.mark(), dropped: name }) else return false
+  is_synced_in_time(number)
+}
+
+// The log is still open during a stop, so that needn't end the wait.
+fn is_synced_in_time(number: Int) -> Bool {
+  as_cleanup(() => tasks.limit_waits(drop_timeout, () => wal.wait_synced(number)))
+}
+
+// Returns the record's number, or none if the disk refused it.
+fn write(record: Record) -> Int? {
+  // The log is given the record as it is, and no refusal goes unnoted.
+  claim wal.write(bytes.encode(record)) called
+  claim if result is some(number) {
+    wal.write(bytes.encode(record)) returned number
+  } else {
+    wal.write never returned _ and Backlog.note_refusal called
+  }
+
+  wal.write(bytes.encode(record)) catch e {
+    if Backlog.note_refusal() { Log.line("couldn't save the cache, and will try again: {e}") }
+    return none
+  }
 }
 
 // Saves a mark. If the disk takes that after refusing earlier records, saves the whole cache too.
 fn save_mark(mark: Mark) -> Bool {
-  claim last write(Record { mark }) returned saved and saved == result
+  claim last write(Record { mark }) returned number and (number is not none) == result
 
   // A refusal isn't forgotten until the cache has been saved.
   claim after Backlog.take_refusal returned true {
     wal.checkpoint_now returned true or Backlog.note_refusal called
   }
 
-  if not write(Record { mark }) { return false }
+  if write(Record { mark }) is none { return false }
   if Backlog.take_refusal() {
     if wal.checkpoint_now() {
       Log.line("the cache has been saved again")
@@ -198,6 +235,7 @@ fn dump(checkpoint: wal.Checkpoint) -> Bool {
   claim put called
   claim before put(_, record) { last timeline.mark returned mark and record.mark == mark }
 
+  claim before put(_, record) { record.dropped is none }
   claim before put(_, record) {
     if record.stored is some(Stored { name, grant, evicted }) {
       last Shared.copy_of_cache returned whole

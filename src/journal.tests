@@ -37,6 +37,15 @@ test "a record that was saved with no uptime can be read" {
   expect bytes.try_decode<Record>(saved) == record_of("a", evicted: "b")
 }
 
+test "a record that was saved before there were drops can be read" {
+  saved = codec.from_hex(
+    "82da23b393831c002b08d8c61b00a493d61e0010e7821a65061e0010e7821a650683df30e13838d6"
+      + "4161416283e45b5f9d70ff1e0010e7821a6506c0cc04183c"
+  ) else panic("that's hex")
+  mark = Mark { date: noon, time: noon, uptime: 1h }
+  expect bytes.try_decode<Record>(saved) == Record { ..record_of("a", evicted: "b"), mark }
+}
+
 test "a mark is due at first, and then after a minute" {
   saved = Mark { date: noon, time: noon }
   expect is_mark_due(saved, none)
@@ -50,7 +59,7 @@ const names: List<Name> = ["a", "b", "c", "d"]
 const max_names = 2
 
 type Index = Int where 0 <= it < 4
-type Step = store(Index) | store_known(Index) | look_up(Index) | checkpoint
+type Step = store(Index) | store_known(Index) | look_up(Index) | drop(Index) | checkpoint
 type Run = List<Step> where it.size <= 8
 type Runs = List<Run> where it.size <= 3
 
@@ -71,6 +80,7 @@ fn run_process(steps: [Step]) -> (List<Outcome>, List<Outcome>) {
           :store(i) => store_and_check(i, :unknown, Seconds(at + 1))
           :store_known(i) => store_and_check(i, :known("1"), Seconds(at + 1))
           :look_up(i) => _ = Shared.look_up(names[i], noon)
+          :drop(i) => expect drop(names[i])
           :checkpoint => expect wal.checkpoint_now()
         }
       }

@@ -27,7 +27,13 @@ claim never uses Udp.reply except [clients.respond, admin.respond]
 
 // An answer only gets into the cache from the upstream, by way of the log.
 claim never uses Shared.store except [journal.store]
-claim never uses journal.store except [upstream.complete]
+claim never uses journal.store except [upstream.hand_in]
+claim never uses upstream.hand_in except [upstream.complete]
+
+// Only the administrator drops a name, also by way of the log, and only a new request ends that.
+claim never uses Shared.drop except [journal.drop]
+claim never uses journal.drop except [admin.carry_out]
+claim never uses Shared.note_request except [upstream.send]
 
 // Refreshes begin and end in one place each.
 claim never uses Shared.start_refresh except [upstream.next_job]

@@ -28,8 +28,13 @@ pub data Query { id: u64, name: Name }
 pub data Reply { query: Query, outcome: Outcome }
 
 // What the administrator sends, and what's sent back.
-pub type Command = status(id: u64) | show(Query)
-pub type Report = link(id: u64, status: Status) | held(Query, Holding)
+pub type Command = status(id: u64) | show(Query) | drop(Query)
+
+pub type Report =
+  | link(id: u64, status: Status)
+  | held(Query, Holding)
+  | dropped(Query)
+  | unsaved(Query)
 
 pub type LinkState = untried | up | down
 pub data Status { link: LinkState, fresh: Int, stale: Int, lapsed: Int, kept: Int, missing: Int }
@@ -58,6 +63,8 @@ pub fn Report.line(self) -> Text {
   match self {
     :link(id, status) => "link {id} {status.words()}\n"
     :held(query, holding) => "held {query.id} {query.name} {holding.words()}\n"
+    :dropped(query) => "dropped {query.id} {query.name}\n"
+    :unsaved(query) => "unsaved {query.id} {query.name}\n"
   }
 }
 
@@ -107,6 +114,7 @@ pub fn parse_command(datagram: [u8]) -> Command? {
   if (try line_of(datagram)).strip_prefix("status ") is some(id) { return :status(try id.to_u64()) }
   match try parse_message(datagram) {
     Message { verb: "show", query, rest: none } => :show(query)
+    Message { verb: "drop", query, rest: none } => :drop(query)
     else => none
   }
 }

@@ -50,6 +50,7 @@ test "a command is read with any line ending, and in any case" {
   ending = each("", "\n", "\r\n")
   expect parse_command("status 18446744073709551615{ending}") == :status(u64.max_value())
   expect parse_command("show 7 Printer.OFFICE{ending}") == :show(printer)
+  expect parse_command("drop 7 Printer.OFFICE{ending}") == :drop(printer)
 }
 
 test "anything else isn't a command" {
@@ -66,6 +67,8 @@ test "anything else isn't a command" {
     "show 7",
     "show 7 printer office",
     "show 7 büro",
+    "drop 7",
+    "drop 7 printer office",
     "ask 7 printer",
   )
   expect parse_command(datagram) is none

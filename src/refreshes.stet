@@ -11,6 +11,7 @@ pub type Refreshes {
   pub readonly max_queued: Size,                 // for each kind
   pub readonly queued: Map<Name, Kind> = Map(),  // oldest first
   pub readonly in_flight: Set<Name> = Set(),
+  pub readonly outdated: Set<Name> = Set(),  // in flight, and dropped since the latest request
   pub readonly ids: Map<Name, Int> = Map(),
   next_id: Int = 0,
   last_started: Kind = :renewal,
@@ -72,4 +73,11 @@ pub fn Refreshes.finish(edit self, name: Name) {
   claim every other in old @in_flight { other == name or @in_flight.has(other) }
 
   if @in_flight.swap_remove(name) { _ = @ids.swap_remove(name) }
+  @outdated.swap_remove(name)
 }
+
+pub fn Refreshes.note_drop(edit self, name: Name) {
+  if @in_flight.has(name) { @outdated.add(name) }
+}
+
+pub fn Refreshes.note_request(edit self, name: Name) { @outdated.swap_remove(name) }

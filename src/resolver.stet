@@ -32,6 +32,8 @@ pub shared port Shared = Resolver {
   refresh_id,
   queue_prefetches,
   start_refresh,
+  note_request,
+  is_outdated,
   store,
   note_reply,
   note_silence,
@@ -39,6 +41,7 @@ pub shared port Shared = Resolver {
   copy_of_cache,
   status,
   holding,
+  drop,
 }
 
 pub type Resolver {
@@ -50,9 +53,12 @@ pub type Resolver {
 }
   claim @stale_cap >= 0s
   claim every method { @stale_cap == old @stale_cap }
-  claim every method except [store] { @cache.holds_same_as(old @cache) }
+  claim every method except [store, drop] { @cache.holds_same_as(old @cache) }
   claim every method except [start_refresh, end_refresh] {
     @refreshes.in_flight == old @refreshes.in_flight
+  }
+  claim every method except [drop, note_request, end_refresh] {
+    @refreshes.outdated == old @refreshes.outdated
   }
 
 // About two seconds' worth of each kind of refresh may be queued. Any more would come too late for
@@ -146,6 +152,18 @@ pub fn Resolver.start_refresh(edit self) -> Name? {
   @refreshes.start_next()
 }
 
+// Notes that the name's refresh is about to send a request, which no earlier drop applies to.
+pub fn Resolver.note_request(edit self, name: Name) {
+  claim every other: Name {
+    @is_outdated(other) == (other != name and (old self).is_outdated(other))
+  }
+
+  @refreshes.note_request(name)
+}
+
+// Whether the name has been dropped since its refresh last sent a request.
+pub fn Resolver.is_outdated(self, name: Name) -> Bool { @refreshes.outdated.has(name) }
+
 // Returns the name that was evicted to make room, if any.
 pub fn Resolver.store(edit self, name: Name, take grant: Grant) -> Name? {
   claim @cache.has_stored(name, old grant, result, old @cache)
@@ -165,6 +183,7 @@ pub fn Resolver.note_silence(edit self, started_at: Moment, now: Moment) -> Bool
 pub fn Resolver.end_refresh(edit self, name: Name) {
   claim not @refreshes.in_flight.has(name)
   claim every other in old @refreshes.in_flight { other == name or @refreshes.in_flight.has(other) }
+  claim every other in old @refreshes.outdated { other == name or @is_outdated(other) }
 
   @refreshes.finish(name)
 }
@@ -184,4 +203,15 @@ pub fn Resolver.status(self, now: Moment) -> Status {
 
 pub fn Resolver.holding(self, name: Name, now: Moment) -> Holding {
   @cache.holding(name, now, @stale_cap)
+}
+
+pub fn Resolver.drop(edit self, name: Name) {
+  claim @cache.lacks_only(name, old @cache)
+  claim every other: Name {
+    @is_outdated(other)
+      == ((old self).is_outdated(other) or (other == name and @refreshes.in_flight.has(name)))
+  }
+
+  @cache.remove(name)
+  @refreshes.note_drop(name)
 }

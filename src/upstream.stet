@@ -122,7 +122,7 @@ fn next_job(peer: settings.Peer) -> tasks.Next<Job> {
 fn complete(peer: settings.Peer, take job: Job) {
   spec name = old job.refresh.name
 
-  // What's stored for a name is an answer to a query for that name, and no answer goes unstored.
+  // What's stored for a name is an answer to a query for that name, and every answer is handed in.
   claim before journal.store(stored_name, grant) {
     stored_name == name
       and end_refresh never called
@@ -131,7 +131,7 @@ fn complete(peer: settings.Peer, take job: Job) {
       }
   }
 
-  claim after receive returned :granted(grant) { journal.store(_, grant) called }
+  claim after receive returned :granted(grant) { hand_in(_, grant) called }
 
   // Its lifetime runs from when the latest request was sent.
   claim before journal.store(_, grant) {
@@ -164,7 +164,18 @@ fn complete(peer: settings.Peer, take job: Job) {
 
   if response is :silence | :unreachable { return }
   if Shared.note_reply(timeline.now()) { Log.line("upstream back: it has replied again") }
-  if response is :granted(grant) { journal.store(refresh.name, grant) }
+  if response is :granted(grant) { hand_in(refresh.name, grant) }
+}
+
+// Stores an answer, unless the name has been dropped since it was asked for.
+fn hand_in(name: Name, grant: Grant) {
+  claim before journal.store(_, _) { last Shared.is_outdated(name) returned false }
+  claim journal.store(name, grant) called or Shared.is_outdated(name) returned true
+
+  // No drop can come between the test and the store.
+  claim never uses tasks except [journal.store]
+
+  if not Shared.is_outdated(name) { journal.store(name, grant) }
 }
 
 fn note_silence(started_at: Moment) {
@@ -187,6 +198,14 @@ fn send(peer: settings.Peer, name: Name, is_retry: Bool) -> Request? {
   // Connecting may be slow, so it comes before the turn, or requests could leave in a bunch.
   claim before Udp.connect(_, _) { rate_limit.wait_for_turn never called }
 
+  // A drop is only forgotten for a request that has yet to be sent, and that waits for nothing
+  // more.
+  claim before Shared.note_request(noted) {
+    noted == name and rate_limit.wait_for_turn returned _ and Udp.write never called
+  }
+
+  claim before Udp.write(_, _) { Shared.note_request called }
+
   // The result describes what was sent. Its time was read before that, so it's never too late.
   claim before timeline.now { Udp.write never called }
   claim if result is some(request) {
@@ -201,6 +220,7 @@ fn send(peer: settings.Peer, name: Name, is_retry: Bool) -> Request? {
 
   query = Query { id: u64(clock.random_id(Int.max_value())), name }
   asked_at = timeline.now()
+  Shared.note_request(name)
   if Udp.write(socket, query.line()) is not :sent { return none }
   Request { socket, query, asked_at }
 }
