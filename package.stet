@@ -5,4 +5,5 @@ limits src/main.stet
   may listen on $--listen
   may listen on $--admin
   may connect to $--upstream
+  may read $--keep
   may edit $--data

@@ -7,7 +7,7 @@ import ./protocol { Holding, Name, Outcome }
 import ./shelf { Shelf }
 
 // Either kind of answer may fill the cache, so each shelf has room for all of it.
-pub type Cache { known: Shelf, unknown: Shelf }
+pub type Cache { known: Shelf, unknown: Shelf, pub readonly kept: Set<Name> }
   claim @known.max_names() == @unknown.max_names()
   claim @known.size() + @unknown.size() <= @known.max_names()
 
@@ -33,11 +33,12 @@ pub spec fn Cache.holds_same_as(self, other: Cache) -> Bool {
     and every name: Name { @grant_for(name) == other.grant_for(name) }
 }
 
-pub fn Cache.new(max_names: Int = 100_000) -> Cache {
+pub fn Cache.new(max_names: Int = 100_000, take kept: Set<Name> = Set()) -> Cache {
   claim result.size() == 0 and result.max_names() == max(max_names, 1)
   claim every name: Name { result.grant_for(name) is none }
+  claim identical(result.kept, old kept)
 
-  Cache { known: Shelf(max_names), unknown: Shelf(max_names) }
+  Cache { known: Shelf(max_names), unknown: Shelf(max_names), kept }
 }
 
 // If the name is new and the cache is full, this evicts another, and returns it.
@@ -121,7 +122,7 @@ pub fn Cache.clear(edit self) {
   claim every name: Name { @grant_for(name) is none }
   claim @size() == 0 and @max_names() == (old self).max_names()
 
-  self = Cache(@known.max_names())
+  self = Cache(@known.max_names(), @kept)
 }
 
 // Whether it holds what `before` did, apart from any answer for this name.

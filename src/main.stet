@@ -1,5 +1,5 @@
 // resolver --listen HOST:PORT --upstream HOST:PORT --data FOLDER [--rate N] [--stale-hours N]
-//          [--admin HOST:PORT]
+//          [--admin HOST:PORT] [--keep FILE]
 //
 // A caching name resolver that keeps answering while its upstream is down. README.md describes it.
 import cli
@@ -11,8 +11,11 @@ import system
 import tasks
 import server/wal
 import ./admin
+import ./cache { Cache }
 import ./clients
 import ./journal { Backlog, Refusals }
+import ./kept
+import ./protocol { Name }
 import ./resolver { Rate, Resolver, Shared, StaleHours }
 import ./timeline { Time, Timeline }
 import ./upstream
@@ -72,6 +75,12 @@ data Options is cli.Cli {
   rate: Rate = 20,               // the most requests that it may get in a second
   stale_hours: StaleHours = 24,  // for how long after its expiry an answer may be served
   admin: net.Address?,           // where the administrator sends commands
+  keep: cli.File?,               // a list of the names to keep refreshed, and never to evict
+}
+
+fn read_kept_names(list: cli.File?) -> Set<Name> {
+  file = list else return Set()
+  kept.parse_list(io.read(file.path()))
 }
 
 // Runs until it's told to stop or a socket fails, and returns the exit code.
@@ -99,16 +108,20 @@ fn serve(options: Options) -> u8 {
   )
 }
 
-// The exit code is 2 for a bad option, 3 if the data is in use, 4 if it's damaged, and 1 for any
-// other failure.
+// The exit code is 2 for a bad option or list of names, 3 if the data is in use, 4 if it's damaged,
+// and 1 for any other failure.
 fn main() -> u8 {
   // However it ends, it hands the log its time, which may show that the date has been set back.
   claim after journal.open returned _ { journal.save_mark called }
 
   system.private_file_modes()
   options = cli.read<Options>("resolver")
+  kept_names = read_kept_names(options.keep) catch e {
+    return io.report(2, "resolver: couldn't use the list of names to keep: {e}")
+  }
+
   _serving = serving.begin()
-  (log, recovered) = journal.open(options.data.path())
+  (log, recovered) = journal.open(options.data.path(), Cache(kept: kept_names))
   (date, uptime) = timeline.read_clocks()
   if recovered.last_mark is some(mark) and date < mark.date {
     Log.line(

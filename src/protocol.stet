@@ -131,12 +131,10 @@ fn parse_message(datagram: [u8]) -> Message? {
   (verb, after_verb) = (try line_of(datagram)).cut(' ')
   (id, after_id) = (try after_verb).cut(' ')
   (name, rest) = (try after_id).cut(' ')
-  Message {
-    verb,
-    query: Query { id: try id.to_u64(), name: try Name.of(name.lower_ascii()) },
-    rest,
-  }
+  Message { verb, query: Query { id: try id.to_u64(), name: try parse_name(name) }, rest }
 }
+
+pub fn parse_name(word: Str) -> Name? { Name.of(word.lower_ascii()) }
 
 fn parse_answer(words: Str) -> Answer? {
   if words == "unknown" { return :unknown }

@@ -196,8 +196,8 @@ pub fn Resolver.status(self, now: Moment) -> Status {
     fresh: @cache.count(:fresh, now, @stale_cap),
     stale: @cache.count(:stale, now, @stale_cap),
     lapsed: @cache.count(:lapsed, now, @stale_cap),
-    kept: 0,
-    missing: 0,
+    kept: @cache.kept.size,
+    missing: @cache.kept.count(name => @best_outcome(name, now) is :unavailable),
   }
 }
 
