@@ -8,6 +8,7 @@ import ./shelf { Shelf }
 
 // Either kind of answer may fill the cache, so each shelf has room for all of it.
 pub type Cache { known: Shelf, unknown: Shelf, pub readonly kept: Set<Name> }
+  claim every method { identical(@kept, old @kept) }
   claim @known.max_names() == @unknown.max_names()
   claim @known.size() + @unknown.size() <= @known.max_names()
 
@@ -46,6 +47,11 @@ pub fn Cache.store(edit self, name: Name, take grant: Grant) -> Name? {
   claim @has_stored(name, old grant, result, old self)
   claim @spares_known_names(name, old self)
 
+  // A kept name is never evicted.
+  claim every other in @kept {
+    other == name or @grant_for(other) == (old self).grant_for(other)
+  }
+
   // An unknown name is evicted if there are 10,000 of them, and otherwise a known one is.
   claim if @max_names() == 100_000 and result is some(other) {
     ((old self).grant_for(other)?.answer is some(:unknown)) == ((old @unknown).size() >= 10_000)
@@ -53,7 +59,7 @@ pub fn Cache.store(edit self, name: Name, take grant: Grant) -> Name? {
 
   @remove(name)
   is_full = @known.size() + @unknown.size() >= @known.max_names()
-  evicted = if is_full { @evict() } else { none }
+  evicted: Name? = if is_full { @evict() } else { none }
   match grant.answer {
     :known(_) => @known.add(name, grant)
     :unknown => @unknown.add(name, grant)
@@ -63,10 +69,9 @@ pub fn Cache.store(edit self, name: Name, take grant: Grant) -> Name? {
 }
 
 // Once unknown names have a tenth of the cache, room is made at their expense.
-fn Cache.evict(edit self) -> Name? {
+fn Cache.evict(edit self) -> Name {
   has_its_share = 10 * @unknown.size() >= @unknown.max_names()
-  oldest = if has_its_share { @unknown.pop_oldest() } else { @known.pop_oldest() }
-  oldest?.0
+  if has_its_share { @unknown.evict(@kept) } else { @known.evict(@kept) }
 }
 
 // Whether it's `before` with this answer stored. No other answer has changed, and one has been

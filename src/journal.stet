@@ -34,6 +34,8 @@ pub fn open(folder: Path, take empty: Cache = Cache()) -> (wal.Writer, Recovered
     if result.1.last_mark is some(mark) { not mark.is_past_horizon() }
   }
 
+  claim if succeeds { identical(result.1.cache.kept, (old empty).kept) }
+
   // The saved answers are given up for no other reason.
   claim before Recovered.start_over(held) { held.is_past_horizon() }
   claim never uses Cache.clear except [Recovered.start_over]

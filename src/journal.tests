@@ -21,6 +21,14 @@ test "a replay evicts the name that was evicted, and not the one that was stored
   expect recovered.cache.has("a") and recovered.cache.has("c") and not recovered.cache.has("b")
 }
 
+test "a replay that has to make room for itself spares a kept name" {
+  // The record of a drop that made room for c was refused.
+  var recovered = Recovered { cache: Cache(max_names: 2, kept: Set.of<Name>(["a"])) }
+  for record in [record_of("a"), record_of("b"), record_of("c")] { recovered.apply(record) }
+
+  expect recovered.cache.has("a") and recovered.cache.has("c") and not recovered.cache.has("b")
+}
+
 test "a log from a release that evicted either kind of answer opens with the answers that it had" {
   var recovered = Recovered { cache: Cache(max_names: 2) }
   _ = recovered.cache.store("a", Grant { answer: :known("1"), asked_at: noon, ttl: 60 })
@@ -66,8 +74,8 @@ type Runs = List<Run> where it.size <= 3
 with Fs, Disk, FileInfo, FileControl = FakeDisk.new(), Process = FakeProcess.new()
 
 // Starts from the log, takes the steps and stops. Returns what the cache held at either end.
-fn run_process(steps: [Step]) -> (List<Outcome>, List<Outcome>) {
-  (log, recovered) = open("data", Cache(max_names))
+fn run_process(steps: [Step], kept: [Name] = []) -> (List<Outcome>, List<Outcome>) {
+  (log, recovered) = open("data", Cache(max_names, Set.of(kept)))
   (date, uptime) = timeline.read_clocks()
   with wal.Wal = take log,
       Backlog = Refusals(),
@@ -120,6 +128,14 @@ test "a checkpoint keeps the order of eviction among known names too" {
   expect at_stop == [:fresh(:known("1"), 1), :unavailable, :fresh(:unknown, 1), :unavailable]
 }
 
+test "a name that was passed over is the next to be evicted, once it's no longer kept" {
+  steps: List<Step> = each([:store(2)], [:store(2), :checkpoint])
+  _ = run_process([Step.store(0), :store(1)] + steps, kept: ["a"])
+  (at_start, at_stop) = run_process([:store(3)])
+  expect at_start == [:fresh(:unknown, 1), :unavailable, :fresh(:unknown, 3), :unavailable]
+  expect at_stop == [:unavailable, :unavailable, :fresh(:unknown, 3), :fresh(:unknown, 1)]
+}
+
 test "a record that can't be read stops the start" {
   (log, _) = open("data")
   with wal.Wal = take log {
@@ -146,13 +162,15 @@ test "each process starts with the answers that the last one stopped with" (runs
 // ## A cache of the real size
 
 // Starts from the log and stores these answers. Returns what `asked` get once they've expired.
-fn store_and_ask(answers: [(Name, Answer)], asked: [Name]) -> List<Outcome> {
-  (log, recovered) = open("data")
+fn store_and_ask(answers: [(Name, Answer)], asked: [Name], kept: [Name] = []) -> List<Outcome> {
+  (log, recovered) = open("data", Cache(kept: Set.of(kept)))
   (date, uptime) = timeline.read_clocks()
   with wal.Wal = take log,
       Backlog = Refusals(),
       Time = Timeline(date, uptime, recovered.last_mark),
       Shared = Resolver(rate: 1, stale_hours: 24, take recovered.cache) {
+    for name in asked { _ = Shared.holding(name, noon) }  // Showing a name isn't a use of it.
+
     while_open(() => {
       for (name, answer) in answers { store(name, Grant { answer, asked_at: noon, ttl: 60 }) }
     })
@@ -172,4 +190,14 @@ test "the office's names outlast a flood of unknown ones, and a restart" {
 
   expect store_and_ask(office + junk, asked) == expected
   expect store_and_ask([], asked) == expected
+}
+
+test "a full cache evicts the name after a kept one, which is still there when it isn't kept" {
+  set_time_limit(120s)
+  answer = Answer.known("10.0.0.7")
+  _ = store_and_ask(List.filled_by(100_000, i => (Name("k{i + 1}"), answer)), [])
+
+  expected = [Outcome.stale(answer), :unavailable]
+  expect store_and_ask([("new", answer)], ["k1", "k2"], kept: ["k1"]) == expected
+  expect store_and_ask([], ["k1", "k2"]) == expected
 }

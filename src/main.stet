@@ -54,6 +54,11 @@ claim before Resolver.new(_, stale_hours, cache) {
 // The saved answers are read into a cache that has room for all of them.
 claim before journal.open(_, empty) { empty.size() == 0 and empty.max_names() == 100_000 }
 
+// It keeps the names that were listed, even while the log is replayed.
+claim before journal.open(_, empty) {
+  last read_kept_names returned names and identical(empty.kept, names)
+}
+
 // The time goes on from the last mark that was saved.
 claim before Timeline.new(date, uptime, last_mark) {
   (last timeline.read_clocks returned clocks and clocks == (date, uptime))

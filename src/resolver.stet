@@ -52,7 +52,9 @@ pub type Resolver {
   waiting: Size = 0,
 }
   claim @stale_cap >= 0s
-  claim every method { @stale_cap == old @stale_cap }
+  claim every method {
+    @stale_cap == old @stale_cap and identical(@cache.kept, old @cache.kept)
+  }
   claim every method except [store, drop] { @cache.holds_same_as(old @cache) }
   claim every method except [start_refresh, end_refresh] {
     @refreshes.in_flight == old @refreshes.in_flight
@@ -168,6 +170,7 @@ pub fn Resolver.is_outdated(self, name: Name) -> Bool { @refreshes.outdated.has(
 pub fn Resolver.store(edit self, name: Name, take grant: Grant) -> Name? {
   claim @cache.has_stored(name, old grant, result, old @cache)
   claim @cache.spares_known_names(name, old @cache)
+  claim if result is some(evicted) { not @cache.kept.has(evicted) }
 
   @cache.store(name, grant)
 }
