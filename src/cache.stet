@@ -147,6 +147,11 @@ pub fn Cache.has(self, name: Name) -> Bool {
   @get(name) is not none
 }
 
+pub fn Cache.expires_at(self, name: Name) -> Moment? {
+  held = try @get(name)
+  held.asked_at + Duration.from_seconds(held.ttl)
+}
+
 pub fn Cache.outcome(self, name: Name, now: Moment, stale_cap: Duration) -> Outcome {
   claim if @grant_for(name) is some(grant) {
     result == grant.outcome(now, stale_cap)

@@ -127,7 +127,7 @@ pub fn store(name: Name, grant: Grant) {
 // Removes a name's answer at once, and returns true when that's safely on disk. It's logged even if
 // nothing was held, since an earlier drop or eviction may not have been saved.
 pub fn drop(name: Name) -> Bool {
-  claim Shared.drop(name) called and Shared.drop.calls.size == 1
+  claim Shared.drop(name, _) called and Shared.drop.calls.size == 1
   claim before write(record) {
     Shared.drop called
       and last timeline.mark returned mark
@@ -142,8 +142,9 @@ pub fn drop(name: Name) -> Bool {
   claim never uses tasks except [wal.write, is_synced_in_time]
   claim before is_synced_in_time(_) { write returned _ }
 
-  Shared.drop(name)
-  number = write(Record { mark: timeline.mark(), dropped: name }) else return false
+  mark = timeline.mark()
+  Shared.drop(name, mark.time)
+  number = write(Record { mark, dropped: name }) else return false
   is_synced_in_time(number)
 }
 

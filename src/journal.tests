@@ -80,7 +80,7 @@ fn run_process(steps: [Step], kept: [Name] = []) -> (List<Outcome>, List<Outcome
   with wal.Wal = take log,
       Backlog = Refusals(),
       Time = Timeline(date, uptime, recovered.last_mark),
-      Shared = Resolver(rate: 1, stale_hours: 1, take recovered.cache) {
+      Shared = Resolver(rate: 1, stale_hours: 1, take recovered.cache, started_at: noon) {
     at_start = held()
     while_open(() => {
       for at, step in steps {
@@ -168,7 +168,7 @@ fn store_and_ask(answers: [(Name, Answer)], asked: [Name], kept: [Name] = []) ->
   with wal.Wal = take log,
       Backlog = Refusals(),
       Time = Timeline(date, uptime, recovered.last_mark),
-      Shared = Resolver(rate: 1, stale_hours: 24, take recovered.cache) {
+      Shared = Resolver(rate: 1, stale_hours: 24, take recovered.cache, started_at: noon) {
     for name in asked { _ = Shared.holding(name, noon) }  // Showing a name isn't a use of it.
 
     while_open(() => {

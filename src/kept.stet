@@ -1,9 +1,15 @@
-// The names that the administrator wants kept.
+// The names that the administrator wants kept, and when each is due for a refresh.
 must only panic explicitly
 
+import ./cache { Cache }
 import ./protocol { Name }
 
 const max_names = 500
+
+// This keeps a short TTL or an outage from having a name asked about over and over.
+const rest_after_refresh = 60s
+
+// ## The file
 
 pub type ListError = bad_name(line_number: Int) | too_many
 
@@ -28,4 +34,35 @@ pub fn parse_list(contents: [u8]) -> Set<Name> {
 
   if names.size > max_names { fail ListError.too_many }
   names
+}
+
+// ## Being due
+
+// The earliest that each kept name can be due, in the file's order. A fresh answer puts that off.
+pub type Schedule { pub readonly not_before: Map<Name, Moment> }
+
+pub fn Schedule.new(names: Set<Name>, started_at: Moment) -> Schedule {
+  Schedule { not_before: Map.of(names.keys(), name => (name, started_at)) }
+}
+
+pub fn Schedule.note_refresh_end(edit self, name: Name, now: Moment) {
+  edit not_before = @not_before.get(name) else return
+  not_before = now + rest_after_refresh
+}
+
+// `cache` still has the answer that's being dropped, which stops being fresh now if it hasn't yet.
+pub fn Schedule.note_drop(edit self, name: Name, cache: Cache, now: Moment) {
+  expires_at = cache.expires_at(name) else return
+  edit not_before = @not_before.get(name) else return
+  not_before = max(not_before, min(expires_at, now))
+}
+
+// The names that are due unless they have a refresh pending, from the one that has been for
+// longest.
+pub fn Schedule.due(self, cache: Cache, now: Moment) -> List<Name> {
+  @not_before
+    .map((name, not_before) => (name, max(not_before, cache.expires_at(name) else not_before)))
+    .filter(((_, due_at)) => due_at <= now)
+    .sorted_by(((_, due_at)) => due_at)
+    .map(((name, _)) => name)
 }

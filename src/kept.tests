@@ -1,7 +1,9 @@
-import server/scenarios { send_sigterm, wait, write_file }
+import server/scenarios { wait, write_file }
+import ./grant { Grant }
+import ./protocol { Seconds }
 import ./office {
-  Directory, FakeDirectory, Uptime, UptimeShift, ask, command, restart, run_to_exit, with_admin,
-  with_office,
+  Directory, FakeDirectory, Uptime, UptimeShift, ask, command, restart, run_to_exit, timed_ask,
+  with_admin, with_office,
 }
 
 with scenarios, Directory = FakeDirectory(), Uptime = UptimeShift()
@@ -61,5 +63,134 @@ test "the file is read at each start, and a kept name is missing if it has no an
     expect command("status 2") == "link 2 untried fresh 1 stale 0 lapsed 1 kept 4 missing 3"
     expect command("drop 3 a") == "dropped 3 a"
     expect command("status 4") == "link 4 untried fresh 0 stale 0 lapsed 1 kept 4 missing 4"
+  })
+}
+
+// ## Being due
+
+const noon = Moment.from_seconds(1_800_014_400)
+
+// The answers were asked for at noon, with these TTLs.
+fn cache_of(ttls: [(Name, Seconds)]) -> Cache {
+  var cache = Cache()
+  for (name, ttl) in ttls {
+    _ = cache.store(name, Grant { answer: :unknown, asked_at: noon, ttl })
+  }
+
+  cache
+}
+
+const abcd: List<Name> = ["a", "b", "c", "d"]
+
+test "the name that has been due longest goes first, with ties in the file's order" {
+  var schedule = Schedule(Set.of(abcd), started_at: noon + 10s)
+  cache = cache_of([("a", 30), ("b", 20), ("d", 5), ("unkept", 5)])
+  expect schedule.due(cache, noon + 19s) == ["c", "d"]
+  expect schedule.due(cache, noon + 30s) == ["c", "d", "b", "a"]
+
+  schedule.note_refresh_end("c", noon + 30s)
+  schedule.note_refresh_end("unkept", noon + 30s)
+  expect schedule.due(cache, noon + 89s) == ["d", "b", "a"]
+  expect schedule.due(cache, noon + 90s) == ["d", "b", "a", "c"]
+}
+
+test "a fresh name is due from when it's dropped, and one that had expired keeps its place" {
+  var schedule = Schedule(Set.of(abcd), started_at: noon)
+  var cache = cache_of([("a", 100), ("b", 20), ("c", 10), ("d", 100)])
+  schedule.note_refresh_end("d", noon)
+  for name in abcd {
+    schedule.note_drop(name, cache, noon + 30s)
+    cache.remove(name)
+  }
+
+  expect schedule.due(cache, noon + 30s) == ["c", "b", "a"]
+}
+
+test "kept names are refreshed without anyone asking, and rest for a minute after each refresh" {
+  (ttl, requests, status) = each(
+    (some(60), 3, "up fresh 2 stale 0 lapsed 0 kept 2 missing 0"),
+    (some(1), 3, "up fresh 0 stale 2 lapsed 0 kept 2 missing 0"),
+    (some(3600), 1, "up fresh 2 stale 0 lapsed 0 kept 2 missing 0"),
+    (none, 6, "down fresh 0 stale 0 lapsed 0 kept 2 missing 2"),
+  )
+  with_office(() => {
+    for name in ["p1", "p2"] {
+      if ttl is some(seconds) {
+        Directory.set(name, seconds, "10.0.0.7")
+      } else {
+        Directory.set_silent(true)
+      }
+    }
+
+    restart_keeping("# printers\nP1\n\np2\np1\n")
+    wait(150s)
+    expect Directory.count("p1") == requests and Directory.count("p2") == requests
+    expect command("status 1") == "link 1 {status}"
+  })
+}
+
+test "a kept name is refreshed within a second of its expiry or its drop, and not before" {
+  with_office(() => {
+    Directory.set("a", 100, "10.0.0.7")
+    restart_keeping("a\n")
+    wait(101s)  // It was asked for at 1.1 seconds.
+    expect Directory.count("a") == 1
+    wait(1100ms)
+    expect Directory.count("a") == 2
+
+    wait(70s)
+    expect command("drop 1 a") == "dropped 1 a"
+    wait(1s)
+    expect Directory.count("a") == 3
+
+    // This time it has only just been refreshed.
+    expect command("drop 2 a") == "dropped 2 a"
+    wait(58s)
+    expect command("show 3 a") == "held 3 a nothing"
+    wait(3s)
+    expect Directory.count("a") == 4
+  })
+}
+
+test "a client's refresh starts a kept name's minute of rest too" {
+  with_office(() => {
+    Directory.set("a", 1, "10.0.0.7")
+    restart_keeping("a\n")
+    wait(30s)
+    expect ask("a") == "fresh 0 is 10.0.0.7"
+    wait(59s)
+    expect Directory.count("a") == 2
+    wait(2s)
+    expect Directory.count("a") == 3
+  })
+}
+
+test "a popular kept name is still prefetched" {
+  with_office(() => {
+    Directory.set("a", 60, "10.0.0.7")
+    restart_keeping("a\n")
+    wait(2s)
+    for _ in 0..3 { expect ask("a") == "fresh 59 is 10.0.0.7" }
+
+    wait(55s)
+    expect Directory.count("a") == 2
+  })
+}
+
+test "500 kept names keep to the limit, and a client doesn't wait behind them" {
+  name = each("k500", "unkept")
+  with_office(() => {
+    for i in 1..=500 { Directory.set("k{i}", 60, "10.0.0.7") }
+
+    restart_keeping(numbered(500))
+    wait(3s)
+    (reply, waited) = timed_ask(name)
+    expect reply.starts_with("fresh") and waited <= 2s
+
+    wait(37s - waited)
+    others = Directory.heard().map(heard => heard.name).filter(heard => heard != name)
+    expect others == numbered(500).lines().filter(kept => kept != name).map(kept => Text(kept))
+    expect Directory.count(name) == 1 and Directory.peak_rate() == 20
+    expect command("status 1").ends_with("kept 500 missing 0")
   })
 }

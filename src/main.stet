@@ -46,7 +46,7 @@ claim never uses Shared.end_refresh except [upstream.end_refresh]
 claim never uses Time.advance except [timeline.mark]
 
 // The resolver gets the cap that was set, and the answers that were saved.
-claim before Resolver.new(_, stale_hours, cache) {
+claim before Resolver.new(_, stale_hours, cache, _) {
   (last cli.read<Options> returned options and stale_hours == options.stale_hours)
     and any journal.open returned opened { identical(cache, opened.1.cache) }
 }
@@ -137,7 +137,7 @@ fn main() -> u8 {
   with wal.Wal = take log,
       Backlog = Refusals(),
       Time = Timeline(date, uptime, recovered.last_mark),
-      Shared = Resolver(options.rate, options.stale_hours, take recovered.cache) {
+      Shared = Resolver(options.rate, options.stale_hours, take recovered.cache, timeline.now()) {
     journal.while_open(() => serve(options))
   }
 }

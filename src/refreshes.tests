@@ -44,3 +44,28 @@ test "a full queue of misses leaves room for renewals" {
   expect refreshes.request("a", :miss)
   expect refreshes.request("c", :renewal)
 }
+
+test "due names take a third turn, and no room in the other queues" {
+  var refreshes = Refreshes(max_queued: 2)
+  refreshes.set_due(["d1", "d2", "d3", "d4"])
+  misses: List<Name> = ["m1", "m2"]
+  for name in misses { expect refreshes.request(name, :miss) }
+
+  expect refreshes.request("r1", :renewal)
+
+  var started = List<Text>()
+  while refreshes.start_next() is some(name) { started.push(name) }
+
+  expect started == ["m1", "r1", "d1", "m2", "d2", "d3", "d4"]
+}
+
+test "a due name that's asked for leaves its line, unless it's turned away" {
+  var refreshes = Refreshes(max_queued: 1)
+  refreshes.set_due(["a", "b", "c"])
+  expect refreshes.request("c", :miss) and not refreshes.request("b", :miss)
+  expect refreshes.start_next() == "c" and refreshes.start_next() == "a"
+  expect refreshes.request("a", :miss) and refreshes.ids.has("a")
+
+  refreshes.set_due(["a", "b", "c"])
+  expect refreshes.start_next() == "b" and refreshes.start_next() is none
+}

@@ -4,6 +4,7 @@ must only panic explicitly
 
 import ./cache { Cache }
 import ./grant { Grant }
+import ./kept { Schedule }
 import ./link { Link }
 import ./protocol { Holding, Name, Outcome, Seconds, Status }
 import ./refreshes { Refreshes }
@@ -31,6 +32,7 @@ pub shared port Shared = Resolver {
   stop_waiting,
   refresh_id,
   queue_prefetches,
+  line_up_due_names,
   start_refresh,
   note_request,
   is_outdated,
@@ -48,6 +50,7 @@ pub type Resolver {
   pub readonly stale_cap: Duration,
   pub readonly cache: Cache,
   pub readonly refreshes: Refreshes,
+  schedule: Schedule,
   link: Link,
   waiting: Size = 0,
 }
@@ -65,12 +68,18 @@ pub type Resolver {
 
 // About two seconds' worth of each kind of refresh may be queued. Any more would come too late for
 // the clients that are waiting.
-pub fn Resolver.new(rate: Rate, stale_hours: StaleHours, take cache: Cache) -> Resolver {
+pub fn Resolver.new(
+  rate: Rate,
+  stale_hours: StaleHours,
+  take cache: Cache,
+  started_at: Moment,
+) -> Resolver {
   claim result.stale_cap.micros() == stale_hours * 3_600_000_000
   claim identical(result.cache, old cache)
 
   Resolver {
     stale_cap: 1h * stale_hours,
+    schedule: Schedule(cache.kept, started_at),
     cache,
     refreshes: Refreshes(max_queued: 2 * rate),
     link: Link(),
@@ -144,6 +153,10 @@ pub fn Resolver.queue_prefetches(edit self, now: Moment) {
   }
 }
 
+pub fn Resolver.line_up_due_names(edit self, now: Moment) {
+  @refreshes.set_due(@schedule.due(@cache, now))
+}
+
 pub fn Resolver.start_refresh(edit self) -> Name? {
   claim if result is some(name) {
     not (old @refreshes).in_flight.has(name) and @refreshes.in_flight.has(name)
@@ -183,12 +196,13 @@ pub fn Resolver.note_silence(edit self, started_at: Moment, now: Moment) -> Bool
   @link.note_silence(started_at, now)
 }
 
-pub fn Resolver.end_refresh(edit self, name: Name) {
+pub fn Resolver.end_refresh(edit self, name: Name, now: Moment) {
   claim not @refreshes.in_flight.has(name)
   claim every other in old @refreshes.in_flight { other == name or @refreshes.in_flight.has(other) }
   claim every other in old @refreshes.outdated { other == name or @is_outdated(other) }
 
   @refreshes.finish(name)
+  @schedule.note_refresh_end(name, now)
 }
 
 // ## Commands
@@ -208,13 +222,14 @@ pub fn Resolver.holding(self, name: Name, now: Moment) -> Holding {
   @cache.holding(name, now, @stale_cap)
 }
 
-pub fn Resolver.drop(edit self, name: Name) {
+pub fn Resolver.drop(edit self, name: Name, now: Moment) {
   claim @cache.lacks_only(name, old @cache)
   claim every other: Name {
     @is_outdated(other)
       == ((old self).is_outdated(other) or (other == name and @refreshes.in_flight.has(name)))
   }
 
+  @schedule.note_drop(name, @cache, now)
   @cache.remove(name)
   @refreshes.note_drop(name)
 }

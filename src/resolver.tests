@@ -1,7 +1,7 @@
 const noon = Moment.from_seconds(1_800_014_400)
 
 test "once too many clients are waiting, the next is answered at once" {
-  var resolver = Resolver(rate: 1, stale_hours: 1, cache: Cache())
+  var resolver = Resolver(rate: 1, stale_hours: 1, cache: Cache(), started_at: noon)
   _ = resolver.store("printer", Grant { answer: :unknown, asked_at: noon - 1m, ttl: 10 })
   for _ in 0..2000 { expect resolver.look_up("scanner", noon) == :wait(4s) }
 
@@ -13,7 +13,7 @@ test "once too many clients are waiting, the next is answered at once" {
 }
 
 test "a cached name is renewed even when the queue is full of new ones" {
-  var resolver = Resolver(rate: 1, stale_hours: 1, cache: Cache())
+  var resolver = Resolver(rate: 1, stale_hours: 1, cache: Cache(), started_at: noon)
   _ = resolver.store("printer", Grant { answer: :unknown, asked_at: noon - 1m, ttl: 10 })
   expect resolver.look_up("a", noon) == :wait(4s) and resolver.look_up("b", noon) == :wait(4s)
   expect resolver.look_up("c", noon) == :reply(:unavailable)
@@ -21,7 +21,7 @@ test "a cached name is renewed even when the queue is full of new ones" {
 }
 
 test "prefetches leave room for the renewals that clients are waiting for" {
-  var resolver = Resolver(rate: 2, stale_hours: 1, cache: Cache())
+  var resolver = Resolver(rate: 2, stale_hours: 1, cache: Cache(), started_at: noon)
   _ = resolver.store("expired", Grant { answer: :unknown, asked_at: noon, ttl: 10 })
   popular: List<Name> = ["a", "b", "c", "d", "e"]
   for name in popular {

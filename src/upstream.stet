@@ -14,7 +14,7 @@ const connect_timeout = 1s
 const first_timeout = 1s
 const retry_timeout = 5s
 const outage_timeout = 2s  // how much of that may pass before the link seems down
-const prefetch_interval = 500ms
+const unasked_interval = 500ms
 
 // A refresh that goes unanswered holds one for 6 seconds. They fit in a limit of 1024 open files.
 const max_sockets = 1000
@@ -44,9 +44,9 @@ pub fn wait_for_refresh(name: Name, limit: Duration) {
 unique type Refresh { name: Name } cleanup end_refresh(name)
 
 fn end_refresh(name: Name) {
-  claim before Shared.end_refresh(ended) { ended == name }
+  claim before Shared.end_refresh(ended, _) { ended == name }
 
-  Shared.end_refresh(name)
+  Shared.end_refresh(name, timeline.now())
   refresh_ended(name).wake_all()
 }
 
@@ -75,13 +75,16 @@ pub fn run(peer: settings.Peer, rate: Rate) {
   with Limit = rate_limit.Limiter.new(limit, margin: rate_margin) {
     // The process before this one may have just used the whole allowance.
     Limit.pause(rate_period + rate_margin)
-    _ = tasks.all(() => run_refreshes(peer), prefetch)
+    _ = tasks.all(() => run_refreshes(peer), queue_unasked)
   }
 }
 
-fn prefetch() {
-  while tasks.sleep(prefetch_interval) is :woke {
-    Shared.queue_prefetches(timeline.now())
+// Finds the names to refresh without anyone asking, which are popular ones and kept ones.
+fn queue_unasked() {
+  while tasks.sleep(unasked_interval) is :woke {
+    now = timeline.now()
+    Shared.queue_prefetches(now)
+    Shared.line_up_due_names(now)
     refresh_queued.wake_all()
   }
 }

@@ -2,6 +2,7 @@
 import server/scenarios { wait }
 import ./cache { Cache }
 import ./resolver { Resolver }
+import ./timeline { Time, Timeline }
 import ./office { Directory, FakeDirectory, Uptime, UptimeShift, timed_ask, with_office }
 
 with scenarios, Directory = FakeDirectory(), Uptime = UptimeShift()
@@ -65,7 +66,8 @@ test "a client waits until its refresh ends or its time is up, however it's woke
 }
 
 test "a client doesn't go on to wait for the name's next refresh"
-    with Shared = Resolver(rate: 1, stale_hours: 1, cache: Cache()) {
+    with Time = Timeline(Moment.epoch(), 0s),
+      Shared = Resolver(rate: 1, stale_hours: 1, cache: Cache(), started_at: Moment.epoch()) {
   _ = Shared.look_up("printer", Clock.now())
   began = Clock.monotonic()
   _ = tasks.all(
