@@ -3,10 +3,10 @@
 // any reply can be judged against the true time.
 import sim
 import tasks
-import server/scenarios { checkpoint, move_clock, set_disk_fault, wait }
+import server/scenarios { checkpoint, move_clock, set_disk_fault, wait, write_file }
 import ./office {
-  Directory, FakeDirectory, Stop, Uptime, UptimeShift, ask, has_one_refresh_per_name, reboot,
-  restart, stop, with_office,
+  Directory, FakeDirectory, Stop, Uptime, UptimeShift, ask, command, has_one_refresh_per_name,
+  reboot, restart, stop, with_admin, with_office,
 }
 
 with scenarios, Directory = FakeDirectory(), Uptime = UptimeShift()
@@ -90,30 +90,32 @@ fn ask_together(machines: [Machine], edit expiries: Map<Machine, Int>) {
   }
 }
 
+fn live_through_event(event: Event, edit expiries: Map<Machine, Int>, restart_options: [Text]) {
+  match event {
+    :ask(machine) => ask_together([machine], edit expiries)
+    :everyone_asks =>
+      ask_together(Machine.all.flat_map(each => List.filled(3, each)), edit expiries)
+    :pause(pause) => wait(pause.length, jumps: 10)
+    :drop_link => Directory.set_silent(true)
+    :restore_link => Directory.set_silent(false)
+    :restart(how, pause, is_reboot) => {
+      wait(100ms)  // A power loss may take an answer that has only just arrived.
+      stop(how)
+      wait(pause?.length else 0s, jumps: 10)
+      if is_reboot { reboot() }
+      restart(restart_options)
+    }
+    :set_date_back(pause) => {
+      move_clock(-pause.length)
+      wait(1100ms)  // The resolver has to be running for a second to note it.
+    }
+  }
+}
+
 fn live_through(day: [Event]) {
   var expiries = Map<Machine, Int>()
   ask_together(Machine.all, edit expiries)
-  for event in day {
-    match event {
-      :ask(machine) => ask_together([machine], edit expiries)
-      :everyone_asks =>
-        ask_together(Machine.all.flat_map(each => List.filled(3, each)), edit expiries)
-      :pause(pause) => wait(pause.length, jumps: 10)
-      :drop_link => Directory.set_silent(true)
-      :restore_link => Directory.set_silent(false)
-      :restart(how, pause, is_reboot) => {
-        wait(100ms)  // A power loss may take an answer that has only just arrived.
-        stop(how)
-        wait(pause?.length else 0s, jumps: 10)
-        if is_reboot { reboot() }
-        restart(options)
-      }
-      :set_date_back(pause) => {
-        move_clock(-pause.length)
-        wait(1100ms)  // The resolver has to be running for a second to note it.
-      }
-    }
-  }
+  for event in day { live_through_event(event, edit expiries, options) }
 
   Directory.set_silent(true)
   ask_together(Machine.all, edit expiries)
@@ -134,6 +136,70 @@ test "the rules hold for a query that comes a whole second into a TTL" {
   with_office(options, () => {
     fill_directory()
     live_through([:pause(:half_hour), :ask(:plotter), :everyone_asks])
+  })
+}
+
+// ## Days with an administrator
+
+// Starts the resolver with these names kept, and returns its options.
+fn restart_keeping(machines: [Machine]) -> List<Text> {
+  write_file("kept.txt", machines.map(machine => "{machine.name}\n").join(""))
+  all_options = options + with_admin + ["--keep", "kept.txt"]
+  restart(all_options)
+  all_options
+}
+
+// Drops a name while a client is asking for it. Returns when, if the drop was confirmed.
+fn drop_during_query(machine: Machine, pause: Duration) -> Int? {
+  (dropped_at, _) = tasks.all(
+    () => {
+      wait(pause)
+      sent_at = scenarios.now()
+      reply = command("drop 1 {machine.name}", "admin-{sent_at}")
+      if reply == "dropped 1 {machine.name}" { some(sent_at) } else { none }
+    },
+    () => { _ = ask(machine.name, "early-{scenarios.now()}") },
+  )
+  dropped_at
+}
+
+fn expect_nothing_from_before(dropped_at: Int, machine: Machine) {
+  asked_at = scenarios.now()
+  reply = ask(machine.name, "late-{asked_at}")
+  if reply != "" and check_reply(machine, reply, asked_at) is some(expires_at) {
+    expect expires_at - machine.ttl * 1000 >= dropped_at
+  }
+}
+
+type AdminEvent = office(Event) | drop(Machine, is_late: Bool)
+type AdminDay = List<AdminEvent> where it.size <= 8
+
+test "the rules hold on any day, whatever is dropped or kept" (day: AdminDay, kept: [Machine]) {
+  set_time_limit(120s)
+  with_office(options, () => {
+    fill_directory()
+    all_options = restart_keeping(kept)
+    always(has_one_refresh_per_name, () => {
+      var expiries = Map<Machine, Int>(), drops = Map<Machine, Int>()
+      ask_together(Machine.all, edit expiries)
+      for event in day {
+        match event {
+          :office(usual) => live_through_event(usual, edit expiries, all_options)
+          :drop(machine, is_late) => {
+            dropped_at = drop_during_query(machine, if is_late { 1200ms } else { 200ms })
+            drops[machine] = dropped_at else panic("the disk works")
+            _ = expiries.swap_remove(machine)
+          }
+        }
+
+        for machine, dropped_at in drops { expect_nothing_from_before(dropped_at, machine) }
+      }
+
+      Directory.set_silent(true)
+      ask_together(Machine.all, edit expiries)
+    })
+
+    expect Directory.peak_within(1099ms) <= rate
   })
 }
 
@@ -278,5 +344,28 @@ test "the other rules hold whatever fails, as the upstream goes silent and retur
       reply = ask(machine.name)
       expect reply.starts_with("stale") and check_reply(machine, reply, scenarios.now()) is not none
     }
+  })
+}
+
+test "a confirmed drop holds whatever fails, and then through a power failure" {
+  set_time_limit(120s)
+  with_office(options, () => {
+    fill_directory()
+    expect ask("scanner").starts_with("fresh")
+    wait(1m)
+    all_options = restart_keeping([:printer])
+    wait(2s)
+
+    // The old answer is held, and a request for a new one is on its way.
+    confirmed_at = always(has_one_refresh_per_name, () => simulate(() => {
+      dropped_at = try drop_during_query(:scanner, 200ms)
+      Directory.set_silent(true)
+      expect_nothing_from_before(dropped_at, :scanner)
+      some(dropped_at)
+    }))
+
+    stop(:power_loss)
+    restart(all_options)
+    if confirmed_at is some(dropped_at) { expect_nothing_from_before(dropped_at, :scanner) }
   })
 }
