@@ -17,7 +17,7 @@ import ./journal { Backlog, Refusals }
 import ./kept
 import ./protocol { Name }
 import ./resolver { Rate, Resolver, Shared, StaleHours }
-import ./timeline { Time, Timeline }
+import ./timeline { Mark, Time, Timeline }
 import ./upstream
 
 // There's no way to the upstream that skips the limiter.
@@ -60,9 +60,10 @@ claim before journal.open(_, empty) {
 }
 
 // The time goes on from the last mark that was saved.
-claim before Timeline.new(date, uptime, last_mark) {
-  (last timeline.read_clocks returned clocks and clocks == (date, uptime))
-    and any journal.open returned opened { last_mark == opened.1.last_mark }
+claim never uses Timeline.new except [resume_time]
+
+claim before resume_time(last_mark) {
+  any journal.open returned opened { last_mark == opened.1.last_mark }
 }
 
 // The upstream is the one that was named, and it gets the limit that was set.
@@ -86,6 +87,21 @@ data Options is cli.Cli {
 fn read_kept_names(list: cli.File?) -> Set<Name> {
   file = list else return Set()
   kept.parse_list(io.read(file.path()))
+}
+
+fn resume_time(last_mark: Mark?) -> Timeline {
+  claim before Timeline.new(date, uptime, mark) {
+    last timeline.read_clocks returned clocks and clocks == (date, uptime) and mark == last_mark
+  }
+
+  (date, uptime) = timeline.read_clocks()
+  if last_mark is some(mark) and date < mark.date {
+    Log.line(
+      "the date is before {mark.date}, when the cache was saved, so its answers can't be used"
+    )
+  }
+
+  Timeline(date, uptime, last_mark)
 }
 
 // Runs until it's told to stop or a socket fails, and returns the exit code.
@@ -127,16 +143,9 @@ fn main() -> u8 {
 
   _serving = serving.begin()
   (log, recovered) = journal.open(options.data.path(), Cache(kept: kept_names))
-  (date, uptime) = timeline.read_clocks()
-  if recovered.last_mark is some(mark) and date < mark.date {
-    Log.line(
-      "the date is before {mark.date}, when the cache was saved, so its answers can't be used"
-    )
-  }
-
   with wal.Wal = take log,
       Backlog = Refusals(),
-      Time = Timeline(date, uptime, recovered.last_mark),
+      Time = resume_time(recovered.last_mark),
       Shared = Resolver(options.rate, options.stale_hours, take recovered.cache, timeline.now()) {
     journal.while_open(() => serve(options))
   }

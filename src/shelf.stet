@@ -73,6 +73,9 @@ pub fn Shelf.evict(edit self, kept: Set<Name>) -> Name {
   claim (old self).grant_for(result) is not none and @lacks_only(result, old self)
 
   loop {
+    invariant @size() == (old self).size() and @max_names() == (old self).max_names()
+    invariant every other: Name { @grant_for(other) == (old self).grant_for(other) }
+
     (name, entry) = @entries.pop_oldest()
       else panic("a shelf that's evicted from is far larger than the kept list")
     if not kept.has(name) { return name }

@@ -201,8 +201,7 @@ fn send(peer: settings.Peer, name: Name, is_retry: Bool) -> Request? {
   // Connecting may be slow, so it comes before the turn, or requests could leave in a bunch.
   claim before Udp.connect(_, _) { rate_limit.wait_for_turn never called }
 
-  // A drop is only forgotten for a request that has yet to be sent, and that waits for nothing
-  // more.
+  // A drop is only forgotten for a request that has had its turn, and has yet to be sent.
   claim before Shared.note_request(noted) {
     noted == name and rate_limit.wait_for_turn returned _ and Udp.write never called
   }
