@@ -57,6 +57,12 @@ fn carry_out(command: Command) -> Report {
     command == :drop(query) and journal.drop(query.name) returned false
   }
 
+  // What's shown is what the resolver holds for that name now.
+  claim before Shared.holding(_, now) { timeline.was_just_read(now) }
+  claim if result is :held(query, holding) {
+    command == :show(query) and Shared.holding(query.name, _) returned holding
+  }
+
   match command {
     :status(id) => :link(id, Shared.status(timeline.now()))
     :show(query) => :held(query, Shared.holding(query.name, timeline.now()))

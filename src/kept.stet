@@ -60,9 +60,20 @@ pub fn Schedule.note_drop(edit self, name: Name, cache: Cache, now: Moment) {
 // The names that are due unless they have a refresh pending, from the one that has been for
 // longest.
 pub fn Schedule.due(self, cache: Cache, now: Moment) -> List<Name> {
-  @not_before
-    .map((name, not_before) => (name, max(not_before, cache.expires_at(name) else not_before)))
-    .filter(((_, due_at)) => due_at <= now)
-    .sorted_by(((_, due_at)) => due_at)
-    .map(((name, _)) => name)
+  // The upstream's limit isn't spent on a name that isn't kept, is resting or has a fresh answer.
+  claim every name in result {
+    @not_before.get(name) is some(earliest)
+      and earliest <= now
+      and cache.outcome(name, now, 0s) is not :fresh(_, _)
+  }
+
+  // No other kept name is left to lapse.
+  claim every name, earliest in @not_before {
+    result.has(name) or earliest > now or cache.outcome(name, now, 0s) is :fresh(_, _)
+  }
+
+  @not_before.entry_list()
+    .filter(each => each.value <= now and cache.outcome(each.key, now, 0s) is not :fresh(_, _))
+    .sorted_by(each => max(each.value, cache.expires_at(each.key) else each.value))
+    .map(each => each.key)
 }

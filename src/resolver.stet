@@ -219,6 +219,16 @@ pub fn Resolver.status(self, now: Moment) -> Status {
 }
 
 pub fn Resolver.holding(self, name: Name, now: Moment) -> Holding {
+  // It shows what a client would be given at that time.
+  claim match result {
+    :fresh(answer, seconds) => @best_outcome(name, now) is :fresh(given, lifetime)
+      and given == answer
+      and lifetime == seconds
+    :stale(answer, _) => @best_outcome(name, now) == :stale(answer)
+    :lapsed => @best_outcome(name, now) is :unavailable and @cache.has(name)
+    :nothing => not @cache.has(name)
+  }
+
   @cache.holding(name, now, @stale_cap)
 }
 
