@@ -1,5 +1,5 @@
 # Resolver
-A caching name resolver for a small office, over UDP. It keeps each answer for its TTL, and refreshes popular names shortly before they expire. When the upstream directory is down, it serves expired answers up to a cap and flags them as stale. The cache is on disk, so that goes on after a restart.
+A caching name resolver for a small office, over UDP. It keeps each answer for its TTL, and refreshes popular names shortly before they expire. When the upstream directory is down, it serves expired answers up to a cap and flags them as stale. The cache is on disk, so that goes on after a restart. The administrator can see what it holds, drop a wrong answer, and list names to keep refreshed.
 
 ## Running it
 
@@ -13,6 +13,8 @@ A caching name resolver for a small office, over UDP. It keeps each answer for i
 | `--data FOLDER` | Where the cache is kept. It's created if it's missing. |
 | `--rate N` | The most requests to send the upstream in any second, from 1 to 1000. The default is 20. |
 | `--stale-hours N` | For how long after its expiry an answer may be served, from 0 to 8760. The default is 24. |
+| `--admin HOST:PORT` | A second UDP address, for the commands below. **Anyone who can reach it can drop names,** since there's no password. Use 127.0.0.1 unless you trust the whole network. |
+| `--keep FILE` | A list of names to keep, as below. |
 
 To ask it something, from bash:
 
@@ -22,7 +24,14 @@ To ask it something, from bash:
 
 That prints `fresh 7 printer.office 59 is 10.0.0.7`, say, or `unavailable 7 printer.office` if there's no directory.
 
-SIGTERM stops it cleanly. It exits with 2 for a bad option, 3 if another resolver has the folder, 4 if the cache is damaged, and 1 for any other failure. To start again with an empty cache, remove the folder. An earlier release may refuse a later one's cache, also with 4.
+SIGTERM stops it cleanly. It exits with 2 for a bad option or list of names, 3 if another resolver has the folder, 4 if the cache is damaged, and 1 for any other failure, such as an address that can't be opened. To start again with an empty cache, remove the folder. An earlier release may refuse a later one's cache, also with 4.
+
+Standard error gets a line with `upstream down` when an outage is noticed, and one with `upstream back` when the upstream next replies.
+
+## Kept names
+The file for `--keep` lists up to 500 names, one to a line, and is read at each start. Empty lines and those that begin with `#` are skipped. Lines may end in CRLF, case is ignored, and repeats count once. If the file can't be read, has too many names or has a bad one, the resolver exits before it touches the data folder. For a bad name it gives the line's number.
+
+A kept name is refreshed without anyone asking whenever it has no fresh answer, but not within a minute of its last refresh. It's never evicted. It expires and lapses like any other name, and it can be dropped, after which it's still kept.
 
 ## The protocol
 Each datagram is one line of UTF-8, with one space between words. The line ending is optional in what the resolver reads. Clients speak this to the resolver, and the resolver speaks it to the upstream.
@@ -43,27 +52,47 @@ Anything that isn't a query gets no reply. A datagram can be lost, so a client s
 
 The resolver gives the upstream a second to reply, and then asks once more and waits 5 seconds. A reply that takes over 5 seconds is never heard. A client waits 4 seconds at most, but an answer that comes after that is kept for the next query.
 
+## Commands
+These go to the `--admin` address, with IDs, names and line endings as in queries. Anything else gets no reply there, and neither does a command at the clients' address.
+
+| Command | Reply |
+|-|-|
+| `status ID` | `link ID STATE fresh N stale N lapsed N kept N missing N` |
+| `show ID NAME` | `held ID NAME`, and then `fresh SECONDS ANSWER`, `stale SECONDS ANSWER`, `lapsed` or `nothing` |
+| `drop ID NAME` | `dropped ID NAME` or `unsaved ID NAME` |
+
+- STATE is `untried` at a start, `up` once the upstream replies, and `down` from when an outage is noticed until it next replies. An outage is only noticed when a name is being refreshed.
+- `fresh`, `stale` and `lapsed` count the cache's answers. A lapsed one is held but can't be served. `kept` counts the kept names, and `missing` those with no answer to serve.
+- SECONDS is the time left, rounded down: until expiry if fresh, and until the cap if stale.
+- `drop` removes the answer at once, and one that's on its way from the upstream is thrown away. `dropped` means that the drop is safely on disk, even if nothing was held. `unsaved` means that saving it failed or took 4 seconds. The answer is still gone, but a restart may bring it back, so drop it again once the disk works.
+
 ## What's proved
 The numbers are those of the rules in NOTES.md. The proofs take Stet's libraries on trust, including the log and the rate limiter. None says that the resolver keeps running, or how soon it replies.
 
 **Replies (1 to 4).** Once a query has been read, its client is sent one reply, with the query's id and name. That comes from the answer that the cache holds for the name, judged by the cap that was set and by a time that's read after any wait for the upstream. It's fresh until the answer expires, with the granted lifetime less the time held, rounded down. Then it's stale until the cap. It's `unavailable` only after that, or if the cache has no answer or one that's dated in the future. *Reading the query, and spelling out the reply, are only tested.*
 
-**The cache (3, 4).** It holds the latest answer that was stored for each name. While the resolver runs, an answer is only lost when a new name needs its room among 100,000. That's an `unknown` answer if there are 10,000 or more of them, and otherwise an `is` answer. So no `is` answer is evicted while there are 90,000 or fewer. *That it's the one of its kind that has gone unused for longest is only tested.*
+**The cache (3, 4, 8).** It holds the latest answer that was stored for each name. While the resolver runs, an answer is only lost when the administrator drops it, or a new name needs its room among 100,000. That's an `unknown` answer if there are 10,000 or more of them, and otherwise an `is` answer. So no `is` answer is evicted while there are 90,000 or fewer. The cache never picks a kept name to evict, even while the log is replayed. *Reading the list is only tested, and so is that there's an unkept name to evict, and that it's the one of its kind that has gone unused for longest.*
 
-**The upstream's answers (1, 4).** While the resolver runs, an answer is only stored if a datagram on a request's own socket parsed as a fresh reply with that request's id and name. It's stored under that name, as it was given, and dated before the request was sent. Such a reply is always believed. *The parser is only tested.*
+**The upstream's answers (1, 4).** While the resolver runs, an answer is only stored if a datagram on a request's own socket parsed as a fresh reply with that request's id and name. It's stored under that name, as it was given, and dated before the request was sent. Such a reply is always stored, unless a drop has marked its refresh. *The parser is only tested.*
 
 **The time (1 to 3).** The time that answers age by never goes back, or runs slower than the machine's uptime, which counts its sleep. When the date moves forward, so does the time, less 10 ms at most. It never moves on by more than one of those clocks has, and for as long as they keep within 5 ms of each other, it keeps within 5 ms of the uptime. A restart adds at least as much as the date has moved since the last saved record, and if the machine has stayed up, at least as much as the uptime has. If the date is before that record's, it adds more than any TTL and cap together, and otherwise no more than one of the clocks shows. A start that has opened the log hands it the time, even if it then fails. *All of that stops at the year 20,000, where the time would stand still. A start never goes on from a record that's past the year 10,000, and it's only tested that the old answers then stay gone. Reading the two clocks close together is only tested too.*
 
 **Restarts (2, 3).** Each answer that's stored is handed to the log, with the name that it evicted. Replaying that record on the answers from before gives the answers from after. A finished checkpoint has just the answers that the cache had, and the time. At a start every record is replayed, and the resolver begins with the cache and the last record's time that the log gave. *Those are proofs of single steps. That they add up to the same cache after a restart is only tested, and so are encoding records, saving the time when it's due, and catching up after the disk has failed.*
 
-**One refresh for a name (5).** The queue never hands out a name that has one in flight. The upstream is only asked about a name that was handed out, and at most once more, after that request has been given up and before the refresh ends. *That nothing ends a refresh from outside it is only tested.*
+**Drops (7).** A drop removes that name's answer and no other, and `dropped` is only sent once the log has confirmed that the drop's record is on disk. Replaying that record removes the answer. A drop also marks the name's refresh if one is in flight, and no answer is stored for a name while it's marked. The mark is only cleared when the refresh ends, or for a request that has had its turn from the limiter and has yet to be sent. *Those are single steps too. That they add up to rule 7 through crashes and power failures is only tested.*
+
+**Looking.** `status` and `show` change nothing in the cache or the queues. `show` gives the answer that a client would be given from the cache at that time, and for a fresh one the same seconds. *The counts, the link's state as it's reported, reading a command and spelling out its reply are only tested.*
+
+**Due names.** A name that's found to be due has no fresh answer, and isn't put in line while it has a refresh pending. *The minute of rest, the order, the turns and how soon it's refreshed are only tested.*
+
+**One refresh for a name (5).** The queue never hands out a name that has one in flight, whether it was asked for, popular or due. The upstream is only asked about a name that was handed out, and at most once more, after that request has been given up and before the refresh ends. *That nothing ends a refresh from outside it is only tested.*
 
 **The limit (6).** Every request to the upstream is sent by one function, which connects and then takes a turn from the rate limiter before it sends. The limiter is set to `--rate` in a second with a margin of 100 ms, and is paused for the first 1.1 seconds. *That a request leaves promptly after its turn is only tested, and so is the count that the upstream sees.*
 
 ## What's only tested
 Besides the parts in italics above, that's the options and their defaults, prefetching, noticing an outage, the timeouts, how long a client waits and the bounds on queues.
 
-src/rules.tests checks the rules from outside, over generated days and under simulated crashes, lost datagrams and disk faults. src/upstream.tests gives waiting clients stray wakes. src/cache.tests compares evictions with a plain list's. src/journal.tests takes a small cache through evictions, checkpoints and restarts, and a full one through a flood. test/outage.py takes the built program through an outage, and slow/full_cache.sh does that with an overfull cache of the largest answers, which takes about 200 MB of memory. slow/flood.py floods it with 100,000 unknown names.
+src/rules.tests checks the rules from outside, over generated days and under simulated crashes, lost datagrams and disk faults. Some of those days drop and keep names. src/upstream.tests gives waiting clients stray wakes. src/cache.tests compares evictions with a plain list's. src/journal.tests takes a small cache through evictions, checkpoints and restarts, and a full one through a flood. test/outage.py takes the built program through an outage, and slow/full_cache.sh does that with an overfull cache of the largest answers, which takes about 200 MB of memory. slow/flood.py floods it with 100,000 unknown names. test/admin.py has it keep, show and drop names, and slow/full_cache_admin.sh does that with a full cache, where a `status` holds queries up for about 3 ms.
 
 The limits on names, values, TTLs and options are checked at run time, as each is read.
 

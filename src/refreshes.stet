@@ -14,7 +14,7 @@ table turns_after(kind: Kind) -> [Kind; 3] {
 }
 
 pub type Refreshes {
-  pub readonly max_queued: Size,                 // for each kind
+  pub readonly max_queued: Size,                 // for misses, and for renewals
   pub readonly queued: Map<Name, Kind> = Map(),  // oldest first
   pub readonly due: Set<Name> = Set(),           // these have no refresh until their turn comes
   pub readonly in_flight: Set<Name> = Set(),
