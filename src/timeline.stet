@@ -120,6 +120,8 @@ pub fn keeps_pace(
   start = timeline.time
   for (later_date, later_uptime) in readings {
     invariant timeline.lead == start - date
+
+    // This is what the readings so far have left true, and what the next one has to keep.
     invariant (timeline.time - start - (timeline.uptime - uptime)).abs() <= 5ms
 
     elapsed = later_uptime - uptime
