@@ -1,8 +1,9 @@
 # Notes
 
 ## Open questions
-- Which kept name goes first after a start? I took every one that has no fresh answer to be due from
-  the start, so they go in the file's order, however long ago each expired.
+- When does a `renew` need room in the queue, if the name's refresh has already sent a request? Rule 5
+  makes it wait for that refresh, whose second request may be all that it needs. So I only look for
+  room if that refresh ends without asking again, and with none it's `unrenewed` then, not at once.
 
 ## What must always hold
 1. A fresh answer never promises me more time than the upstream granted, less the time that the
@@ -15,12 +16,14 @@
    across restarts.
 4. I only get what the upstream said about the name that I asked for.
 5. At most one refresh for a name is waiting on the upstream at any moment, however slow the link is,
-   and whatever is dropped or kept.
-6. The upstream is never sent more requests than its limit, counting misses, refreshes, kept names
-   and retries, and counting across restarts.
+   and whatever is dropped, kept or renewed.
+6. The upstream is never sent more requests than its limit, counting misses, refreshes, kept names,
+   renews and retries, and counting across restarts.
 7. Once I'm told `dropped`, nobody gets an answer for that name that the upstream was asked for before
    the drop, even after a power failure.
 8. A kept name is never evicted.
+9. `renewed` never reports an answer that the upstream was asked for before my command.
+10. A `renew` that fails never removes an answer or changes when it expires.
 
 ## Other rules
 - The protocol is the one in README.md. Only src/protocol.stet knows it.
@@ -45,9 +48,16 @@
 - An answer to a request that was sent before a drop is thrown away, and ends its refresh as an
   `unavailable` would. A request that's sent after the drop counts, even if it's that refresh's second.
   A client that's waiting at a drop waits as long as it would have, and doesn't get the old answer.
+- A `renew` shares a refresh that has yet to send a request. If one has been sent, its answer is stored
+  as usual, but the `renew` goes by that refresh's second request, or else by one more refresh that's
+  queued when it ends. Any number of renews share that one.
+- A `renew` whose answer is thrown away by a drop, or dropped before the reply is sent, is `unrenewed`.
+- A `renew` doesn't count toward a name's use or popularity, or among the 2000 waiting clients. Its
+  answer is stored like any other, so that counts as a use and starts the popularity count again.
 - A kept name is due when it has no fresh answer, and no refresh that's pending or has ended in this
   run's last 60 seconds. That goes for one that was dropped, too. It's refreshed within a second if
   the limit allows. The one that has been due longest goes first, with ties in the file's order.
+  After a start, those with no fresh answer go in the file's order, however long ago each expired.
 - A query for a due name is handled as if it weren't kept. If that's turned away, the name stays due.
 - A name is popular once it has been asked for three times since its answer arrived. A restart
   forgets that.
