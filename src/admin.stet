@@ -5,16 +5,17 @@ import ./journal
 import ./protocol { Command, Report }
 import ./resolver { Shared }
 import ./timeline
+import ./upstream
 
 data Request { sender: net.Peer, command: Command }
 
 // Gives each command a task of its own, until it's canceled or the socket fails.
 pub fn serve(socket: net.Socket) {
-  // No command is a use of a name, or queues anything for the upstream.
-  claim never uses Shared except [Shared.status, Shared.holding, Shared.drop]
+  // No command is a use of a name, and only a renew queues anything for the upstream.
+  claim never uses Shared except [Shared.status, Shared.holding, Shared.drop, upstream.renew]
 
   tasks.workers<Request>(
-    max_tasks: tasks.unlimited,  // However many drops wait for the disk, the next is done at once.
+    max_tasks: tasks.unlimited,  // However many commands are waiting, the next is done at once.
     limits: tasks.request_limits,
     () => next_request(socket),
     request => respond(socket, request),
@@ -47,7 +48,7 @@ fn respond(socket: net.Socket, request: Request) {
 }
 
 fn carry_out(command: Command) -> Report {
-  // Only a drop changes anything, and it's only confirmed once it has been saved.
+  // Only a drop removes anything, and it's only confirmed once it has been saved.
   claim before journal.drop(name) { command is :drop(query) and name == query.name }
   claim if result is :dropped(query) {
     command == :drop(query) and journal.drop(query.name) returned true
@@ -67,5 +68,9 @@ fn carry_out(command: Command) -> Report {
     :status(id) => :link(id, Shared.status(timeline.now()))
     :show(query) => :held(query, Shared.holding(query.name, timeline.now()))
     :drop(query) => if journal.drop(query.name) { :dropped(query) } else { :unsaved(query) }
+    :renew(query) => {
+      answer = upstream.renew(query.name) else return :unrenewed(query)
+      :renewed(query, answer)
+    }
   }
 }

@@ -209,9 +209,9 @@ pub fn timed_ask(name: Str, client: Str = "desk") -> (Text, Duration) {
 pub const with_admin: List<Text> = ["--admin", "127.0.0.1:8091"]
 
 // Sends a line to the administrator's address, and returns the reply's, or "" if none comes.
-pub fn command(line: Str, client: Str = "admin") -> Text {
+pub fn command(line: Str, client: Str = "admin", limit: Duration = 5s) -> Text {
   udp_connect_to(client, 8091)
-  write_bytes(client, "{line}\n", 5s).bytes().utf8_lossy().trim_suffix("\n")
+  write_bytes(client, "{line}\n", limit).bytes().utf8_lossy().trim_suffix("\n")
 }
 
 // What standard error has said of the link, as "down" or "back" for each line.

@@ -28,13 +28,15 @@ pub data Query { id: u64, name: Name }
 pub data Reply { query: Query, outcome: Outcome }
 
 // What the administrator sends, and what's sent back.
-pub type Command = status(id: u64) | show(Query) | drop(Query)
+pub type Command = status(id: u64) | show(Query) | drop(Query) | renew(Query)
 
 pub type Report =
   | link(id: u64, status: Status)
   | held(Query, Holding)
   | dropped(Query)
   | unsaved(Query)
+  | renewed(Query, Answer)
+  | unrenewed(Query)
 
 pub type LinkState = untried | up | down
 pub data Status { link: LinkState, fresh: Int, stale: Int, lapsed: Int, kept: Int, missing: Int }
@@ -65,6 +67,8 @@ pub fn Report.line(self) -> Text {
     :held(query, holding) => "held {query.id} {query.name} {holding.words()}\n"
     :dropped(query) => "dropped {query.id} {query.name}\n"
     :unsaved(query) => "unsaved {query.id} {query.name}\n"
+    :renewed(query, answer) => "renewed {query.id} {query.name} {answer.words()}\n"
+    :unrenewed(query) => "unrenewed {query.id} {query.name}\n"
   }
 }
 
@@ -115,6 +119,7 @@ pub fn parse_command(datagram: [u8]) -> Command? {
   match try parse_message(datagram) {
     Message { verb: "show", query, rest: none } => :show(query)
     Message { verb: "drop", query, rest: none } => :drop(query)
+    Message { verb: "renew", query, rest: none } => :renew(query)
     else => none
   }
 }

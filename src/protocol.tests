@@ -51,6 +51,7 @@ test "a command is read with any line ending, and in any case" {
   expect parse_command("status 18446744073709551615{ending}") == :status(u64.max_value())
   expect parse_command("show 7 Printer.OFFICE{ending}") == :show(printer)
   expect parse_command("drop 7 Printer.OFFICE{ending}") == :drop(printer)
+  expect parse_command("renew 7 Printer.OFFICE{ending}") == :renew(printer)
 }
 
 test "anything else isn't a command" {
@@ -69,6 +70,8 @@ test "anything else isn't a command" {
     "show 7 büro",
     "drop 7",
     "drop 7 printer office",
+    "renew 7",
+    "renew 7 printer office",
     "ask 7 printer",
   )
   expect parse_command(datagram) is none

@@ -8,6 +8,7 @@ import ./kept { Schedule }
 import ./link { Link }
 import ./protocol { Holding, Name, Outcome, Seconds, Status }
 import ./refreshes { Refreshes }
+import ./renews { Renews, Stage, Ticket }
 import ./timeline
 
 // How long a client waits for a refresh, depending on what there is to give it otherwise.
@@ -44,12 +45,16 @@ pub shared port Shared = Resolver {
   status,
   holding,
   drop,
+  begin_renew,
+  renew_stage,
+  end_renew,
 }
 
 pub type Resolver {
   pub readonly stale_cap: Duration,
   pub readonly cache: Cache,
   pub readonly refreshes: Refreshes,
+  pub readonly renews: Renews = Renews(),
   schedule: Schedule,
   link: Link,
   waiting: Size = 0,
@@ -107,7 +112,7 @@ pub fn Resolver.look_up(edit self, name: Name, now: Moment) -> Decision {
   outcome = @cache.outcome(name, now, @stale_cap)
   if outcome is :fresh(_, _) { return :reply(outcome) }
 
-  is_pending = @refreshes.request(name, if @cache.has(name) { :renewal } else { :miss })
+  is_pending = @request_refresh(name)
   if not is_pending or @waiting >= max_waiting { return :reply(outcome) }
 
   // In an outage the refresh still goes ahead, which is how the end of the outage is noticed.
@@ -145,6 +150,11 @@ pub spec fn Resolver.is_right(self, outcome: Outcome, name: Name, now: Moment) -
 
 // ## Refreshes
 
+// Returns false if the name has no refresh pending, and there's no room for one.
+fn Resolver.request_refresh(edit self, name: Name) -> Bool {
+  @refreshes.request(name, if @cache.has(name) { :renewal } else { :miss })
+}
+
 // Prefetches leave half of the renewals' queue for names that clients are waiting for.
 pub fn Resolver.queue_prefetches(edit self, now: Moment) {
   for name in @cache.due_for_prefetch(now) {
@@ -174,6 +184,7 @@ pub fn Resolver.note_request(edit self, name: Name) {
   }
 
   @refreshes.note_request(name)
+  @renews.note(name, :request)
 }
 
 // Whether the name has been dropped since its refresh last sent a request.
@@ -185,6 +196,7 @@ pub fn Resolver.store(edit self, name: Name, take grant: Grant) -> Name? {
   claim @cache.spares_known_names(name, old @cache)
   claim if result is some(evicted) { not @cache.kept.has(evicted) }
 
+  @renews.note(name, :store(grant.answer))
   @cache.store(name, grant)
 }
 
@@ -203,6 +215,7 @@ pub fn Resolver.end_refresh(edit self, name: Name, now: Moment) {
 
   @refreshes.finish(name)
   @schedule.note_refresh_end(name, now)
+  @renews.note(name, :end)
 }
 
 // ## Commands
@@ -242,4 +255,18 @@ pub fn Resolver.drop(edit self, name: Name, now: Moment) {
   @schedule.note_drop(name, @cache, now)
   @cache.remove(name)
   @refreshes.note_drop(name)
+  @renews.note(name, :drop)
 }
+
+// Returns none if there's no room for the refresh. The ticket is held until `end_renew` is called.
+pub fn Resolver.begin_renew(edit self, name: Name) -> Ticket? {
+  if not @request_refresh(name) { return none }
+  @renews.add(name)
+}
+
+pub fn Resolver.renew_stage(self, ticket: Ticket) -> Stage {
+  @renews.stage(ticket) else panic("the renew has ended")
+}
+
+// Its refresh goes on without it.
+pub fn Resolver.end_renew(edit self, ticket: Ticket) { @renews.remove(ticket) }

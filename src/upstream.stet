@@ -6,7 +6,8 @@ import settings
 import tasks
 import ./grant { Grant }
 import ./journal
-import ./protocol { Name, Query, Reply }
+import ./protocol { Answer, Name, Query, Reply }
+import ./renews { Ticket }
 import ./resolver { Rate, Shared }
 import ./timeline
 
@@ -15,6 +16,7 @@ const first_timeout = 1s
 const retry_timeout = 5s
 const outage_timeout = 2s  // how much of that may pass before the link seems down
 const unasked_interval = 500ms
+const renew_timeout = 15s
 
 // A refresh that goes unanswered holds one for 6 seconds. They fit in a limit of 1024 open files.
 const max_sockets = 1000
@@ -38,6 +40,20 @@ pub fn wait_for_refresh(name: Name, limit: Duration) {
 
   awaited = Shared.refresh_id(name) else return
   _ = refresh_ended(name).wait_until(limit, () => Shared.refresh_id(name) != awaited)
+}
+
+unique type Renew { ticket: Ticket } cleanup Shared.end_renew(ticket)
+
+// Has the upstream asked about a name, and returns its answer if that's stored in time.
+pub fn renew(name: Name) -> Answer? {
+  waiting = Renew { ticket: try Shared.begin_renew(name) }
+  refresh_queued.wake_all()
+  _ = refresh_ended(name).wait_until(renew_timeout, () => {
+    Shared.renew_stage(waiting.ticket) is :renewed(_) | :unrenewed
+  })
+
+  :renewed(answer) = Shared.renew_stage(waiting.ticket) else return none
+  answer
 }
 
 // A name is in flight for as long as its Refresh exists, however the task that owns it ends.

@@ -1,0 +1,229 @@
+import tasks
+import server/scenarios { checkpoint, send_sigterm, set_disk_fault, wait, write_file }
+import ./office {
+  Directory, FakeDirectory, Uptime, UptimeShift, ask, command, link_news, restart, send, timed_ask,
+  with_admin, with_office,
+}
+
+with scenarios, Directory = FakeDirectory(), Uptime = UptimeShift()
+
+// ## Stages
+
+const old_answer: Answer = :known("10.0.0.7")
+const new_answer: Answer = :known("10.0.0.8")
+
+// The stage of a renew that has seen these events.
+fn stage_following(events: [Event]) -> Stage? {
+  var renews = Renews()
+  ticket = renews.add("a")
+  for event in events { renews.note("a", event) }
+
+  renews.stage(ticket)
+}
+
+test "only the answer to a request that came after the command renews a name" {
+  expect stage_following([:store(old_answer)]) == :unasked
+  expect stage_following([:request, :store(new_answer), :end]) == :renewed(new_answer)
+  expect stage_following([:request, :request, :store(new_answer)]) == :renewed(new_answer)
+}
+
+test "a refresh that ends with no answer leaves it unrenewed, whatever comes next" {
+  expect stage_following([:request, :end, :request, :store(new_answer)]) == :unrenewed
+  expect stage_following([:end]) == :unrenewed
+}
+
+test "an answer that's dropped before the reply isn't reported" {
+  expect stage_following([:request, :store(old_answer), :end, :drop]) == :unrenewed
+  expect stage_following([:request, :drop, :request, :store(new_answer)]) == :renewed(new_answer)
+}
+
+test "each renew has a stage of its own, and leaves nothing behind" {
+  var renews = Renews()
+  first = renews.add("a")
+  other = renews.add("b")
+  renews.note("a", :request)
+  second = renews.add("a")
+  expect [first, second, other].map(each => renews.stage(each)) == [:asked, :unasked, :unasked]
+
+  renews.remove(first)
+  expect renews.stage(first) is none and renews.stage(second) == :unasked
+  for ticket in [second, other] { renews.remove(ticket) }
+
+  expect renews.stages.is_empty()
+}
+
+// ## The command
+
+fn answer_after(delay: Duration, name: Str = "a") {
+  Directory.set_script(name, [(delay, "fresh ID NAME 3600 is 10.0.0.8")])
+}
+
+// Runs a scene in which a is held as 10.0.0.7, after one request, and has since moved to 10.0.0.8.
+fn after_a_move(options: [Text] = [], ttl: Int = 3600, scene: fn()) {
+  with_office(with_admin + options, () => {
+    Directory.set("a", ttl, "10.0.0.7")
+    expect ask("a").ends_with("is 10.0.0.7")
+    wait(2500ms)
+    answer_after(0s)
+    scene()
+  })
+}
+
+// Returns the reply, and how long it took to the nearest tenth of a second.
+fn timed(line: Str, pause: Duration = 0s) -> (Text, Duration) {
+  wait(pause)
+  sent_at = scenarios.now()
+  reply = command(line, line, limit: 20s)
+  (reply, 100ms * ((scenarios.now() - sent_at + 50) / 100))
+}
+
+test "a renew replaces a fresh answer, and the new one outlasts a restart" {
+  after_a_move(() => {
+    expect timed("renew 1 A") == ("renewed 1 a is 10.0.0.8", 0s) and Directory.count("a") == 2
+    wait(500ms)
+    expect send("ask 2 a\n") == "fresh 2 a 3599 is 10.0.0.8\n"
+
+    Directory.set_silent(true)
+    restart(with_admin)
+    expect ask("a").ends_with("is 10.0.0.8")
+  })
+}
+
+test "a stale or lapsed answer is renewed, and so is one that hasn't changed" {
+  (stale_hours, held) = each(("1", "stale 3598 is 10.0.0.7"), ("0", "lapsed"))
+  after_a_move(["--stale-hours", stale_hours], ttl: 1, () => {
+    expect command("show 1 a") == "held 1 a {held}"
+    for _ in 0..2 { expect command("renew 2 a") == "renewed 2 a is 10.0.0.8" }
+
+    expect Directory.count("a") == 3
+  })
+}
+
+test "queries and other commands don't wait for a renew" {
+  after_a_move(() => {
+    answer_after(800ms)
+    (renewed, _) = tasks.all(
+      () => timed("renew 3 a"),
+      () => {
+        wait(400ms)
+        expect timed_ask("a") == ("fresh 3597 is 10.0.0.7", 0s)
+        expect timed("status 4") == ("link 4 up fresh 1 stale 0 lapsed 0 kept 0 missing 0", 0s)
+      },
+    )
+    expect renewed == ("renewed 3 a is 10.0.0.8", 800ms)
+  })
+}
+
+test "a renew in an outage leaves the answer as it was, and the next finds the link back" {
+  after_a_move(() => {
+    since = checkpoint()
+    Directory.set_silent(true)
+    expect timed("renew 4 a") == ("unrenewed 4 a", 6s) and Directory.count("a") == 3
+    expect command("status 1").starts_with("link 1 down ")
+    expect ask("a") == "fresh 3591 is 10.0.0.7"
+
+    Directory.set_silent(false)
+    expect timed("renew 5 a") == ("renewed 5 a is 10.0.0.8", 0s)
+    expect command("status 1").starts_with("link 1 up ") and link_news(since) == ["down", "back"]
+  })
+}
+
+test "a reply with no fresh answer fails a renew at once, but `unknown` is an answer" {
+  refusal = each("unavailable ID NAME", "stale ID NAME is 10.0.0.8")
+  after_a_move(() => {
+    Directory.set_script("a", [(0s, refusal)])
+    expect timed("renew 6 a") == ("unrenewed 6 a", 0s) and Directory.count("a") == 2
+    expect ask("a") == "fresh 3597 is 10.0.0.7"
+
+    Directory.set_script("a", [(0s, "fresh ID NAME 3600 unknown")])
+    expect command("renew 7 a") == "renewed 7 a unknown"
+    wait(500ms)
+    expect ask("a") == "fresh 3599 unknown"
+  })
+}
+
+test "a name that isn't held is renewed, whatever its TTL" {
+  with_office(with_admin, () => {
+    answer_after(0s, "c")
+    expect command("renew 8 c") == "renewed 8 c is 10.0.0.8"
+    wait(500ms)
+    expect command("show 9 c") == "held 9 c fresh 3599 is 10.0.0.8"
+
+    Directory.set("d", 0, "10.0.0.8")
+    expect command("renew 10 d") == "renewed 10 d is 10.0.0.8"
+    wait(500ms)
+    expect command("show 11 d") == "held 11 d stale 86399 is 10.0.0.8"
+
+    restart(with_admin + ["--stale-hours", "0"])
+    expect command("renew 12 d") == "renewed 12 d is 10.0.0.8"
+  })
+}
+
+test "a kept name is renewed during its rest, which then begins again" {
+  with_office(() => {
+    Directory.set("p", 1, "10.0.0.8")
+    write_file("kept.txt", "p\n")
+    restart(with_admin + ["--keep", "kept.txt"])
+    wait(20s)
+    expect command("renew 12 p") == "renewed 12 p is 10.0.0.8" and Directory.count("p") == 2
+    wait(59_900ms)
+    expect Directory.count("p") == 2
+    wait(1s)
+    expect Directory.count("p") == 3
+  })
+}
+
+test "a renew that's at the wrong address or badly written is ignored" {
+  after_a_move(() => {
+    expect send("renew 13 a\n") == ""
+    expect command("renew 13") == "" and command("renew 13 a b") == ""
+    expect Directory.heard().size == 1
+  })
+}
+
+test "renewing a name doesn't make it popular" {
+  after_a_move(ttl: 60, () => {
+    Directory.set_script("a", [(0s, "unavailable ID NAME")])
+    for _ in 0..5 { expect command("renew 1 a") == "unrenewed 1 a" }
+
+    wait(2m)
+    expect Directory.count("a") == 6
+  })
+}
+
+test "a renew doesn't wait for the disk" {
+  fault = each(scenarios.DiskFault.full, :error, :slow(3s))
+  after_a_move(() => {
+    set_disk_fault(fault)
+    expect timed("renew 1 a") == ("renewed 1 a is 10.0.0.8", 0s)
+    expect ask("a").ends_with("is 10.0.0.8")
+  })
+}
+
+test "a renew that's waiting at a stop is unrenewed then" {
+  after_a_move(() => {
+    Directory.set_silent(true)
+    (reply, _) = tasks.all(
+      () => timed("renew 1 a"),
+      () => {
+        wait(300ms)
+        send_sigterm()
+      },
+    )
+    expect reply == ("unrenewed 1 a", 300ms)
+    restart(with_admin)
+    expect ask("a").ends_with("is 10.0.0.7")
+  })
+}
+
+test "a renew queues as a query's refresh would, and fails at once if there's no room" {
+  after_a_move(["--rate", "1"], () => {
+    // One is sent, one waits for the limit, and two fill the queue for new names.
+    names = ["b", "c", "d", "e", "f", "a"]
+    replies = tasks.map_index(names.size, i => timed("renew 1 {names[i]}", pause: 100ms * i))
+    expect replies[3] == ("renewed 1 e unknown", 4100ms)
+    expect replies[4] == ("unrenewed 1 f", 0s) and Directory.count("f") == 0
+    expect replies[5] == ("renewed 1 a is 10.0.0.8", 1700ms)
+    expect Directory.peak_rate() == 1
+  })
+}
