@@ -4,20 +4,22 @@ must only panic explicitly
 import ./protocol { Answer, Name }
 
 pub type Stage =
-  | unasked          // No request has been sent since the command.
-  | asked            // One has, so its answer will do.
+  | behind           // The name's refresh began before the command, and hasn't asked since.
+  | unasked          // A refresh has been queued for it, and has yet to ask.
+  | asked            // A request has been sent since the command, so its answer will do.
   | renewed(Answer)  // That answer has been stored.
   | unrenewed
 
 // What has happened to a name or its refresh.
-pub type Event = request | store(Answer) | end | drop
+pub type Event = request | store(Answer) | end(is_queued_again: Bool) | drop
 
 table stage_after(stage: Stage, event: Event) -> Stage {
-  :unasked           | :request       => :asked
-  :asked             | :store(answer) => :renewed(answer)
-  :unasked or :asked | :end           => :unrenewed
-  :renewed(_)        | :drop          => :unrenewed
-  _                  | _              => stage
+  :behind or :unasked           | :request       => :asked
+  :asked                        | :store(answer) => :renewed(answer)
+  :behind                       | :end(true)     => :unasked
+  :behind or :unasked or :asked | :end(_)        => :unrenewed
+  :renewed(_)                   | :drop          => :unrenewed
+  _                             | _              => stage
 }
 
 // Stands for one command. The ids in commands won't do, since anyone may repeat one.
@@ -33,10 +35,15 @@ pub fn Renews.stage(self, ticket: Ticket) -> Stage? {
   (try @stages.get(ticket.name)).get(ticket.number)
 }
 
-pub fn Renews.add(edit self, name: Name) -> Ticket {
+pub fn Renews.has_any_behind(self, name: Name) -> Bool {
+  @stages.get(name) is some(stages) and stages.any((_, stage) => stage is :behind)
+}
+
+pub fn Renews.add(edit self, name: Name, is_in_flight: Bool) -> Ticket {
   ticket = Ticket { name, number: @next_number }
   @next_number += 1
-  @stages.get_or_insert(name, Map()).put(ticket.number, :unasked)
+  @stages.get_or_insert(name, Map())
+    .put(ticket.number, if is_in_flight { :behind } else { :unasked })
   ticket
 }
 

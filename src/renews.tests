@@ -1,8 +1,8 @@
 import tasks
 import server/scenarios { checkpoint, send_sigterm, set_disk_fault, wait, write_file }
 import ./office {
-  Directory, FakeDirectory, Uptime, UptimeShift, ask, command, link_news, restart, send, timed_ask,
-  with_admin, with_office,
+  Directory, FakeDirectory, Script, Uptime, UptimeShift, ask, command, has_one_refresh_per_name,
+  link_news, restart, send, timed_ask, with_admin, with_office,
 }
 
 with scenarios, Directory = FakeDirectory(), Uptime = UptimeShift()
@@ -13,9 +13,9 @@ const old_answer: Answer = :known("10.0.0.7")
 const new_answer: Answer = :known("10.0.0.8")
 
 // The stage of a renew that has seen these events.
-fn stage_following(events: [Event]) -> Stage? {
+fn stage_following(events: [Event], is_in_flight: Bool = false) -> Stage? {
   var renews = Renews()
-  ticket = renews.add("a")
+  ticket = renews.add("a", is_in_flight)
   for event in events { renews.note("a", event) }
 
   renews.stage(ticket)
@@ -23,30 +23,38 @@ fn stage_following(events: [Event]) -> Stage? {
 
 test "only the answer to a request that came after the command renews a name" {
   expect stage_following([:store(old_answer)]) == :unasked
-  expect stage_following([:request, :store(new_answer), :end]) == :renewed(new_answer)
+  expect stage_following([:request, :store(new_answer), :end(false)]) == :renewed(new_answer)
   expect stage_following([:request, :request, :store(new_answer)]) == :renewed(new_answer)
 }
 
 test "a refresh that ends with no answer leaves it unrenewed, whatever comes next" {
-  expect stage_following([:request, :end, :request, :store(new_answer)]) == :unrenewed
-  expect stage_following([:end]) == :unrenewed
+  expect stage_following([:request, :end(false), :request, :store(new_answer)]) == :unrenewed
+  expect stage_following([:end(false)]) == :unrenewed
+}
+
+test "a renew that's behind a refresh gets one more, if there's room" {
+  expect stage_following([:store(old_answer), :end(true)], is_in_flight: true) == :unasked
+  expect stage_following([:store(old_answer), :end(false)], is_in_flight: true) == :unrenewed
+  expect stage_following([:end(true), :end(true)], is_in_flight: true) == :unrenewed
+  expect stage_following([:request, :end(true)], is_in_flight: true) == :unrenewed
 }
 
 test "an answer that's dropped before the reply isn't reported" {
-  expect stage_following([:request, :store(old_answer), :end, :drop]) == :unrenewed
+  expect stage_following([:request, :store(old_answer), :end(false), :drop]) == :unrenewed
   expect stage_following([:request, :drop, :request, :store(new_answer)]) == :renewed(new_answer)
 }
 
 test "each renew has a stage of its own, and leaves nothing behind" {
   var renews = Renews()
-  first = renews.add("a")
-  other = renews.add("b")
+  first = renews.add("a", is_in_flight: false)
+  other = renews.add("b", is_in_flight: false)
   renews.note("a", :request)
-  second = renews.add("a")
-  expect [first, second, other].map(each => renews.stage(each)) == [:asked, :unasked, :unasked]
+  second = renews.add("a", is_in_flight: true)
+  expect [first, second, other].map(each => renews.stage(each)) == [:asked, :behind, :unasked]
+  expect renews.has_any_behind("a") and not renews.has_any_behind("b")
 
   renews.remove(first)
-  expect renews.stage(first) is none and renews.stage(second) == :unasked
+  expect renews.stage(first) is none and renews.stage(second) == :behind
   for ticket in [second, other] { renews.remove(ticket) }
 
   expect renews.stages.is_empty()
@@ -225,5 +233,152 @@ test "a renew queues as a query's refresh would, and fails at once if there's no
     expect replies[4] == ("unrenewed 1 f", 0s) and Directory.count("f") == 0
     expect replies[5] == ("renewed 1 a is 10.0.0.8", 1700ms)
     expect Directory.peak_rate() == 1
+  })
+}
+
+// ## Behind another refresh
+
+// A client asks for c, whose request gets this script. The name then moves, and is renewed.
+fn renew_during_query(script: Script, pause: Duration) -> ((Text, Duration), (Text, Duration)) {
+  Directory.set_script("c", script)
+  always(
+    has_one_refresh_per_name,
+    () => tasks.all(
+      () => timed_ask("c"),
+      () => {
+        wait(pause)
+        answer_after(200ms, "c")
+        timed("renew 1 c")
+      },
+    ),
+  )
+}
+
+test "a renew doesn't report an answer that was already on its way, and has it asked for again" {
+  (line, reply) = each(
+    ("fresh ID NAME 60 is 10.0.0.7", "fresh 59 is 10.0.0.7"),
+    ("unavailable ID NAME", "unavailable"),
+  )
+  with_office(with_admin, () => {
+    (asked, renewed) = renew_during_query([(800ms, line)], pause: 300ms)
+    expect asked == (reply, 800ms) and renewed == ("renewed 1 c is 10.0.0.8", 700ms)
+    wait(10s)
+    expect Directory.count("c") == 2
+  })
+}
+
+test "a second request will do if it's sent after the command, and not if it's sent before" {
+  (pause, waited, requests) = each((900ms, 300ms, 2), (1100ms, 5100ms, 3))
+  with_office(with_admin, () => {
+    expect renew_during_query([], pause).1 == ("renewed 1 c is 10.0.0.8", waited)
+    wait(10s)
+    expect Directory.count("c") == requests
+  })
+}
+
+test "renews share a request that's sent after all of them" {
+  after_a_move(() => {
+    answer_after(800ms)
+    replies = always(has_one_refresh_per_name, () => {
+      tasks.map_index(4, i => timed("renew {i} a", pause: 200ms * i))
+    })
+
+    expect replies[0] == ("renewed 0 a is 10.0.0.8", 800ms)
+    for i in 1..4 {
+      expect replies[i] == ("renewed {i} a is 10.0.0.8", 1600ms - 200ms * i)
+    }
+
+    wait(10s)
+    expect Directory.count("a") == 3
+  })
+}
+
+test "a renew shares a refresh that's queued or waiting for the limit" {
+  name = each("c", "d")
+  with_office(with_admin + ["--rate", "1"], () => {
+    names = ["b", "c", "d"]
+    (_, (reply, _)) = tasks.all(
+      () => tasks.map_index(names.size, i => timed("renew 1 {names[i]}", pause: 100ms * i)),
+      () => timed("renew 2 {name}", pause: 500ms),
+    )
+    wait(10s)
+    expect reply == "renewed 2 {name} unknown" and Directory.count(name) == 1
+  })
+}
+
+test "in an outage each renew fails with the first refresh that asks after it" {
+  after_a_move(() => {
+    Directory.set_silent(true)
+    pauses = [0s, 500ms, 2s]
+    waits = tasks.map_index(3, i => timed("renew {i} a", pauses[i]))
+    expect waits == [("unrenewed 0 a", 6s), ("unrenewed 1 a", 5500ms), ("unrenewed 2 a", 10s)]
+    wait(1m)
+    expect Directory.count("a") == 5 and ask("a").ends_with("is 10.0.0.7")
+  })
+}
+
+test "a renew that finds no room when the earlier refresh ends fails then" {
+  with_office(with_admin + ["--rate", "1"], () => {
+    Directory.set_script("c", [(800ms, "unavailable ID NAME")])
+    names = ["c", "c", "d", "e", "f"]
+    replies = tasks.map_index(names.size, i => timed("renew {i} {names[i]}", pause: 100ms * i))
+    expect replies[1] == ("unrenewed 1 c", 700ms) and Directory.count("c") == 1
+  })
+}
+
+test "a renew gives up after 15 seconds, and its answer is still stored" {
+  with_office(() => {
+    // Each of these needs a retry, and the kept ones take every other turn at the limit.
+    for name in ["k1", "k2", "k3", "k4", "k5", "b", "c", "d"] { answer_after(4800ms, name) }
+
+    write_file("kept.txt", "k1\nk2\nk3\nk4\nk5\n")
+    restart(with_admin + ["--keep", "kept.txt", "--rate", "1"])
+    renews = [("b", 700ms), ("c", 800ms), ("d", 1300ms)]
+    replies = tasks.map(renews, ((name, pause)) => timed("renew 1 {name}", pause))
+    expect replies[2] == ("unrenewed 1 d", 15s) and command("show 2 d") == "held 2 d nothing"
+    wait(5s)
+    expect command("show 3 d").ends_with("is 10.0.0.8")
+  })
+}
+
+test "nobody waits for a renew if the upstream's port is closed" {
+  with_office(() => {
+    scenarios.start(
+      ["--listen", "127.0.0.1:8090", "--upstream", "127.0.0.1:9001", "--data", "data"] + with_admin
+    )
+    wait(2s)
+    expect timed("renew 1 a") == ("unrenewed 1 a", 0s)
+  })
+}
+
+// ## With a drop
+
+test "a renew fails if a drop throws its answer away, but not if it asks again after the drop" {
+  (delay, expected, held) = each(
+    (800ms, ("unrenewed 1 a", 800ms), "nothing"),
+    (1500ms, ("renewed 1 a is 10.0.0.8", 2500ms), "fresh 3598 is 10.0.0.8"),
+  )
+  after_a_move(() => {
+    answer_after(delay)
+    (reply, dropped) = tasks.all(() => timed("renew 1 a"), () => timed("drop 2 a", pause: 300ms))
+    expect reply == expected and dropped == ("dropped 2 a", 0s)
+    expect command("show 3 a") == "held 3 a {held}"
+  })
+}
+
+test "a renew that comes after a drop doesn't bring back the answer that was on its way" {
+  after_a_move(() => {
+    Directory.set_script("a", [(800ms, "fresh ID NAME 60 is 10.0.0.7")])
+    (_, _, reply, shown) = tasks.all(
+      () => timed("renew 1 a"),
+      () => timed("drop 2 a", pause: 200ms),
+      () => {
+        wait(400ms)
+        answer_after(500ms)
+        timed("renew 3 a")
+      },
+      () => timed("show 4 a", pause: 1s),
+    )
+    expect shown.0 == "held 4 a nothing" and reply == ("renewed 3 a is 10.0.0.8", 900ms)
   })
 }

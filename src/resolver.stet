@@ -215,7 +215,10 @@ pub fn Resolver.end_refresh(edit self, name: Name, now: Moment) {
 
   @refreshes.finish(name)
   @schedule.note_refresh_end(name, now)
-  @renews.note(name, :end)
+
+  // This refresh asked too early for a renew that's behind it, so that needs another.
+  is_queued_again = @renews.has_any_behind(name) and @request_refresh(name)
+  @renews.note(name, :end(is_queued_again))
 }
 
 // ## Commands
@@ -261,7 +264,7 @@ pub fn Resolver.drop(edit self, name: Name, now: Moment) {
 // Returns none if there's no room for the refresh. The ticket is held until `end_renew` is called.
 pub fn Resolver.begin_renew(edit self, name: Name) -> Ticket? {
   if not @request_refresh(name) { return none }
-  @renews.add(name)
+  @renews.add(name, is_in_flight: @refreshes.in_flight.has(name))
 }
 
 pub fn Resolver.renew_stage(self, ticket: Ticket) -> Stage {

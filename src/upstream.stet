@@ -64,6 +64,7 @@ fn end_refresh(name: Name) {
 
   Shared.end_refresh(name, timeline.now())
   refresh_ended(name).wake_all()
+  refresh_queued.wake_all()  // A renew may have been waiting to queue the next.
 }
 
 // A request that has been sent. Each has its own socket and a random id, which makes its reply hard
