@@ -171,7 +171,21 @@ fn expect_nothing_from_before(dropped_at: Int, machine: Machine) {
   }
 }
 
-type AdminEvent = office(Event) | drop(Machine, is_late: Bool)
+// Renews a name, and expects any answer to have been asked for after that. Returns the reply's
+// first word, or "" if there's no reply.
+fn renew(machine: Machine, client: Str) -> Text {
+  sent_at = scenarios.now()
+  reply = command("renew 1 {machine.name}", client, limit: 15_010ms)
+  if reply.strip_prefix("renewed 1 {machine.name} is {machine.name} ") is some(granted_at) {
+    expect granted_at.to_int() is some(millis) and millis >= sent_at
+  } else {
+    expect reply == "unrenewed 1 {machine.name}" or reply == ""
+  }
+
+  reply.cut(' ').0
+}
+
+type AdminEvent = office(Event) | drop(Machine, is_late: Bool) | renew(Machine)
 type AdminDay = List<AdminEvent> where it.size <= 8
 
 test "the rules hold on any day, whatever is dropped or kept" (day: AdminDay, kept: [Machine]) {
@@ -190,6 +204,7 @@ test "the rules hold on any day, whatever is dropped or kept" (day: AdminDay, ke
             drops[machine] = dropped_at else panic("the disk works")
             _ = expiries.swap_remove(machine)
           }
+          :renew(machine) => { expect renew(machine, "admin-{scenarios.now()}") != "" }
         }
 
         for machine, dropped_at in drops { expect_nothing_from_before(dropped_at, machine) }
@@ -198,6 +213,39 @@ test "the rules hold on any day, whatever is dropped or kept" (day: AdminDay, ke
       Directory.set_silent(true)
       ask_together(Machine.all, edit expiries)
     })
+
+    expect Directory.peak_within(1099ms) <= rate
+  })
+}
+
+// Each comes a while after the one before, without waiting for that one's reply.
+type Action = ask | renew | drop
+type Gap = Int where 0 <= it <= 25
+type Rush = List<(Action, Gap)> where it.size <= 8
+
+test "a renew gets an answer from after its command, whatever else is going on" (
+  rush: Rush,
+  machine: Machine,
+) {
+  set_time_limit(120s)
+  with_office(options + with_admin, () => {
+    fill_directory()
+    has_drop = rush.any(((action, _)) => action is :drop)
+    always(has_one_refresh_per_name, () => tasks.each_index(rush.size, i => {
+      wait(100ms * rush[..i + 1].sum(((_, gap)) => gap))
+      sent_at = scenarios.now()
+      match rush[i].0 {
+        :ask => _ = check_reply(machine, ask(machine.name, "desk-{i}"), sent_at)
+        :drop => {
+          expect command("drop 1 {machine.name}", "admin-{i}").starts_with("dropped")
+        }
+        :renew => {
+          // The upstream is working, so only a drop can make it fail.
+          reply = renew(machine, "admin-{i}")
+          expect reply == "renewed" or (has_drop and reply == "unrenewed")
+        }
+      }
+    }))
 
     expect Directory.peak_within(1099ms) <= rate
   })
@@ -367,5 +415,32 @@ test "a confirmed drop holds whatever fails, and then through a power failure" {
     stop(:power_loss)
     restart(all_options)
     if confirmed_at is some(dropped_at) { expect_nothing_from_before(dropped_at, :scanner) }
+  })
+}
+
+test "renews keep their rules whatever fails" {
+  set_time_limit(120s)
+  with_office(options + with_admin, () => {
+    fill_directory()
+
+    // A jump of the date ages every answer, so the plotter's expiry is compared with its twin's.
+    twins = ["plotter", "twin"]
+    for name in twins { Directory.set(name, 600, "10.0.0.7") }
+
+    tasks.each_index(2, i => { expect ask(twins[i], twins[i]).starts_with("fresh") })
+    wait(1s)
+
+    // The second renew comes while the first one's request is on its way, and the third has to
+    // fail.
+    Directory.set_script("plotter", [(10ms, "unavailable ID NAME")])
+    machines = [Machine.scanner, :scanner, :plotter]
+    always(has_one_refresh_per_name, () => simulate(() => tasks.each_index(3, i => {
+      wait(200ms * i)
+      _ = renew(machines[i], "admin-{i}")
+    })))
+
+    wait(1m)
+    replies = tasks.map(twins, name => ask(name, name))
+    expect replies[0] == replies[1] and replies[0].ends_with("is 10.0.0.7")
   })
 }

@@ -1,5 +1,5 @@
 #!/usr/bin/env python3
-"""Has the built resolver keep, show and drop names of the largest size, on real sockets and a disk.
+"""Has the built resolver keep, show, renew and drop the largest names, on real sockets and a disk.
 
 PROGRAM is the resolver, PORT and the two ports after it are free, and NAMES is how many names to
 cache. If they fill the cache, it adds one more to see which is evicted.
@@ -75,6 +75,7 @@ def main():
     try:
         wait_for("missing", 0)
         assert ask_all(others) == {"fresh": len(others)}
+        assert command_all("renew", names) == [f"renewed {answer_for(name)}" for name in names]
         assert all(map(is_held, names, command_all("show", names)))
         counts = status()
         assert (counts["fresh"] + counts["stale"], counts["kept"]) == (NAMES, KEPT)
@@ -95,6 +96,8 @@ def main():
             assert command_all("drop", ["added"]) == ["dropped"]
 
         link_is_up.clear()
+        assert command_all("renew", names[:1] * 50) == ["unrenewed"] * 50
+        assert is_held(names[0], *command_all("show", names[:1]))
         assert command_all("drop", names[1:]) == ["dropped"] * (NAMES - 1)
         resolver.kill()
         resolver.wait()
