@@ -64,6 +64,15 @@ fn carry_out(command: Command) -> Report {
     command == :show(query) and Shared.holding(query.name, _) returned holding
   }
 
+  // A renew reports what came of asking about its own name.
+  claim if result is :renewed(query, answer) {
+    command == :renew(query) and last upstream.renew(query.name) returned given and given == answer
+  }
+
+  claim if result is :unrenewed(query) {
+    command == :renew(query) and upstream.renew(query.name) returned none
+  }
+
   match command {
     :status(id) => :link(id, Shared.status(timeline.now()))
     :show(query) => :held(query, Shared.holding(query.name, timeline.now()))

@@ -27,8 +27,13 @@ pub data Ticket { name: Name, number: Int }
 
 // They're grouped by name, so that however many are waiting, other names' refreshes cost no more.
 pub type Renews { stages: Map<Name, Map<Int, Stage>> = Map(), next_number: Int = 0 }
+  claim every ticket: Ticket { @stage(ticket) is none or ticket.number < @next_number }
 
-pub fn Renews.new() -> Renews { Renews {} }
+pub fn Renews.new() -> Renews {
+  claim every ticket: Ticket { result.stage(ticket) is none }
+
+  Renews {}
+}
 
 // Returns none once the ticket has been removed.
 pub fn Renews.stage(self, ticket: Ticket) -> Stage? {
@@ -40,6 +45,10 @@ pub fn Renews.has_any_behind(self, name: Name) -> Bool {
 }
 
 pub fn Renews.add(edit self, name: Name, is_in_flight: Bool) -> Ticket {
+  claim result.name == name and (old self).stage(result) is none
+  claim @stage(result) == if is_in_flight { :behind } else { :unasked }
+  claim every other: Ticket { other == result or @stage(other) == (old self).stage(other) }
+
   ticket = Ticket { name, number: @next_number }
   @next_number += 1
   @stages.get_or_insert(name, Map())
@@ -48,11 +57,31 @@ pub fn Renews.add(edit self, name: Name, is_in_flight: Bool) -> Ticket {
 }
 
 pub fn Renews.note(edit self, name: Name, event: Event) {
+  claim every ticket: Ticket {
+    if ticket.name == name and (old self).stage(ticket) is some(stage) {
+      @stage(ticket) == stage_after(stage, event)
+    } else {
+      @stage(ticket) == (old self).stage(ticket)
+    }
+  }
+
   edit stages = @stages.get(name) else return
+  advance(edit stages, event)
+}
+
+fn advance(edit stages: Map<Int, Stage>, event: Event) {
+  claim every number: Int {
+    stages.get(number) == (old stages).get(number).map(stage => stage_after(stage, event))
+  }
+
   for _, edit stage in stages { stage = stage_after(stage, event) }
 }
 
 pub fn Renews.remove(edit self, ticket: Ticket) {
+  claim every other: Ticket {
+    @stage(other) == if other == ticket { none } else { (old self).stage(other) }
+  }
+
   edit stages = @stages.get(ticket.name) else return
   _ = stages.swap_remove(ticket.number)
   if stages.is_empty() { _ = @stages.swap_remove(ticket.name) }

@@ -71,6 +71,20 @@ pub type Resolver {
     @refreshes.outdated == old @refreshes.outdated
   }
 
+  // A renew only counts as asked once a request is sent, and only gets an answer that is stored.
+  claim every method except [note_request] {
+    every ticket: Ticket {
+      if @renews.stage(ticket) is some(:asked) { (old @renews).stage(ticket) is some(:asked) }
+    }
+  }
+  claim every method except [store] {
+    every ticket: Ticket {
+      if @renews.stage(ticket) is some(:renewed(answer)) {
+        (old @renews).stage(ticket) == some(:renewed(answer))
+      }
+    }
+  }
+
 // About two seconds' worth of each kind of refresh may be queued. Any more would come too late for
 // the clients that are waiting.
 pub fn Resolver.new(
@@ -183,6 +197,13 @@ pub fn Resolver.note_request(edit self, name: Name) {
     @is_outdated(other) == (other != name and (old self).is_outdated(other))
   }
 
+  // It's the request for all of the name's renews that had none, and for no other name's.
+  claim every ticket: Ticket {
+    before = (old @renews).stage(ticket)
+    is_for_it = ticket.name == name and before is some(:behind | :unasked)
+    @renews.stage(ticket) == if is_for_it { some(:asked) } else { before }
+  }
+
   @refreshes.note_request(name)
   @renews.note(name, :request)
 }
@@ -195,6 +216,13 @@ pub fn Resolver.store(edit self, name: Name, take grant: Grant) -> Name? {
   claim @cache.has_stored(name, old grant, result, old @cache)
   claim @cache.spares_known_names(name, old @cache)
   claim if result is some(evicted) { not @cache.kept.has(evicted) }
+
+  // It renews just those of the name's renews that have had a request sent since their command.
+  claim every ticket: Ticket {
+    before = (old @renews).stage(ticket)
+    is_for_it = ticket.name == name and before is some(:asked)
+    @renews.stage(ticket) == if is_for_it { some(:renewed((old grant).answer)) } else { before }
+  }
 
   @renews.note(name, :store(grant.answer))
   @cache.store(name, grant)
@@ -212,6 +240,18 @@ pub fn Resolver.end_refresh(edit self, name: Name, now: Moment) {
   claim not @refreshes.in_flight.has(name)
   claim every other in old @refreshes.in_flight { other == name or @refreshes.in_flight.has(other) }
   claim every other in old @refreshes.outdated { other == name or @is_outdated(other) }
+
+  // No renew is left to wait for a refresh that has ended, and none loses its answer.
+  claim every ticket: Ticket {
+    if ticket.name == name and @renews.stage(ticket) is some(:behind | :unasked | :asked) {
+      @refreshes.queued.has(name) and (old @renews).stage(ticket) is some(:behind)
+    }
+  }
+
+  claim every ticket: Ticket {
+    before = (old @renews).stage(ticket)
+    if ticket.name != name or before is some(:renewed(_)) { @renews.stage(ticket) == before }
+  }
 
   @refreshes.finish(name)
   @schedule.note_refresh_end(name, now)
@@ -255,6 +295,11 @@ pub fn Resolver.drop(edit self, name: Name, now: Moment) {
       == ((old self).is_outdated(other) or (other == name and @refreshes.in_flight.has(name)))
   }
 
+  // Nor does a renew get the answer that's dropped.
+  claim every ticket: Ticket {
+    ticket.name != name or @renews.stage(ticket) is not some(:renewed(_))
+  }
+
   @schedule.note_drop(name, @cache, now)
   @cache.remove(name)
   @refreshes.note_drop(name)
@@ -263,6 +308,20 @@ pub fn Resolver.drop(edit self, name: Name, now: Moment) {
 
 // Returns none if there's no room for the refresh. The ticket is held until `end_renew` is called.
 pub fn Resolver.begin_renew(edit self, name: Name) -> Ticket? {
+  // It changes no answer, and isn't a use of the name.
+  claim identical(@cache, old @cache)
+
+  // It has a refresh unless the queue is full, and no earlier request counts for it.
+  claim (result is not none) == @refreshes.is_pending(name)
+  claim if result is none {
+    @refreshes.queued_count(if @cache.has(name) { :renewal } else { :miss })
+      >= @refreshes.max_queued
+  }
+
+  claim if result is some(ticket) {
+    ticket.name == name and @renews.stage(ticket) is some(:behind | :unasked)
+  }
+
   if not @request_refresh(name) { return none }
   @renews.add(name, is_in_flight: @refreshes.in_flight.has(name))
 }

@@ -46,14 +46,37 @@ unique type Renew { ticket: Ticket } cleanup Shared.end_renew(ticket)
 
 // Has the upstream asked about a name, and returns its answer if that's stored in time.
 pub fn renew(name: Name) -> Answer? {
+  // The result is what has come of this command, as read after its only wait.
+  claim before Shared.begin_renew(renewed) { renewed == name }
+  claim before Shared.renew_stage(ticket) {
+    last Shared.begin_renew returned some(begun) and begun == ticket
+  }
+
+  claim if result is some(answer) {
+    last Shared.renew_stage returned :renewed(stored) and stored == answer
+  }
+
+  claim if result is none {
+    Shared.begin_renew returned none
+      or (last Shared.renew_stage returned stage and stage is not :renewed(_))
+  }
+
+  claim never uses tasks except [wait_for_renew, tasks.Notify.wake_all]
+  claim after wait_for_renew returned _ { Shared.renew_stage called }
+
+  // Whether or not it fails, it doesn't touch an answer itself.
+  claim never uses Shared except [Shared.begin_renew, Shared.renew_stage, Shared.end_renew]
+
   waiting = Renew { ticket: try Shared.begin_renew(name) }
   refresh_queued.wake_all()
-  _ = refresh_ended(name).wait_until(renew_timeout, () => {
-    Shared.renew_stage(waiting.ticket) is :renewed(_) | :unrenewed
-  })
-
+  wait_for_renew(waiting.ticket)
   :renewed(answer) = Shared.renew_stage(waiting.ticket) else return none
   answer
+}
+
+fn wait_for_renew(ticket: Ticket) {
+  _ = refresh_ended(ticket.name)
+    .wait_until(renew_timeout, () => { Shared.renew_stage(ticket) is :renewed(_) | :unrenewed })
 }
 
 // A name is in flight for as long as its Refresh exists, however the task that owns it ends.
