@@ -12,6 +12,14 @@ test "once too many clients are waiting, the next is answered at once" {
   expect resolver.look_up("printer", noon) == :wait(1500ms)
 }
 
+test "renews and waiting clients don't take each other's places" {
+  var resolver = Resolver(rate: 1, stale_hours: 1, cache: Cache(), started_at: noon)
+  for _ in 0..2000 { expect resolver.begin_renew("scanner") is not none }
+  for _ in 0..2000 { expect resolver.look_up("scanner", noon) == :wait(4s) }
+
+  expect resolver.begin_renew("scanner") is not none
+}
+
 test "a cached name is renewed even when the queue is full of new ones" {
   var resolver = Resolver(rate: 1, stale_hours: 1, cache: Cache(), started_at: noon)
   _ = resolver.store("printer", Grant { answer: :unknown, asked_at: noon - 1m, ttl: 10 })

@@ -3,7 +3,9 @@ import server/scenarios { wait }
 import ./cache { Cache }
 import ./resolver { Resolver }
 import ./timeline { Time, Timeline }
-import ./office { Directory, FakeDirectory, Uptime, UptimeShift, timed_ask, with_office }
+import ./office {
+  Directory, FakeDirectory, Uptime, UptimeShift, command, timed_ask, with_admin, with_office,
+}
 
 with scenarios, Directory = FakeDirectory(), Uptime = UptimeShift()
 
@@ -32,6 +34,20 @@ test "a client that gets a stray wake still waits 4 seconds for a silent upstrea
   with_office(() => {
     Directory.set_silent(true)
     expect ask_and_wake([300ms]) == ("unavailable", 4s)
+  })
+}
+
+test "a renew that gets a stray wake still gets the upstream's answer" {
+  with_office(with_admin, () => {
+    Directory.set_script("printer", [(800ms, "fresh ID NAME 60 is 10.0.0.7")])
+    (reply, _) = tasks.all(
+      () => command("renew 1 printer"),
+      () => {
+        wait(300ms)
+        refresh_ended("printer").wake_all()
+      },
+    )
+    expect reply == "renewed 1 printer is 10.0.0.7"
   })
 }
 
