@@ -1,5 +1,5 @@
 # Resolver
-A caching name resolver for a small office, over UDP. It keeps each answer for its TTL, and refreshes popular names shortly before they expire. When the upstream directory is down, it serves expired answers up to a cap and flags them as stale. The cache is on disk, so that goes on after a restart. The administrator can see what it holds, drop a wrong answer, and list names to keep refreshed.
+A caching name resolver for a small office, over UDP. It keeps each answer for its TTL, and refreshes popular names shortly before they expire. When the upstream directory is down, it serves expired answers up to a cap and flags them as stale. The cache is on disk, so that goes on after a restart. The administrator can see what it holds, renew or drop a name, and list names to keep refreshed.
 
 ## Running it
 
@@ -60,11 +60,20 @@ These go to the `--admin` address, with IDs, names and line endings as in querie
 | `status ID` | `link ID STATE fresh N stale N lapsed N kept N missing N` |
 | `show ID NAME` | `held ID NAME`, and then `fresh SECONDS ANSWER`, `stale SECONDS ANSWER`, `lapsed` or `nothing` |
 | `drop ID NAME` | `dropped ID NAME` or `unsaved ID NAME` |
+| `renew ID NAME` | `renewed ID NAME ANSWER` or `unrenewed ID NAME` |
 
 - STATE is `untried` at a start, `up` once the upstream replies, and `down` from when an outage is noticed until it next replies. An outage is only noticed when a name is being refreshed.
 - `fresh`, `stale` and `lapsed` count the cache's answers. A lapsed one is held but can't be served. `kept` counts the kept names, and `missing` those with no answer to serve.
 - SECONDS is the time left, rounded down: until expiry if fresh, and until the cap if stale.
 - `drop` removes the answer at once, and one that's on its way from the upstream is thrown away. `dropped` means that the drop is safely on disk, even if nothing was held. `unsaved` means that saving it failed or took 4 seconds. The answer is still gone, but a restart may bring it back, so drop it again once the disk works.
+- `renew` has the upstream asked about the name, whatever is held, and even in an outage or a kept name's minute of rest. Meanwhile clients get the answer that's held. `renewed` gives the answer to a request that was sent after the command, once that's in the cache. It doesn't wait for the disk, so a power failure just then can bring the old answer back.
+- `unrenewed` means that the upstream had no fresh answer or didn't reply, the queue was full, a drop threw the answer away, the resolver stopped, or 15 seconds passed. After 15 seconds the refresh goes on, and its answer is still stored. Allow that long for the reply.
+- If a request for the name is already on its way, a `renew` waits for that refresh, and has the upstream asked again. Renews have no limit of their own, and each takes about 6 KB while it waits.
+
+### When to renew, and when to drop
+**Renew** when an answer has changed, as when a server moves. If the link turns out to be down, clients still have the old answer, and you can renew again later.
+
+**Drop** when no answer is better than the old one, as when its address now belongs to another machine. If the link is down, clients then get `unavailable` until it's back, and `status` may still say `up` just after it has failed.
 
 ## What's proved
 The numbers are those of the rules in NOTES.md. The proofs take Stet's libraries on trust, including the log and the rate limiter. None says that the resolver keeps running, or how soon it replies.
@@ -81,18 +90,20 @@ The numbers are those of the rules in NOTES.md. The proofs take Stet's libraries
 
 **Drops (7).** A drop removes that name's answer and no other, and `dropped` is only sent once the log has confirmed that the drop's record is on disk. Replaying that record removes the answer. A drop also marks the name's refresh if one is in flight, and no answer is stored for a name while it's marked. The mark is only cleared when the refresh ends, or for a request that has had its turn from the limiter and has yet to be sent. *Those are single steps too. That they add up to rule 7 through crashes and power failures is only tested.*
 
+**Renews (9, 10).** A `renew` has a refresh pending from its start, unless its queue is full. It only counts as asked when a request for its name is about to be sent, after the command. It only gets an answer when one is stored for that name after that, and `renewed` reports that answer. A drop takes the answer back if the renew is still waiting. When a refresh ends, each of the name's renews is settled or has another refresh queued. The command itself changes nothing in the cache, so it isn't a use either. Its refresh can only change an answer by storing a fresh reply, like any other. *Those are single steps too. That they add up to rules 9 and 10 is only tested, and so are the 15 seconds, how soon the reply comes, and that a renew behind an earlier request gets its own refresh if there's room.*
+
 **Looking.** `status` and `show` change nothing in the cache or the queues. `show` gives the answer that a client would be given from the cache at that time, and for a fresh one the same seconds. *The counts, the link's state as it's reported, reading a command and spelling out its reply are only tested.*
 
 **Due names.** A name that's found to be due has no fresh answer, and isn't put in line while it has a refresh pending. *The minute of rest, the order, the turns and how soon it's refreshed are only tested.*
 
-**One refresh for a name (5).** The queue never hands out a name that has one in flight, whether it was asked for, popular or due. The upstream is only asked about a name that was handed out, and at most once more, after that request has been given up and before the refresh ends. *That nothing ends a refresh from outside it is only tested.*
+**One refresh for a name (5).** The queue never hands out a name that has one in flight, whether it was asked for, popular, due or being renewed. The upstream is only asked about a name that was handed out, and at most once more, after that request has been given up and before the refresh ends. *That nothing ends a refresh from outside it is only tested.*
 
 **The limit (6).** Every request to the upstream is sent by one function, which connects and then takes a turn from the rate limiter before it sends. The limiter is set to `--rate` in a second with a margin of 100 ms, and is paused for the first 1.1 seconds. *That a request leaves promptly after its turn is only tested, and so is the count that the upstream sees.*
 
 ## What's only tested
 Besides the parts in italics above, that's the options and their defaults, prefetching, noticing an outage, the timeouts, how long a client waits and the bounds on queues.
 
-src/rules.tests checks the rules from outside, over generated days and under simulated crashes, lost datagrams and disk faults. Some of those days drop and keep names. src/upstream.tests gives waiting clients stray wakes. src/cache.tests compares evictions with a plain list's. src/journal.tests takes a small cache through evictions, checkpoints and restarts, and a full one through a flood. test/outage.py takes the built program through an outage, and slow/full_cache.sh does that with an overfull cache of the largest answers, which takes about 200 MB of memory. slow/flood.py floods it with 100,000 unknown names. test/admin.py has it keep, show and drop names, and slow/full_cache_admin.sh does that with a full cache, where a `status` holds queries up for about 3 ms.
+src/rules.tests checks the rules from outside, over generated days and under simulated crashes, lost datagrams and disk faults. Some of those days drop, keep and renew names. src/renews.tests has renews overlap queries, drops and each other. src/upstream.tests gives waiting clients stray wakes. src/cache.tests compares evictions with a plain list's. src/journal.tests takes a small cache through evictions, checkpoints and restarts, and a full one through a flood. test/outage.py takes the built program through an outage, and slow/full_cache.sh does that with an overfull cache of the largest answers, which takes about 200 MB of memory. slow/flood.py floods it with 100,000 unknown names. test/admin.py has it keep, show, renew and drop names, and slow/full_cache_admin.sh does that with a full cache, where a `status` holds queries up for about 3 ms.
 
 The limits on names, values, TTLs and options are checked at run time, as each is read.
 
