@@ -90,7 +90,7 @@ The numbers are those of the rules in NOTES.md. The proofs take Stet's libraries
 
 **Drops (7).** A drop removes that name's answer and no other, and `dropped` is only sent once the log has confirmed that the drop's record is on disk. Replaying that record removes the answer. A drop also marks the name's refresh if one is in flight, and no answer is stored for a name while it's marked. The mark is only cleared when the refresh ends, or for a request that has had its turn from the limiter and has yet to be sent. *Those are single steps too. That they add up to rule 7 through crashes and power failures is only tested.*
 
-**Renews (9, 10).** A `renew` has a refresh pending from its start, unless its queue is full. It only counts as asked when a request for its name is about to be sent, after the command. It only gets an answer when one is stored for that name after that, and `renewed` reports that answer. A drop takes the answer back if the renew is still waiting. When a refresh ends, each of the name's renews is settled or has another refresh queued. The command itself changes nothing in the cache, so it isn't a use either. Its refresh can only change an answer by storing a fresh reply, like any other. *Those are single steps too. That they add up to rules 9 and 10 is only tested, and so are the 15 seconds, how soon the reply comes, and that a renew behind an earlier request gets its own refresh if there's room.*
+**Renews (9, 10).** A `renew` queues a refresh or joins one, unless its queue is full. It only counts as asked when a request for its name is about to be sent, after the command. It only gets an answer when one is stored for that name after that, and `renewed` reports that answer. A drop takes the answer back if the renew is still waiting. When a refresh ends, each of the name's renews is settled or has another refresh queued. The command itself changes nothing in the cache, so it isn't a use either. Its refresh can only change an answer by storing a fresh reply, like any other. *Those are single steps too. That they add up to rules 9 and 10 is only tested, and so are the 15 seconds, how soon the reply comes, and that a renew behind an earlier request gets its own refresh if there's room.*
 
 **Looking.** `status` and `show` change nothing in the cache or the queues. `show` gives the answer that a client would be given from the cache at that time, and for a fresh one the same seconds. *The counts, the link's state as it's reported, reading a command and spelling out its reply are only tested.*
 
