@@ -76,35 +76,44 @@ These go to the `--admin` address, with IDs, names and line endings as in querie
 **Drop** when no answer is better than the old one, as when its address now belongs to another machine. If the link is down, clients then get `unavailable` until it's back, and `status` may still say `up` just after it has failed.
 
 ## What's proved
-The numbers are those of the rules in NOTES.md. The proofs take Stet's libraries on trust, including the log and the rate limiter. None says that the resolver keeps running, or how soon it replies.
+The numbers are those of the rules in NOTES.md. The proofs take Stet's libraries on trust, including the log and the rate limiter. Three gaps apply throughout:
 
-**Replies (1 to 4).** Once a query has been read, its client is sent one reply, with the query's id and name. That comes from the answer that the cache holds for the name, judged by the cap that was set and by a time that's read after any wait for the upstream. It's fresh until the answer expires, with the granted lifetime less the time held, rounded down. Then it's stale until the cap. It's `unavailable` only after that, or if the cache has no answer or one that's dated in the future. *Reading the query, and spelling out the reply, are only tested.*
+- Reading a datagram, a list of names or a saved record, and spelling one out, are only tested.
+- Nothing proves that the resolver keeps running, or how soon it does anything.
+- For restarts, drops and renews, each step below is proved. That the steps add up to the whole rule, through races, crashes and power failures, is only tested.
 
-**The cache (3, 4, 8).** It holds the latest answer that was stored for each name. While the resolver runs, an answer is only lost when the administrator drops it, or a new name needs its room among 100,000. That's an `unknown` answer if there are 10,000 or more of them, and otherwise an `is` answer. So no `is` answer is evicted while there are 90,000 or fewer. The cache never picks a kept name to evict, even while the log is replayed. *Reading the list is only tested, and so is that there's an unkept name to evict, and that it's the one of its kind that has gone unused for longest.*
+**Replies (1 to 4).** Each query gets one reply, with its id and name, from the answer that's held for that name after any wait. The answer is fresh until it expires, with the granted lifetime less the time held, rounded down. Then it's stale until the cap. The reply is `unavailable` only after that, or if there's no answer or it's dated in the future.
 
-**The upstream's answers (1, 4).** While the resolver runs, an answer is only stored if a datagram on a request's own socket parsed as a fresh reply with that request's id and name. It's stored under that name, as it was given, and dated before the request was sent. Such a reply is always stored, unless a drop has marked its refresh. *The parser is only tested.*
+**The upstream's answers (1, 4).** Only a `fresh` reply with the request's own id and name is stored, just as it was given. Its lifetime runs from before the request was sent. Once such a reply has been read, it's stored unless the name has been dropped since that request.
 
-**The time (1 to 3).** The time that answers age by never goes back, or runs slower than the machine's uptime, which counts its sleep. When the date moves forward, so does the time, less 10 ms at most. It never moves on by more than one of those clocks has, and for as long as they keep within 5 ms of each other, it keeps within 5 ms of the uptime. A restart adds at least as much as the date has moved since the last saved record, and if the machine has stayed up, at least as much as the uptime has. If the date is before that record's, it adds more than any TTL and cap together, and otherwise no more than one of the clocks shows. A start that has opened the log hands it the time, even if it then fails. *All of that stops at the year 20,000, where the time would stand still. A start never goes on from a record that's past the year 10,000, and it's only tested that the old answers then stay gone. Reading the two clocks close together is only tested too.*
+**The cache (3, 4, 8).** It holds each name's latest answer. While the resolver runs, an answer is only lost to a drop, or when the cache has 100,000 names and a new one needs room. That evicts an `unknown` answer if there are 10,000 or more of them, and otherwise an `is` answer. So no `is` answer is evicted while there are 90,000 or fewer. A kept name is never picked. *It's only tested that there's an unkept name to evict, and that it's the one that has gone unused for longest.*
 
-**Restarts (2, 3).** Each answer that's stored is handed to the log, with the name that it evicted. Replaying that record on the answers from before gives the answers from after. A finished checkpoint has just the answers that the cache had, and the time. At a start every record is replayed, and the resolver begins with the cache and the last record's time that the log gave. *Those are proofs of single steps. That they add up to the same cache after a restart is only tested, and so are encoding records, saving the time when it's due, and catching up after the disk has failed.*
+**An answer's age (1 to 3).** While the resolver runs, answers age by the date or the machine's uptime, whichever moves more, to within 10 ms. The uptime counts sleep. So setting the date back never makes an answer younger, and small differences between the two clocks don't add up. Given the last saved time, a start ages answers in the same way, or puts them all past the cap if the date is before that time. *It's only tested that the time is saved when it's due, that a start is given the last one saved, and that the two clocks are read together. So is what happens after the date has jumped by thousands of years. The last section has a case that's missed.*
 
-**Drops (7).** A drop removes that name's answer and no other, and `dropped` is only sent once the log has confirmed that the drop's record is on disk. Replaying that record removes the answer. A drop also marks the name's refresh if one is in flight, and no answer is stored for a name while it's marked. The mark is only cleared when the refresh ends, or for a request that has had its turn from the limiter and has yet to be sent. *Those are single steps too. That they add up to rule 7 through crashes and power failures is only tested.*
+**Restarts (2, 3).** Every answer that's stored is handed to the log, with the name that it evicted. A start replays every record, and replaying one makes the same change again. When the log is rewritten, it gets just the answers that the cache had. *Catching up after the disk has failed is only tested.*
 
-**Renews (9, 10).** A `renew` queues a refresh or joins one, unless its queue is full. It only counts as asked when a request for its name is about to be sent, after the command. It only gets an answer when one is stored for that name after that, and `renewed` reports that answer. A drop takes the answer back if the renew is still waiting. When a refresh ends, each of the name's renews is settled or has another refresh queued. The command itself changes nothing in the cache, so it isn't a use either. Its refresh can only change an answer by storing a fresh reply, like any other. *Those are single steps too. That they add up to rules 9 and 10 is only tested, and so are the 15 seconds, how soon the reply comes, and that a renew behind an earlier request gets its own refresh if there's room.*
+**Drops (7).** A drop removes that name's answer and no other, and so does replaying it. `dropped` is only sent once the drop is on disk. If the name is being refreshed, that refresh stores nothing unless it sends another request.
 
-**Looking.** `status` and `show` change nothing in the cache or the queues. `show` gives the answer that a client would be given from the cache at that time, and for a fresh one the same seconds. *The counts, the link's state as it's reported, reading a command and spelling out its reply are only tested.*
+**Renews (9, 10).** A `renew` queues a refresh or joins one, unless the queue is full. `renewed` only reports an answer that was stored after a request that followed the command, and hasn't been dropped. No renew is left waiting on a refresh that has ended. The command itself changes nothing in the cache, and its refresh can only change an answer by storing a fresh one. *It's only tested that a renew behind an earlier request gets its own refresh if there's room.*
 
-**Due names.** A name that's found to be due has no fresh answer, and isn't put in line while it has a refresh pending. *The minute of rest, the order, the turns and how soon it's refreshed are only tested.*
+**`status` and `show`.** Neither changes the cache itself, or counts as a use of a name. `show` gives the answer that a client would get from the cache then, and for a fresh one the same seconds. *It's only tested that they ask the upstream nothing, and that `status` gives the right counts and state.*
 
-**One refresh for a name (5).** The queue never hands out a name that has one in flight, whether it was asked for, popular, due or being renewed. The upstream is only asked about a name that was handed out, and at most once more, after that request has been given up and before the refresh ends. *That nothing ends a refresh from outside it is only tested.*
+**One refresh for a name (5).** A refresh never starts while the name has one under way, whether it was asked for, popular, kept or renewed. It sends two requests at most, and the second only once the first has been given up. *It's only tested that nothing else marks a refresh as ended while it's still waiting.*
 
-**The limit (6).** Every request to the upstream is sent by one function, which connects and then takes a turn from the rate limiter before it sends. The limiter is set to `--rate` in a second with a margin of 100 ms, and is paused for the first 1.1 seconds. *That a request leaves promptly after its turn is only tested, and so is the count that the upstream sees.*
+**The limit (6).** Every request to the upstream takes a turn from the rate limiter first. That allows `--rate` turns in any 1.1 seconds, and none in the first 1.1 seconds after a start. *That a request leaves promptly after its turn is only tested, and so is the count that the upstream sees.*
 
 ## What's only tested
-Besides the parts in italics above, that's the options and their defaults, prefetching, noticing an outage, the timeouts, how long a client waits and the bounds on queues.
+Besides the gaps above, that's the options and their defaults, prefetching, which kept names are refreshed and when, noticing an outage, the timeouts, how long a client or a renew waits, and the bounds on queues.
 
 src/rules.tests checks the rules from outside, over generated days and under simulated crashes, lost datagrams and disk faults. Some of those days drop, keep and renew names. src/renews.tests has renews overlap queries, drops and each other. src/upstream.tests gives waiting clients stray wakes. src/cache.tests compares evictions with a plain list's. src/journal.tests takes a small cache through evictions, checkpoints and restarts, and a full one through a flood. test/outage.py takes the built program through an outage, and slow/full_cache.sh does that with an overfull cache of the largest answers, which takes about 200 MB of memory. slow/flood.py floods it with 100,000 unknown names. test/admin.py has it keep, show, renew and drop names, and slow/full_cache_admin.sh does that with a full cache, where a `status` holds queries up for about 3 ms.
 
 The limits on names, values, TTLs and options are checked at run time, as each is read.
 
-One thing can't be checked: a date that's set back, together with a boot of the machine. The change is missed if it's made while the resolver is stopped, in its last second before a crash, or while its disk is failing and it stops before it has caught up, unless it then starts at a date before its last saved record. It saves one every minute, at a start and at a clean stop. If the change is missed, its answers can seem younger by that much.
+## What can be missed
+If the date is set back and the machine then boots, answers can seem younger by that much, and be served past the cap. That happens if the date is set back:
+
+- while the resolver is stopped, as on a machine that boots with the date at which it was shut down
+- in its last second before a crash
+- while its disk is failing, if it stops before it has caught up
+
+The change is still noticed if the resolver then starts at a date before its last saved record. It saves one every minute, at a start and at a clean stop.
