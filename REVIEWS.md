@@ -19,8 +19,9 @@ failing disk, so it should be rare.
 - With 20 ms or more between the last refused write and SIGTERM, a working disk got everything. But
   if the disk is still failing at SIGTERM, it exits with 0 after 3 ms, and loses the same answers. So
   a disk that comes back a second later gets none of the 10 seconds either.
-- In a scene, with `:full` or `:error`: `set_disk_fault(fault)`, `begin_outage()`,
-  `set_disk_fault(:ok)`, `send_sigterm()`, `restart()`. `ask("printer")` is then `unavailable`.
+- In a scene, with `:full` or `:error`: `set_disk_fault(fault)`, `ask("scanner")`, `wait(1s)`,
+  `begin_outage()`, `set_disk_fault(:ok)`, `send_sigterm()`, `restart()`. `ask("printer")` is then
+  `unavailable`.
 
 ### For the owner to decide
 README.md or NOTES.md allows each of these. I saw each one, and each could hurt a user.
@@ -51,7 +52,7 @@ damage exits with 4.
 ### What else I tried, and found right
 - Four runs of 150 seconds, at rates of 1, 5, 20 and 1000, with 24 callers asking, showing, renewing
   and dropping 10 names. The upstream was by turns healthy, slow and silent, and lost, repeated and
-  declined requests. There were 42 kills and clean restarts. About 22,000 replies had no wrong name,
+  declined requests. There were 42 kills and clean restarts. About 21,000 replies had no wrong name,
   overstated lifetime, dropped answer or early `renewed`, and the upstream's limit was kept.
 - 100,000 popular names of the largest size, with 1024 open files, through an outage and 25 kills.
   Every name that I asked for afterward was served, a start took under half a second, and a fresh
