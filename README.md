@@ -92,7 +92,7 @@ The numbers are those of the rules in NOTES.md. The proofs take Stet's libraries
 
 **Restarts (2, 3).** Every answer that's stored is handed to the log, with the name that it evicted. A start replays every record, and replaying one makes the same change again. When the log is rewritten, it gets just the answers that the cache had. *Catching up after the disk has failed is only tested.*
 
-**Drops (7).** A drop removes that name's answer and no other, and so does replaying it. `dropped` is only sent once the drop is on disk. If the name is being refreshed, that refresh stores nothing unless it sends another request.
+**Drops (7).** A drop removes that name's answer and no other, and so does replaying it. `dropped` is only sent once the drop is on disk. If the name is being refreshed, that refresh stores nothing unless it sends a request after the drop.
 
 **Renews (9, 10).** A `renew` queues a refresh or joins one, unless the queue is full. `renewed` only reports an answer that was stored after a request that followed the command, and hasn't been dropped. No renew is left waiting on a refresh that has ended. The command itself changes nothing in the cache, and its refresh can only change an answer by storing a fresh one. *It's only tested that a renew behind an earlier request gets its own refresh if there's room.*
 
