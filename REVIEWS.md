@@ -67,3 +67,61 @@ damage exits with 4.
 In a scratch copy I made three slips together, and every claim still proved: `show` also renews the
 name, a start ignores the last saved time, and every kept name is always put in line as due. The
 program does none of these, but README.md called the opposite proved.
+
+## 2027-01-07, a second review, at f8cf19a
+
+### Bugs
+I found no new one. The code hasn't changed since the review above, and its bug is still there.
+
+### For the owner to decide
+README.md or NOTES.md allows each of these, or doesn't rule it out. I saw each one, and each could
+hurt a user.
+
+- **Moving the data folder to another machine can cost the whole cache, with no warning.** NOTES.md
+  only warns of a machine that has been up for longer. On one that has been up for less time, the
+  answers age by the whole of its uptime. In a scene during an outage, with the right date
+  throughout, I stopped the resolver on a machine that had been up for 100 days. A minute later I
+  started it on one that had been up for 2 days. An answer that had expired 2 minutes before was
+  `unavailable`, and standard error said nothing. With an uptime of 5 minutes it was served.
+- **One client can keep cached names from being refreshed, too.** NOTES.md only says that it takes
+  the turns for misses. At the default rate, one client went round 400 cached `unknown` names with a
+  TTL of 5, at about 200 queries a second. The upstream was healthy and the state was `up`. All 10
+  queries for other expired names got the old address as `stale`, and all 10 renews of cached names
+  were `unrenewed`.
+- **One answer that's outside the protocol's limits is reported as an outage.** The upstream answered
+  everything at once, but gave one name a TTL of 2147483647. That name was `unavailable`, the state
+  became `down`, and standard error said "upstream down: it isn't replying". The next query for
+  another expired name got its old address as `stale`. Nothing says that a reply was rejected, so
+  the administrator would look at the link.
+- **Changing `--upstream` keeps the old directory's answers.** After a restart with another directory
+  and the same folder, the old one's answer was still `fresh`, and the new one wasn't asked.
+  README.md doesn't say to remove the folder.
+- **A prefetch that's declined is repeated twice a second until the answer expires.** One popular name
+  with a TTL of 200 cost 40 requests. The limit holds, but a few such names could use all of it.
+- **On a very slow disk, nothing is served until the start has finished with it.** In a scene where
+  each sync took 8 seconds, the first reply came about 16 seconds after a start that followed a clean
+  stop, and about a minute after one that followed a kill.
+
+### What else I tried, and found right
+- The upstream's limit, by the kernel's arrival times, at rates of 20, 200 and 1000. The upstream
+  lost 60% of requests, and the resolver was held up by SIGSTOP or by bursts of `status` on a full
+  cache. No second of about 118,000 requests had too many. It also outlasted pauses of 45 seconds.
+- About 14,000 drops and renews on a full cache, through 80 kills and clean stops. Many came within
+  half a second of a start. No `dropped` name came back, and no `renewed` answer was lost.
+- Evictions in the built program, with a full cache whose oldest names included 500 kept ones, and
+  then 15,000 unknown names and 300 renews of new ones. Just the right names went, and stayed gone
+  through restarts with and without the list.
+- 500 kept names beside 20 popular ones, for 200 seconds. The kept names went in the file's order
+  and rested for a minute, and every query for a popular one got a fresh answer.
+- Floods as fast as two senders could go, of junk, oversized datagrams, hits, misses, drops and
+  renews. The flooded socket lost datagrams, but the other was answered, and a stop took under 0.1
+  seconds. In 400 seconds of mixed use, with 330,000 requests to the upstream, memory stayed under
+  11 MB, and neither the log nor the number of open files kept growing.
+- Folders from the releases at df861f4 and a49a4f8, after a kill and after a clean stop. They open
+  with their answers. Those releases refuse a folder that has a drop in it, with 4, and leave it
+  usable.
+- In scenes, the date moved either way during a renew, and while a kept name was fresh.
+- A start on a disk that refuses writes, running out of open files, SIGINT and SIGHUP, IPv6,
+  `localhost`, `--admin` the same as `--listen`, and odd paths for `--data` and `--keep`.
+
+I didn't try an upstream whose host name is slow to look up, or any address but loopback.
