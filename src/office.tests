@@ -220,6 +220,20 @@ pub fn link_news(since: scenarios.Checkpoint) -> List<Text> {
   since.log_lines().flat_map(line => words.filter(word => line.contains("upstream {word}")))
 }
 
+// The lines on standard error that have these words.
+pub fn lines_with(words: Str, since: scenarios.Checkpoint) -> List<Text> {
+  since.log_lines().filter(line => line.contains(words))
+}
+
+// Sends SIGTERM, and returns the exit code and how long the stop took.
+pub fn timed_stop() -> (Int, Duration) {
+  since = scenarios.checkpoint()
+  sent_at = scenarios.now()
+  send_sigterm()
+  [exit_code] = since.exit_codes() else panic("it wasn't running")
+  (exit_code, 1ms * (scenarios.now() - sent_at))
+}
+
 pub type Stop = sigterm | kill | power_loss
 
 pub fn stop(how: Stop) {

@@ -1,0 +1,79 @@
+// These scenes stop the real main while its disk is failing, or has just been.
+import tasks
+import server/scenarios { DiskFault, checkpoint, set_disk_fault, wait }
+import ./office {
+  Directory, FakeDirectory, Uptime, UptimeShift, ask, command, lines_with, restart, timed_stop,
+  with_admin, with_office,
+}
+
+with scenarios, Directory = FakeDirectory(), Uptime = UptimeShift()
+
+// Runs a scene in which a and c are saved as 10.0.0.7, and every name has since moved to 10.0.0.8.
+fn after_a_move(scene: fn()) {
+  with_office(with_admin, () => {
+    for name in ["a", "c"] {
+      Directory.set(name, 3600, "10.0.0.7")
+      expect ask(name) == "fresh 3599 is 10.0.0.7"
+    }
+
+    for name in ["a", "b", "c"] { Directory.set(name, 3600, "10.0.0.8") }
+
+    wait(2s)
+    scene()
+  })
+}
+
+fn make_unsaved_changes(fault: DiskFault) {
+  set_disk_fault(fault)
+  expect command("renew 1 a") == "renewed 1 a is 10.0.0.8"
+  expect ask("b") == "fresh 3599 is 10.0.0.8"
+  expect command("drop 2 c") == "unsaved 2 c"
+  Directory.set_silent(true)
+}
+
+fn is_fresh(reply: Str, value: Str) -> Bool {
+  reply.starts_with("fresh ") and reply.ends_with(" is {value}")
+}
+
+test "a stop saves what the disk had refused, as soon as the disk works again" {
+  fault = each(DiskFault.full, :error)
+  failing_for = each(0s, 1s, 5s, 9s)
+  after_a_move(() => {
+    since = checkpoint()
+    make_unsaved_changes(fault)
+    if failing_for == 0s { set_disk_fault(:ok) }
+    ((exit_code, took), _) = tasks.all(timed_stop, () => {
+      wait(failing_for)
+      set_disk_fault(:ok)
+    })
+
+    restart(with_admin)
+    for name in ["a", "b"] { expect is_fresh(ask(name), "10.0.0.8") }
+
+    expect ask("c") == "unavailable"
+    expect exit_code == 0 and took < failing_for + 1s and lines_with("not saved", since).is_empty()
+  })
+}
+
+test "a stop gives up on the disk after 10 seconds, and says so" {
+  fault = each(DiskFault.full, :error)
+  after_a_move(() => {
+    since = checkpoint()
+    make_unsaved_changes(fault)
+    (exit_code, took) = timed_stop()
+    expect exit_code == 1 and 10s <= took <= 11s and lines_with("not saved", since).size == 1
+
+    set_disk_fault(:ok)
+    restart(with_admin)
+    expect is_fresh(ask("a"), "10.0.0.7")
+  })
+}
+
+test "a stop doesn't wait if the disk has always worked" {
+  after_a_move(() => {
+    since = checkpoint()
+    expect command("renew 1 a") == "renewed 1 a is 10.0.0.8"
+    (exit_code, took) = timed_stop()
+    expect exit_code == 0 and took < 1s and lines_with("not saved", since).is_empty()
+  })
+}
