@@ -1,6 +1,6 @@
 // These scenes stop the real main while its disk is failing, or has just been.
 import tasks
-import server/scenarios { DiskFault, checkpoint, set_disk_fault, wait }
+import server/scenarios { DiskFault, checkpoint, power_loss, set_disk_fault, wait }
 import ./office {
   Directory, FakeDirectory, Uptime, UptimeShift, ask, command, lines_with, restart, timed_stop,
   with_admin, with_office,
@@ -75,5 +75,89 @@ test "a stop doesn't wait if the disk has always worked" {
     expect command("renew 1 a") == "renewed 1 a is 10.0.0.8"
     (exit_code, took) = timed_stop()
     expect exit_code == 0 and took < 1s and lines_with("not saved", since).is_empty()
+  })
+}
+
+// ## Whatever the disk does
+
+type Machine = a | b | c
+
+table DiskState | fault: DiskFault {
+  working       | :ok
+  full          | :full
+  failing       | :error
+  about_to_fail | :error_after(1)
+  slow          | :slow(700ms)
+  very_slow     | :slow(8s)
+}
+
+type Tenths = Int where 0 <= it <= 120
+type Step = renew(Machine) | drop(Machine) | set_disk(DiskState) | pause(Tenths)
+type Steps = List<Step> where it.size <= 8
+type DiskChanges = List<(Tenths, DiskState)> where it.size <= 2
+
+// Each name's answer, without the time that it has left.
+fn held_answers() -> List<Text?> {
+  Machine.all.map(machine => {
+    reply = command("show 1 {machine.name}")
+    expect reply.starts_with("held 1 {machine.name} ")
+    reply.cut_text(" is ").1.map(value => "{value}")
+  })
+}
+
+fn take_step(step: Step) {
+  match step {
+    :renew(machine) => {
+      Directory.set(machine.name, 3600, "NOW")
+      expect command("renew 1 {machine.name}").starts_with("renewed")
+    }
+    :drop(machine) => expect command("drop 1 {machine.name}") != ""
+    :set_disk(state) => set_disk_fault(state.fault, optional: true)
+    :pause(tenths) => wait(100ms * tenths)
+  }
+}
+
+test "a stop either says that it failed, or leaves every answer and drop for the next start" (
+  first_state: DiskState,
+  steps: Steps,
+  during_stop: DiskChanges,
+) {
+  set_time_limit(120s)
+  after_a_move(() => {
+    since = checkpoint()
+    for step in [Step.set_disk(first_state)] + steps { take_step(step) }
+
+    held = held_answers()
+    ((exit_code, took), _) = tasks.all(timed_stop, () => {
+      for (tenths, state) in during_stop {
+        wait(100ms * tenths)
+        set_disk_fault(state.fault, optional: true)
+      }
+    })
+
+    power_loss()
+    set_disk_fault(:ok)
+    restart(with_admin)
+    if lines_with("not saved", since).is_empty() {
+      expect exit_code == 0 and held_answers() == held
+    } else {
+      expect exit_code == 1 and 10s <= took <= 11s
+    }
+  })
+}
+
+test "a stop that exits with 0 has lost nothing, whatever fails during it" {
+  set_time_limit(120s)
+  after_a_move(() => {
+    make_unsaved_changes(:full)
+    held = held_answers()
+    set_disk_fault(:ok)
+    since = checkpoint()
+    simulate(scenarios.send_sigterm)
+    has_exited_cleanly = since.exit_codes().first() == 0
+
+    power_loss()
+    restart(with_admin)
+    if has_exited_cleanly { expect held_answers() == held }
   })
 }
