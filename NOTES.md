@@ -24,6 +24,7 @@
 8. A kept name is never evicted.
 9. `renewed` never reports an answer that the upstream was asked for before my command.
 10. A `renew` that fails never removes an answer or changes when it expires.
+11. If a stop exits with 0, the next start has every answer and drop that the resolver held.
 
 ## Other rules
 - The protocol is the one in README.md. Only src/protocol.stet knows it.
@@ -91,4 +92,6 @@
   difference.
 - Queries don't wait for the disk, so a power failure can lose the latest moment's answers. While
   the disk is failing the resolver goes on from memory, and it begins to catch up within a minute
-  afterward. A clean stop waits up to 10 seconds for that.
+  afterward.
+- A stop's 10 seconds for saving run from the signal. It has to save the time too, so it exits with 1
+  on a failing disk even if no answer or drop is unsaved.

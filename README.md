@@ -24,7 +24,9 @@ To ask it something, from bash:
 
 That prints `fresh 7 printer.office 59 is 10.0.0.7`, say, or `unavailable 7 printer.office` if there's no directory.
 
-SIGTERM stops it cleanly. It exits with 2 for a bad option or list of names, 3 if another resolver has the folder, 4 if the cache is damaged, and 1 for any other failure, such as an address that can't be opened. To start again with an empty cache, remove the folder. An earlier release may refuse a later one's cache, also with 4.
+SIGTERM stops it cleanly, and it exits with 0 as soon as everything is saved. If the disk is failing or slow, it keeps trying for 10 seconds. Then it exits with 1, and standard error gets a line with `not saved`. The next start may then lack the latest answers, and have dropped ones back. If the resolver was started on a full disk, it can take about half a minute to notice that there's room again, so wait for `the cache has been saved again` before you stop it.
+
+It exits with 2 for a bad option or list of names, 3 if another resolver has the folder, 4 if the cache is damaged, and 1 for any other failure, such as an address that can't be opened. To start again with an empty cache, remove the folder. An earlier release may refuse a later one's cache, also with 4.
 
 Standard error gets a line with `upstream down` when an outage is noticed, and one with `upstream back` when the upstream next replies.
 
@@ -66,7 +68,7 @@ These go to the `--admin` address, with IDs, names and line endings as in querie
 - `fresh`, `stale` and `lapsed` count the cache's answers. A lapsed one is held but can't be served. `kept` counts the kept names, and `missing` those with no answer to serve.
 - SECONDS is the time left, rounded down: until expiry if fresh, and until the cap if stale.
 - `drop` removes the answer at once, and one that's on its way from the upstream is thrown away. `dropped` means that the drop is safely on disk, even if nothing was held. `unsaved` means that saving it failed or took 4 seconds. The answer is still gone, but a restart may bring it back, so drop it again once the disk works.
-- `renew` has the upstream asked about the name, whatever is held, and even in an outage or a kept name's minute of rest. Meanwhile clients get the answer that's held. `renewed` gives the answer to a request that was sent after the command, once that's in the cache. It doesn't wait for the disk, so a power failure just then can bring the old answer back.
+- `renew` has the upstream asked about the name, whatever is held, and even in an outage or a kept name's minute of rest. Meanwhile clients get the answer that's held. `renewed` gives the answer to a request that was sent after the command, once that's in the cache. It doesn't wait for the disk, so a power failure just then can bring the old answer back. **A failing disk can undo a `renewed` too.** The reply is the same, but if the resolver is killed before the disk has caught up, or stops with `not saved`, the next start has the old answer, and serves it as fresh until it expires. Renew the name again then.
 - `unrenewed` means that the upstream had no fresh answer or didn't reply, the queue was full, a drop threw the answer away, the resolver stopped, or 15 seconds passed. After 15 seconds the refresh goes on, and its answer is still stored. Allow that long for the reply.
 - If a request for the name is already on its way, a `renew` waits for that refresh, and has the upstream asked again. Renews have no limit of their own, and each takes about 6 KB while it waits.
 
@@ -80,7 +82,7 @@ The numbers are those of the rules in NOTES.md. The proofs take Stet's libraries
 
 - Reading a datagram, a list of names or a saved record, and spelling one out, are only tested.
 - Nothing proves that the resolver keeps running, or how soon it does anything.
-- For restarts, drops and renews, each step below is proved. That the steps add up to the whole rule, through races, crashes and power failures, is only tested.
+- For restarts, stops, drops and renews, each step below is proved. That the steps add up to the whole rule, through races, crashes and power failures, is only tested.
 
 **Replies (1 to 4).** Each query gets one reply, with its id and name, from the answer that's held for that name after any wait. The answer is fresh until it expires, with the granted lifetime less the time held, rounded down. Then it's stale until the cap. The reply is `unavailable` only after that, or if there's no answer or it's dated in the future.
 
@@ -91,6 +93,8 @@ The numbers are those of the rules in NOTES.md. The proofs take Stet's libraries
 **An answer's age (1 to 3).** While the resolver runs, answers age by the date or the machine's uptime, whichever moves more, to within 10 ms. The uptime counts sleep. So setting the date back never makes an answer younger, and small differences between the two clocks don't add up. Given the last saved time, a start ages answers in the same way, or puts them all past the cap if the date is before that time. *It's only tested that the time is saved when it's due, that a start is given the last one saved, and that the two clocks are read together. So is what happens after the date has jumped by thousands of years. The last section has a case that's missed.*
 
 **Restarts (2, 3).** Every answer that's stored is handed to the log, with the name that it evicted. A start replays every record, and replaying one makes the same change again. When the log is rewritten, it gets just the answers that the cache had. *Catching up after the disk has failed is only tested.*
+
+**Stops (11).** The resolver only exits with 0 once the log has taken a last record, no refused record is still to be made up for, and the log has confirmed that all of it is on disk. *It's only tested that nothing changes the cache after that, and that a stop keeps trying for 10 seconds.*
 
 **Drops (7).** A drop removes that name's answer and no other, and so does replaying it. `dropped` is only sent once the drop is on disk. If the name is being refreshed, that refresh stores nothing unless it sends a request after the drop.
 
@@ -105,7 +109,7 @@ The numbers are those of the rules in NOTES.md. The proofs take Stet's libraries
 ## What's only tested
 Besides the gaps above, that's the options and their defaults, prefetching, which kept names are refreshed and when, noticing an outage, the timeouts, how long a client or a renew waits, and the bounds on queues.
 
-src/rules.tests checks the rules from outside, over generated days and under simulated crashes, lost datagrams and disk faults. Some of those days drop, keep and renew names. src/renews.tests has renews overlap queries, drops and each other. src/upstream.tests gives waiting clients stray wakes. src/cache.tests compares evictions with a plain list's. src/journal.tests takes a small cache through evictions, checkpoints and restarts, and a full one through a flood. test/outage.py takes the built program through an outage, and slow/full_cache.sh does that with an overfull cache of the largest answers, which takes about 200 MB of memory. slow/flood.py floods it with 100,000 unknown names. test/admin.py has it keep, show, renew and drop names, and slow/full_cache_admin.sh does that with a full cache, where a `status` holds queries up for about 3 ms.
+src/rules.tests checks the rules from outside, over generated days and under simulated crashes, lost datagrams and disk faults. Some of those days drop, keep and renew names. src/stopping.tests stops the resolver under generated and simulated disk faults. src/renews.tests has renews overlap queries, drops and each other. src/upstream.tests gives waiting clients stray wakes. src/cache.tests compares evictions with a plain list's. src/journal.tests takes a small cache through evictions, checkpoints and restarts, and a full one through a flood. test/outage.py takes the built program through an outage, and slow/full_cache.sh does that with an overfull cache of the largest answers, which takes about 200 MB of memory. slow/flood.py floods it with 100,000 unknown names. test/admin.py has it keep, show, renew and drop names, and slow/full_cache_admin.sh does that with a full cache, where a `status` holds queries up for about 3 ms.
 
 The limits on names, values, TTLs and options are checked at run time, as each is read.
 

@@ -3,6 +3,7 @@
 // Queries don't wait for the disk. Losing an answer's record is no worse than never having asked,
 // since the name's earlier answer still carries its own expiry. Only a drop waits for its record.
 import bytes { Bytes }
+import io
 import tasks
 import server/wal
 import ./cache { Cache }
@@ -14,6 +15,7 @@ import ./timeline { Mark }
 const upkeep_interval = 1s
 const mark_interval = 1m
 const last_save_timeout = 10s
+const last_save_interval = 100ms
 const drop_timeout = 4s
 const records_between_yields = 1000
 
@@ -95,7 +97,7 @@ fn Recovered.apply(edit self, record: Record) {
 // ## Writing
 
 // Whether the disk has refused a record since the last time that the whole cache was saved.
-pub shared port Backlog = Refusals { note_refusal, take_refusal }
+pub shared port Backlog = Refusals { note_refusal, take_refusal, is_clear }
 
 pub type Refusals { has_any: Bool = false }
 
@@ -105,6 +107,8 @@ pub fn Refusals.new() -> Refusals { Refusals {} }
 pub fn Refusals.note_refusal(edit self) -> Bool { not replace(edit @has_any, true) }
 
 pub fn Refusals.take_refusal(edit self) -> Bool { replace(edit @has_any, false) }
+
+pub fn Refusals.is_clear(self) -> Bool { not @has_any }
 
 // Puts an answer in the cache and in the log. Nothing may wait between the two, or a checkpoint
 // could begin there.
@@ -190,23 +194,60 @@ fn save_mark(mark: Mark) -> Bool {
   true
 }
 
-// Runs `serve` with the log's background work beside it, and then closes the log.
+// Runs `serve` with the log's background work beside it, saves what's left, and closes the log.
+// If that can't be saved in time, it ends the program with 1.
 pub fn while_open<R: Owned, E>(serve: fn() -> R fails E) -> R fails E {
   claim save_mark called
   claim before save_mark(mark) {
     any timeline.mark returned made { made == mark }
   } except [serve]
 
+  claim if succeeds { try_to_save_all returned true }
+
   // If the date was set back before this start, the next one has to know, even if `serve` fails.
   _ = save_mark(timeline.mark())
   tasks.cancel_when(
-    () => {
+    () => tasks.cancel_when(() => {
       result = tasks.cancel_when(serve, keep_marks)
-      _ = tasks.limit_waits(last_save_timeout, () => save_mark(timeline.mark()))
+      tasks.limit_waits(last_save_timeout, save_all_or_quit)
       result
-    },
+    }, wait_until_stop_is_overdue),
     () => wal.run_writer(dump, encoded => bytes.try_decode<Record>(encoded) is not none),
   )
+}
+
+// `serve` may go on waiting for a drop after the signal, and that counts toward a stop's time.
+fn wait_until_stop_is_overdue() {
+  _ = Signal.wait_for_term()
+  _ = tasks.sleep(last_save_timeout)
+}
+
+// Keeps trying until the task's time is up.
+fn save_all_or_quit() {
+  claim last try_to_save_all returned true
+
+  while not try_to_save_all() {
+    if tasks.sleep(last_save_interval) is not :woke {
+      // Closing the log would wait for the disk again. Left open, it's as it would be after a kill.
+      tasks.quit(io.report(1, "resolver: the latest changes to the cache were not saved"))
+    }
+  }
+}
+
+// Returns true if the time and the whole cache are safely on disk. Nothing else may be writing.
+fn try_to_save_all() -> Bool {
+  // It isn't enough that the log has taken a record, since its sync can still fail.
+  claim if result {
+    save_mark returned true
+      and Backlog.is_clear returned true
+      and last wal.last_seq returned number
+      and wal.wait_synced(number) returned true
+  }
+
+  claim before Backlog.is_clear { save_mark returned true }
+  claim before wal.last_seq { save_mark returned true }
+
+  save_mark(timeline.mark()) and Backlog.is_clear() and wal.wait_synced(wal.last_seq())
 }
 
 // After a boot the next process goes by the date, so it has to learn of it whenever that's set

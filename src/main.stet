@@ -135,6 +135,9 @@ fn main() -> u8 {
   // However it ends, it hands the log its time, which may show that the date has been set back.
   claim after journal.open returned _ { journal.save_mark called }
 
+  // It only exits with 0 once everything has been saved.
+  claim if succeeds and result == 0 { journal.try_to_save_all returned true }
+
   system.private_file_modes()
   options = cli.read<Options>("resolver")
   kept_names = read_kept_names(options.keep) catch e {

@@ -6,7 +6,7 @@ import server/scenarios {
 }
 import ./office {
   Directory, FakeDirectory, Stop, Uptime, UptimeShift, ask, fail_to_start, link_news, reboot,
-  restart, send, sleep_machine, stop, timed_ask, with_office,
+  restart, send, sleep_machine, stop, timed_ask, timed_stop, with_office,
 }
 
 with scenarios, Directory = FakeDirectory(), Uptime = UptimeShift()
@@ -721,6 +721,7 @@ test "a date that's set back while the disk is failing doesn't extend the cap" {
     move_clock(-90m)
     wait(1m)
     expect ask("printer") == "unavailable"
+    expect timed_stop().0 == 1
     restart(["--stale-hours", "1"])
     expect ask("printer") == "unavailable"
   })

@@ -6,7 +6,7 @@ import tasks
 import server/scenarios { checkpoint, move_clock, set_disk_fault, wait, write_file }
 import ./office {
   Directory, FakeDirectory, Stop, Uptime, UptimeShift, ask, command, has_one_refresh_per_name,
-  reboot, restart, stop, with_admin, with_office,
+  reboot, restart, stop, timed_stop, with_admin, with_office,
 }
 
 with scenarios, Directory = FakeDirectory(), Uptime = UptimeShift()
@@ -306,7 +306,7 @@ test "answers keep their true age through an outage, whenever the date is set ba
   set_time_limit(120s)
   with_office(options, () => {
     fill_directory()
-    var expiries = Map<Machine, Int>(), latest_date = 0
+    var expiries = Map<Machine, Int>(), latest_date = 0, has_been_full = false
     ask_together(Machine.all, edit expiries)
     Directory.set_silent(true)
     wait(100ms)  // A power loss may take an answer that has only just arrived.
@@ -315,7 +315,17 @@ test "answers keep their true age through an outage, whenever the date is set ba
       wait(turn.running.length, jumps: 10)
       latest_date = max(latest_date, checkpoint().at)
       move_clock(-(turn.set_back_before_stop?.length else 0s))
-      stop(turn.how)
+      if turn.how is :sigterm {
+        // After a start on a full disk, the log can take half a minute to notice that there's room.
+        may_be_behind = has_been_full and turn.running.length < 55s
+        (exit_code, _) = timed_stop()
+        expect if turn.is_disk_full { exit_code == 1 } else { exit_code == 0 or may_be_behind }
+        latest_date = max(latest_date, checkpoint().at)
+      } else {
+        stop(turn.how)
+      }
+
+      has_been_full = has_been_full or turn.is_disk_full
       wait(turn.stopped.length, jumps: 10)
       move_clock(-(turn.set_back_before_start?.length else 0s))
 

@@ -31,6 +31,16 @@ fn make_unsaved_changes(fault: DiskFault) {
   Directory.set_silent(true)
 }
 
+fn stop_with_disk_back_after(pause: Duration) -> (Int, Duration) {
+  if pause == 0s { set_disk_fault(:ok) }
+  (ending, _) = tasks.all(timed_stop, () => {
+    wait(pause)
+    set_disk_fault(:ok)
+  })
+
+  ending
+}
+
 fn is_fresh(reply: Str, value: Str) -> Bool {
   reply.starts_with("fresh ") and reply.ends_with(" is {value}")
 }
@@ -41,11 +51,7 @@ test "a stop saves what the disk had refused, as soon as the disk works again" {
   after_a_move(() => {
     since = checkpoint()
     make_unsaved_changes(fault)
-    if failing_for == 0s { set_disk_fault(:ok) }
-    ((exit_code, took), _) = tasks.all(timed_stop, () => {
-      wait(failing_for)
-      set_disk_fault(:ok)
-    })
+    (exit_code, took) = stop_with_disk_back_after(failing_for)
 
     restart(with_admin)
     for name in ["a", "b"] { expect is_fresh(ask(name), "10.0.0.8") }
@@ -66,6 +72,38 @@ test "a stop gives up on the disk after 10 seconds, and says so" {
     set_disk_fault(:ok)
     restart(with_admin)
     expect is_fresh(ask("a"), "10.0.0.7")
+  })
+}
+
+// The log then has to be copied before it takes a record, and only tries that now and then.
+test "a stop's exit code is right after a start on a disk that's still full" {
+  running = each(2s, 6s, 20s, 10m)
+  after_a_move(() => {
+    make_unsaved_changes(:full)
+    expect timed_stop().0 == 1
+    Directory.set_silent(false)
+    restart(with_admin)
+    wait(running)
+    expect command("renew 3 a") == "renewed 3 a is 10.0.0.8"
+    (exit_code, _) = stop_with_disk_back_after(1s)
+
+    restart(with_admin)
+    expect exit_code == if is_fresh(ask("a"), "10.0.0.8") { 0 } else { 1 }
+  })
+}
+
+test "a drop that's waiting for the disk doesn't lengthen a stop" {
+  fault = each(DiskFault.error, :slow(1m))
+  after_a_move(() => {
+    set_disk_fault(fault)
+    (reply, (exit_code, took)) = tasks.all(
+      () => command("drop 1 c"),
+      () => {
+        wait(10ms)
+        timed_stop()
+      },
+    )
+    expect reply == "unsaved 1 c" and exit_code == 1 and 10s <= took <= 10_100ms
   })
 }
 
