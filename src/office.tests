@@ -12,7 +12,7 @@ import ./main as program
 // ## The directory
 
 // In a script, each reply comes after its delay, and ID and NAME stand for the request's. NOW
-// stands for the time at which the request arrived.
+// stands for the time at which the request arrived, and BAD for a byte that isn't UTF-8.
 pub type Script = List<(Duration, Text)>
 
 // `at` is on the scene's own clock, in milliseconds, which no change of the date moves.
@@ -89,11 +89,8 @@ fn run_directory() {
       from = sender.endpoint() else panic("a datagram has a sender")
       for (delay, line) in Directory.hear(Heard { id, name, at, from_port: Int(from.port) }) {
         _ = tasks.sleep(delay)
-        _ = Udp.reply(
-          socket,
-          sender,
-          line.replace("ID", id).replace("NAME", name).replace("NOW", "{at}"),
-        )
+        reply = line.replace("ID", id).replace("NAME", name).replace("NOW", "{at}")
+        _ = Udp.reply(socket, sender, reply.bytes.replace("BAD", [0xff]))
       }
     },
   )

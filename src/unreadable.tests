@@ -1,0 +1,86 @@
+// In these scenes the upstream sends replies that are outside the protocol.
+import server/scenarios { checkpoint, wait }
+import ./office {
+  Directory, FakeDirectory, Uptime, UptimeShift, ask, command, lines_with, link_news, timed_ask,
+  with_admin, with_office,
+}
+
+with scenarios, Directory = FakeDirectory(), Uptime = UptimeShift()
+
+const too_long = "fresh ID NAME 3600 is {"v".repeat(513)}"
+
+// Has the resolver hold a name as 10.0.0.7, which then moves to 10.0.0.8.
+fn learn(name: Str, ttl: Int) {
+  Directory.set(name, ttl, "10.0.0.7")
+  expect ask(name).ends_with(" is 10.0.0.7")
+  Directory.set(name, 3600, "10.0.0.8")
+}
+
+test "an unreadable reply is unavailable at once, and isn't an outage" {
+  line: Text = each(
+    "fresh ID NAME 2147483647 is 10.0.0.8",
+    too_long,
+    "fresh ID NAME 3600 is caBADe",
+    "fresh ID NAME sixty is 10.0.0.8",
+  )
+  with_office(with_admin, () => {
+    learn("e", ttl: 1)
+    wait(2s)
+    since = checkpoint()
+    Directory.set_script("big", [(10ms, line)])
+    expect timed_ask("big") == ("unavailable", 0s)
+
+    wait(10s)
+    expect Directory.count("big") == 1 and command("status 1").starts_with("link 1 up ")
+    expect lines_with("unreadable reply", since) is [logged] and logged.contains("big")
+    expect link_news(since).is_empty()
+    expect ask("e") == "fresh 3599 is 10.0.0.8"
+  })
+}
+
+test "an unreadable reply fails a renew, and is logged once a minute at most, over all names" {
+  with_office(with_admin, () => {
+    learn("a", ttl: 3600)
+    since = checkpoint()
+    for name in ["a", "b"] { Directory.set_script(name, [(10ms, too_long)]) }
+
+    for _ in 0..11 {
+      expect command("renew 4 a", limit: 50ms) == "unrenewed 4 a"
+      wait(3s)
+    }
+
+    wait(26s)
+    expect ask("b") == "unavailable" and lines_with("unreadable reply", since).size == 1
+
+    wait(2s)
+    expect command("renew 4 a") == "unrenewed 4 a"
+    expect lines_with("unreadable reply", since).size == 2
+    expect ask("a") == "fresh 3538 is 10.0.0.7"
+  })
+}
+
+test "an unreadable datagram that isn't a reply to the request is ignored" {
+  with_office(() => {
+    since = checkpoint()
+    Directory.set_script("d", [
+      (10ms, "fresh 1 NAME sixty is 10.0.0.7"),
+      (10ms, "fresh ID other sixty is 10.0.0.7"),
+      (10ms, "hello"),
+      (10ms, "fresh ID NAME 3600 is 10.0.0.8"),
+    ])
+    expect ask("d") == "fresh 3599 is 10.0.0.8" and Directory.count("d") == 1
+    expect lines_with("unreadable reply", since).is_empty()
+  })
+}
+
+// The directory fills in the ID, whose length varies, so this leaves room for the longest.
+test "a datagram of over 1024 bytes is ignored" {
+  (padding, reply) = each((990, "unavailable"), (1020, "fresh 3599 is 10.0.0.8"))
+  with_office(() => {
+    Directory.set_script("d", [
+      (10ms, "fresh ID NAME {"v".repeat(padding)}"),
+      (10ms, "fresh ID NAME 3600 is 10.0.0.8"),
+    ])
+    expect ask("d") == reply
+  })
+}
