@@ -84,3 +84,63 @@ test "a datagram of over 1024 bytes is ignored" {
     expect ask("d") == reply
   })
 }
+
+// ## Whatever follows the name
+
+type Verb = fresh | stale | unavailable
+
+table Ttl | words: Str              | is_valid: Bool {
+  missing | ""                      | false
+  usual   | " 60"                   | true
+  longest | " 31536000"             | true
+  too_big | " 31536001"             | false
+  huge    | " 99999999999999999999" | false
+  signed  | " -1"                   | false
+  spelled | " sixty"                | false
+}
+
+table Rest | words: Str       | is_valid: Bool {
+  missing  | ""               | false
+  known    | " is 10.0.0.8"   | true
+  unknown  | " unknown"       | true
+  blank    | " "              | false
+  empty    | " is "           | false
+  bare     | " 10.0.0.8"      | false
+  extra    | " unknown today" | false
+  control  | " is a\tb"       | false
+  binary   | " is BAD"        | false
+  new_line | "\nunknown"      | false
+}
+
+test "any reply ends its refresh and shows that the link is up, and only a good one is stored" (
+  verb: Verb,
+  ttl: Ttl,
+  rest: Rest,
+  has_line_ending: Bool,
+  is_for_retry: Bool,
+) {
+  is_readable = match verb {
+    :fresh => ttl.is_valid and rest.is_valid
+    :stale => ttl is :missing and rest.is_valid
+    :unavailable => ttl is :missing and rest is :missing
+  }
+
+  line = "{verb.name} ID NAME{ttl.words}{rest.words}{if has_line_ending { "\r\n" } else { "" }}"
+  with_office(with_admin, () => {
+    learn("a", ttl: 3600)
+    since = checkpoint()
+    Directory.set_script("a", [(if is_for_retry { 1500ms } else { 10ms }, line)])
+    reply = command("renew 1 a", limit: if is_for_retry { 2600ms } else { 100ms })
+
+    wait(10s)
+    expect Directory.count("a") == if is_for_retry { 3 } else { 2 }
+    expect command("status 2").starts_with("link 2 up ") and link_news(since).is_empty()
+    expect lines_with("unreadable reply", since).size == if is_readable { 0 } else { 1 }
+    if is_readable and verb is :fresh {
+      expect reply == "renewed 1 a{rest.words}" and ask("a").ends_with(rest.words)
+    } else {
+      expect reply == "unrenewed 1 a"
+      expect ask("a") == "fresh {if is_for_retry { 3587 } else { 3589 }} is 10.0.0.7"
+    }
+  })
+}

@@ -101,3 +101,15 @@ test "a client doesn't go on to wait for the name's next refresh"
     },
   )
 }
+
+test "a datagram is a reply just if it has the request's id and name, whatever bytes follow" (
+  query: Query,
+  other: Query,
+  rest: List<u8>,
+) {
+  verb = each("fresh", "stale", "unavailable")
+  for named in [query, other, Query { ..query, id: other.id }, Query { ..other, id: query.id }] {
+    datagram = concat(["{verb} {named.id} {named.name} ", rest])
+    expect (response_to(query, Moment.epoch(), datagram) is not none) == (named == query)
+  }
+}
