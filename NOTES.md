@@ -25,6 +25,7 @@
 9. `renewed` never reports an answer that the upstream was asked for before my command.
 10. A `renew` that fails never removes an answer or changes when it expires.
 11. If a stop exits with 0, the next start has every answer and drop that the resolver held.
+12. A reply that can't be read never changes the cache, and never counts as silence.
 
 ## Other rules
 - The protocol is the one in README.md. Only src/protocol.stet knows it.
@@ -33,6 +34,8 @@
   such a name is always `unavailable`.
 - That a name is unknown is cached, prefetched and served stale like any other answer.
 - A `stale` or `unavailable` reply from the upstream changes nothing in the cache.
+- A reply's NAME ends at a space, a CR, an LF or the end of the datagram. If anything else follows it,
+  such as a tab, the datagram is ignored.
 - A client whose name has no fresh answer waits until that name's refresh ends or its time is up:
   1.5 seconds if there's a stale answer to fall back on, and otherwise 4. A stray wake neither
   shortens that wait nor lengthens it.

@@ -52,6 +52,8 @@ Each datagram is one line of UTF-8, with one space between words. The line endin
 
 Anything that isn't a query gets no reply. A datagram can be lost, so a client should ask again after five seconds of silence.
 
+A datagram from the upstream is a reply if it begins with `fresh`, `stale` or `unavailable`, and then the request's own ID and NAME. If the rest is outside the protocol, as a TTL of over a year is, the reply counts as `unavailable`. Standard error then gets a line with `unreadable reply` and the name, once a minute at most over all names. Other datagrams are ignored, and so is any of over 1024 bytes, so a reply that large still looks like silence.
+
 The resolver gives the upstream a second to reply, and then asks once more and waits 5 seconds. A reply that takes over 5 seconds is never heard. A client waits 4 seconds at most, but an answer that comes after that is kept for the next query.
 
 ## Commands
@@ -86,7 +88,7 @@ The numbers are those of the rules in NOTES.md. The proofs take Stet's libraries
 
 **Replies (1 to 4).** Each query gets one reply, with its id and name, from the answer that's held for that name after any wait. The answer is fresh until it expires, with the granted lifetime less the time held, rounded down. Then it's stale until the cap. The reply is `unavailable` only after that, or if there's no answer or it's dated in the future.
 
-**The upstream's answers (1, 4).** Only a `fresh` reply with the request's own id and name is stored, just as it was given. Its lifetime runs from before the request was sent. Once such a reply has been read, it's stored unless the name has been dropped since that request.
+**The upstream's answers (1, 4, 12).** Only a `fresh` reply with the request's own id and name is stored, just as it was given. Its lifetime runs from before the request was sent. Once such a reply has been read, it's stored unless the name has been dropped since that request. Once an unreadable reply has been recognized, it's noted as a reply, and its refresh stores nothing, sends nothing more and reports no silence from then on.
 
 **The cache (3, 4, 8).** It holds each name's latest answer. While the resolver runs, an answer is only lost to a drop, or when the cache has 100,000 names and a new one needs room. That evicts an `unknown` answer if there are 10,000 or more of them, and otherwise an `is` answer. So no `is` answer is evicted while there are 90,000 or fewer. A kept name is never picked. *It's only tested that there's an unkept name to evict, and that it's the one that has gone unused for longest.*
 
@@ -107,9 +109,9 @@ The numbers are those of the rules in NOTES.md. The proofs take Stet's libraries
 **The limit (6).** Every request to the upstream takes a turn from the rate limiter first. That allows `--rate` turns in any 1.1 seconds, and none in the first 1.1 seconds after a start. *That a request leaves promptly after its turn is only tested, and so is the count that the upstream sees.*
 
 ## What's only tested
-Besides the gaps above, that's the options and their defaults, prefetching, which kept names are refreshed and when, noticing an outage, the timeouts, how long a client or a renew waits, and the bounds on queues.
+Besides the gaps above, that's the options and their defaults, prefetching, which kept names are refreshed and when, noticing an outage, what's logged, the timeouts, how long a client or a renew waits, and the bounds on queues.
 
-src/rules.tests checks the rules from outside, over generated days and under simulated crashes, lost datagrams and disk faults. Some of those days drop, keep and renew names. src/stopping.tests stops the resolver under generated and simulated disk faults. src/renews.tests has renews overlap queries, drops and each other. src/upstream.tests gives waiting clients stray wakes. src/cache.tests compares evictions with a plain list's. src/journal.tests takes a small cache through evictions, checkpoints and restarts, and a full one through a flood. test/outage.py takes the built program through an outage, and slow/full_cache.sh does that with an overfull cache of the largest answers, which takes about 200 MB of memory. slow/flood.py floods it with 100,000 unknown names. test/admin.py has it keep, show, renew and drop names, and slow/full_cache_admin.sh does that with a full cache, where a `status` holds queries up for about 3 ms.
+src/rules.tests checks the rules from outside, over generated days and under simulated crashes, lost datagrams and disk faults. Some of those days drop, keep and renew names. src/stopping.tests stops the resolver under generated and simulated disk faults. src/renews.tests has renews overlap queries, drops and each other. src/unreadable.tests has the upstream send replies made of good and bad parts. src/upstream.tests gives waiting clients stray wakes. src/cache.tests compares evictions with a plain list's. src/journal.tests takes a small cache through evictions, checkpoints and restarts, and a full one through a flood. test/outage.py takes the built program through an outage, and slow/full_cache.sh does that with an overfull cache of the largest answers, which takes about 200 MB of memory. slow/flood.py floods it with 100,000 unknown names. test/admin.py has it keep, show, renew and drop names, and slow/full_cache_admin.sh does that with a full cache, where a `status` holds queries up for about 3 ms.
 
 The limits on names, values, TTLs and options are checked at run time, as each is read.
 

@@ -6,7 +6,14 @@ import ./protocol { LinkState }
 // After this long with no news, the link may well be back.
 const outage_memory = 30s
 
-pub type Link { last_reply_at: Moment? = none, last_silence_at: Moment? = none }
+// The least time between two log lines about unreadable replies.
+const warning_interval = 1m
+
+pub type Link {
+  last_reply_at: Moment? = none,
+  last_silence_at: Moment? = none,
+  last_warning_at: Moment? = none,
+}
 
 pub fn Link.new() -> Link {
   claim result.state() is :untried
@@ -26,6 +33,13 @@ pub fn Link.note_reply(edit self, now: Moment) -> Bool {
 
   @last_reply_at = now
   @last_silence_at.take() is not none
+}
+
+// Returns true if this one should be logged.
+pub fn Link.note_unreadable_reply(edit self, now: Moment) -> Bool {
+  if @last_warning_at is some(warning_at) and now - warning_at < warning_interval { return false }
+  @last_warning_at = now
+  true
 }
 
 // Notes that a refresh got no reply. That says nothing about the link if another did meanwhile.

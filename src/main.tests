@@ -66,7 +66,7 @@ test "only the reply to the request counts" {
     Directory.set_script("printer", [
       (10ms, "fresh 1 NAME 60 is wrong-id"),
       (10ms, "fresh ID scanner 60 is wrong-name"),
-      (10ms, "fresh ID NAME sixty is malformed"),
+      (10ms, "Fresh ID NAME 60 is wrong-verb"),
       (10ms, "fresh ID NAME 60 is 10.0.0.7"),
       (10ms, "fresh ID NAME 60 is too-late"),
     ])

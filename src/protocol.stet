@@ -8,6 +8,7 @@ pub const max_ttl_seconds = 365 * 86_400
 const max_name_size = 253
 const max_value_size = 512
 const name_bytes = ascii_set("abcdefghijklmnopqrstuvwxyz0123456789.-_")
+const word_ends = ascii_set(" \r\n")
 
 // A name is kept in lower case, so that two spellings of it are one name.
 pub type Name = Text
@@ -112,6 +113,15 @@ pub fn parse_reply(datagram: [u8]) -> Reply? {
   }
 
   Reply { query, outcome }
+}
+
+// Returns the query that a reply is for, whatever follows the name. That needn't even be UTF-8.
+pub fn parse_replied_query(datagram: [u8]) -> Query? {
+  (verb, after_verb) = datagram.cut(' ')
+  if verb.utf8() is not some("fresh" | "stale" | "unavailable") { return none }
+  (id, after_id) = (try after_verb).cut(' ')
+  (name, _) = (try after_id).cut_in(word_ends)
+  Query { id: try id.to_u64(), name: try parse_name(try name.utf8()) }
 }
 
 pub fn parse_command(datagram: [u8]) -> Command? {

@@ -31,7 +31,7 @@ test "each kind of reply is written as README.md shows it" {
   expect Reply { query: printer, outcome: :unavailable }.line() == "unavailable 7 printer.office\n"
 }
 
-test "anything else isn't a reply" {
+test "anything else can't be read as a reply" {
   datagram = each(
     "ask 7 printer",
     "fresh 7 printer 60",
@@ -44,6 +44,27 @@ test "anything else isn't a reply" {
     "unavailable 7 printer today",
   )
   expect parse_reply(datagram) is none
+}
+
+test "a reply's query is read whatever follows it, and in any case" {
+  verb = each("fresh", "stale", "unavailable")
+  rest = each("", "\n", "\r\n", "\n\n", " ", " sixty", "\nunknown")
+  expect parse_replied_query("{verb} 7 Printer.OFFICE{rest}") == printer
+}
+
+test "anything else isn't a reply to any query" {
+  datagram = each(
+    "",
+    "hello",
+    "fresh 7",
+    "fresh 7 ",
+    "fresh seven printer",
+    "fresh  7 printer",
+    "fresh 7 printerü 60 unknown",
+    "freshest 7 printer",
+    "ask 7 printer",
+  )
+  expect parse_replied_query(datagram) is none
 }
 
 test "a command is read with any line ending, and in any case" {
@@ -84,6 +105,7 @@ test "a report isn't taken for a command or a query" (report: Report) {
 test "what's written reads back the same" (reply: Reply) {
   expect parse_query(reply.query.line()) == reply.query
   expect parse_reply(reply.line()) == reply
+  expect parse_replied_query(reply.line()) == reply.query
 }
 
 test "the largest reply fits in a datagram, and no part of it can be larger" {

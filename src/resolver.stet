@@ -39,6 +39,7 @@ pub shared port Shared = Resolver {
   is_outdated,
   store,
   note_reply,
+  note_unreadable_reply,
   note_silence,
   end_refresh,
   copy_of_cache,
@@ -230,6 +231,11 @@ pub fn Resolver.store(edit self, name: Name, take grant: Grant) -> Name? {
 
 // Returns true if that ends an outage.
 pub fn Resolver.note_reply(edit self, now: Moment) -> Bool { @link.note_reply(now) }
+
+// Returns true if this one should be logged.
+pub fn Resolver.note_unreadable_reply(edit self, now: Moment) -> Bool {
+  @link.note_unreadable_reply(now)
+}
 
 // Returns true if an outage begins.
 pub fn Resolver.note_silence(edit self, started_at: Moment, now: Moment) -> Bool {

@@ -95,7 +95,7 @@ fn end_refresh(name: Name) {
 type Request { socket: net.Socket, query: Query, asked_at: Moment }
 
 // After `:silence` a reply may still come, but not after `:unreachable`.
-type Response = granted(Grant) | declined | silence | unreachable
+type Response = granted(Grant) | declined | unreadable | silence | unreachable
 
 type Job { refresh: Refresh, first_try: Request? }
   claim if @first_try is some(request) { request.query.name == @refresh.name }
@@ -176,6 +176,14 @@ fn complete(peer: settings.Peer, take job: Job) {
 
   claim after receive returned :granted(grant) { hand_in(_, grant) called }
 
+  // A reply that can't be read ends the refresh as a sign of life, and with nothing stored.
+  claim after receive returned :unreadable {
+    Shared.note_reply called
+      and Shared.note_silence never called
+      and send never called
+      and journal.store never called
+  }
+
   // Its lifetime runs from when the latest request was sent.
   claim before journal.store(_, grant) {
     if send never called {
@@ -207,6 +215,10 @@ fn complete(peer: settings.Peer, take job: Job) {
 
   if response is :silence | :unreachable { return }
   if Shared.note_reply(timeline.now()) { Log.line("upstream back: it has replied again") }
+  if response is :unreadable and Shared.note_unreadable_reply(timeline.now()) {
+    Log.line("unreadable reply from the upstream, for {refresh.name}")
+  }
+
   if response is :granted(grant) { hand_in(refresh.name, grant) }
 }
 
@@ -284,10 +296,8 @@ fn receive(sent: Request?, limit: Duration) -> Response {
     }
   }
 
-  // An answer that has been read isn't dropped.
-  claim every response_to returned response {
-    if response is some(:granted(grant)) { result == :granted(grant) }
-  }
+  // A reply that has been received isn't dropped, whether or not it has an answer.
+  claim every response_to returned response { response is none or response == some(result) }
 
   request = sent else return :unreachable
   tasks.limit_waits(limit, () => {
@@ -321,7 +331,14 @@ fn response_to(query: Query, asked_at: Moment, datagram: [u8]) -> Response? {
     result is some(:granted(_))
   }
 
-  reply = try protocol.parse_reply(datagram)
+  // A reply that can't be read is still a reply.
+  claim (result == some(:unreadable))
+    == (protocol.parse_replied_query(datagram) == query and protocol.parse_reply(datagram) is none)
+
+  reply = protocol.parse_reply(datagram) else {
+    return if protocol.parse_replied_query(datagram) == query { :unreadable } else { none }
+  }
+
   if reply.query != query { return none }
   match reply.outcome {
     :fresh(answer, ttl) => :granted(Grant { answer, asked_at, ttl })
