@@ -1,5 +1,5 @@
 // In these scenes the data folder moves to a machine with another uptime, during an outage.
-import server/scenarios { checkpoint, send_sigterm, wait }
+import server/scenarios { checkpoint, move_clock, send_sigterm, wait }
 import ./office {
   Directory, FakeDirectory, Uptime, UptimeShift, ask, lines_with, reboot, restart, with_office,
 }
@@ -8,13 +8,13 @@ with scenarios, Directory = FakeDirectory(), Uptime = UptimeShift()
 
 const day = 24h
 
-// Runs a scene in which the resolver has just been stopped, with a fresh answer for an hour, on a
-// machine that had been up for this long when it started.
-fn after_a_stop(uptime: Duration, scene: fn()) {
+// Runs a scene in which the resolver has just been stopped, with a new answer for a, on a machine
+// that had been up for this long when it started.
+fn after_a_stop(uptime: Duration, ttl: Int = 3600, scene: fn()) {
   Uptime.move_by(uptime)
   with_office(() => {
-    Directory.set("a", 3600, "10.0.0.7")
-    expect ask("a") == "fresh 3599 is 10.0.0.7"
+    Directory.set("a", ttl, "10.0.0.7")
+    expect ask("a") == "fresh {ttl - 1} is 10.0.0.7"
     Directory.set_silent(true)
     send_sigterm()
     scene()
@@ -55,5 +55,39 @@ test "an ordinary restart ages nothing early, and nor does a machine that booted
     if is_moved { move_to_machine(uptime: 50s) }
     expect start_and_read_warning() is none
     expect ask("a") == "fresh 3539 is 10.0.0.7"
+  })
+}
+
+type Count = Int where 0 <= it <= 150
+
+table Unit | length: Duration {
+  second   | 1s
+  minute   | 1m
+  day      | 24h
+}
+
+type Span { count: Count, unit: Unit }
+
+fn Span.length(self) -> Duration { @unit.length * @count }
+
+test "no start takes over a minute more from an answer than the date shows, without saying so" (
+  old_uptime: Span,
+  stopped: Span,
+  new_uptime: Span,
+) {
+  ttl = 365 * 86_400
+  after_a_stop(old_uptime.length(), ttl, () => {
+    move_clock(stopped.length())
+    move_to_machine(new_uptime.length())
+    warning = start_and_read_warning()
+    left = ask("a").words().get(1)?.to_int() else panic("it's still fresh")
+
+    // Both numbers are rounded, so they can differ by a second.
+    lost = ttl - 1 - stopped.length().seconds() - left
+    if warning is some(seconds) {
+      expect seconds >= 60 and (seconds - lost).abs() <= 1
+    } else {
+      expect 0 <= lost <= 60
+    }
   })
 }
