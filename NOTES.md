@@ -91,8 +91,7 @@
   machine that starts the resolver with its date in 1970 loses the cache at every boot. At any later
   date the answers age by the date or the machine's uptime, whichever shows more. README.md gives the
   limit of that, for a date that's set back together with a boot.
-- If the data folder is moved to a machine that has been up for longer, its answers age by the
-  difference.
+- A start at a date before the last saved record's only says that, and gives no `aged by uptime`.
 - Queries don't wait for the disk, so a power failure can lose the latest moment's answers. While
   the disk is failing the resolver goes on from memory, and it begins to catch up within a minute
   afterward.

@@ -30,6 +30,21 @@ It exits with 2 for a bad option or list of names, 3 if another resolver has the
 
 Standard error gets a line with `upstream down` when an outage is noticed, and one with `upstream back` when the upstream next replies.
 
+## Moving the data folder
+A start ages the saved answers by the date or the machine's uptime, whichever shows that more time has passed. It can't tell another machine from a boot with a wrong date, so **a move can age every answer past the cap,** even with the right date on both machines:
+
+- If the new machine has been up for longer than the old one had at the stop, the answers age by the difference.
+- If it has been up for less time, they age by the whole of its uptime.
+
+When the uptime ages them by over a minute more than the date shows, standard error gets a line with `aged by uptime` and the extra seconds. Another restart doesn't undo that.
+
+To move the folder safely:
+
+1. Stop the resolver, and check that it exited with 0.
+2. Copy the whole folder, and keep the original until the move has worked.
+3. Boot the new machine, or boot it again, **after** that stop.
+4. Check that its date is right, and start the resolver there.
+
 ## Kept names
 The file for `--keep` lists up to 500 names, one to a line, and is read at each start. Empty lines and those that begin with `#` are skipped. Lines may end in CRLF, case is ignored, and repeats count once. If the file can't be read, has too many names or has a bad one, the resolver exits before it touches the data folder. For a bad name it gives the line's number.
 
@@ -111,7 +126,7 @@ The numbers are those of the rules in NOTES.md. The proofs take Stet's libraries
 ## What's only tested
 Besides the gaps above, that's the options and their defaults, prefetching, which kept names are refreshed and when, noticing an outage, what's logged, the timeouts, how long a client or a renew waits, and the bounds on queues.
 
-src/rules.tests checks the rules from outside, over generated days and under simulated crashes, lost datagrams and disk faults. Some of those days drop, keep and renew names. src/stopping.tests stops the resolver under generated and simulated disk faults. src/renews.tests has renews overlap queries, drops and each other. src/unreadable.tests has the upstream send replies made of good and bad parts. src/upstream.tests gives waiting clients stray wakes. src/cache.tests compares evictions with a plain list's. src/journal.tests takes a small cache through evictions, checkpoints and restarts, and a full one through a flood. test/outage.py takes the built program through an outage, and slow/full_cache.sh does that with an overfull cache of the largest answers, which takes about 200 MB of memory. slow/flood.py floods it with 100,000 unknown names. test/admin.py has it keep, show, renew and drop names, and slow/full_cache_admin.sh does that with a full cache, where a `status` holds queries up for about 3 ms.
+src/rules.tests checks the rules from outside, over generated days and under simulated crashes, lost datagrams and disk faults. Some of those days drop, keep and renew names. src/stopping.tests stops the resolver under generated and simulated disk faults. src/renews.tests has renews overlap queries, drops and each other. src/moving.tests compares the warning after a move with what an answer lost. src/unreadable.tests has the upstream send replies made of good and bad parts. src/upstream.tests gives waiting clients stray wakes. src/cache.tests compares evictions with a plain list's. src/journal.tests takes a small cache through evictions, checkpoints and restarts, and a full one through a flood. test/outage.py takes the built program through an outage, and slow/full_cache.sh does that with an overfull cache of the largest answers, which takes about 200 MB of memory. slow/flood.py floods it with 100,000 unknown names. test/admin.py has it keep, show, renew and drop names, and slow/full_cache_admin.sh does that with a full cache, where a `status` holds queries up for about 3 ms.
 
 The limits on names, values, TTLs and options are checked at run time, as each is read.
 

@@ -95,10 +95,16 @@ fn resume_time(last_mark: Mark?) -> Timeline {
   }
 
   (date, uptime) = timeline.read_clocks()
-  if last_mark is some(mark) and date < mark.date {
-    Log.line(
-      "the date is before {mark.date}, when the cache was saved, so its answers can't be used"
-    )
+  if last_mark is some(mark) {
+    if date < mark.date {
+      Log.line(
+        "the date is before {mark.date}, when the cache was saved, so its answers can't be used"
+      )
+    } else if mark.excess_ageing(date, uptime) is some(excess) {
+      Log.line(
+        "the answers were aged by uptime, {excess.seconds()} seconds more than the date shows"
+      )
+    }
   }
 
   Timeline(date, uptime, last_mark)

@@ -9,6 +9,9 @@ import unix
 // they'd add up and make the time run fast.
 const jitter = 10ms
 
+// A start says so if the uptime ages the answers by over this much more than the date shows.
+const quiet_ageing = 1m
+
 // Longer than the longest TTL and the longest stale cap together.
 pub const beyond_any_answer = 24h * 365 * 3
 
@@ -59,6 +62,15 @@ fn Mark.resumed_at(self, date: Moment, uptime: Duration) -> Moment {
 
   by_date = if date >= @date { date - @date } else { beyond_any_answer }
   @time + max(by_date, @uptime_since(uptime))
+}
+
+// How much more than the date shows a start ages the answers by, if that's enough to warn of. It
+// happens when the folder is moved to another machine, which can't be told from a wrong date.
+pub fn Mark.excess_ageing(self, date: Moment, uptime: Duration) -> Duration? {
+  require date >= @date
+
+  excess = (@resumed_at(date, uptime) - @time) - (date - @date)
+  if excess > quiet_ageing { excess } else { none }
 }
 
 // The least time that can have passed since the mark, going by the uptime.

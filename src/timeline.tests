@@ -41,6 +41,15 @@ test "a later process counts the date or the uptime, whichever shows that more t
   expect Timeline(date, uptime, last).time == noon + 5h + passed
 }
 
+test "ageing by the uptime is only warned of if it's over a minute more than the date shows" {
+  last = Mark { date: noon, time: noon + 5h, uptime: up }
+  expect last.excess_ageing(noon + 10s, up + 70s) is none
+  expect last.excess_ageing(noon + 10s, up + 70_001ms) == 60_001ms
+  expect last.excess_ageing(noon + 10s, 1h) == 1h - 10s
+  expect last.excess_ageing(noon + 5h, 1h) is none
+  expect Mark { date: noon, time: noon }.excess_ageing(noon, up) is none
+}
+
 test "a mark that has no uptime goes by the date" {
   expect Timeline(noon + 1m, up, Mark { date: noon, time: noon }).time == noon + 1m
 }
