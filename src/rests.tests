@@ -66,3 +66,42 @@ test "a rest doesn't hold back a query" {
     expect timed_ask("p") == ("fresh 3599 is 10.0.0.8", 0s)
   })
 }
+
+// Each way for a refresh to end with no fresh answer, and what it costs.
+table Failure | delay: Duration | line: Str                     | requests: Int | lasts: Duration {
+  unavailable | 0s              | "unavailable ID NAME"         | 1             | 0s
+  stale       | 300ms           | "stale ID NAME is 10.0.0.8"   | 1             | 300ms
+  unreadable  | 800ms           | "fresh ID NAME sixty unknown" | 1             | 800ms
+  slow        | 1500ms          | "unavailable ID NAME"         | 2             | 2500ms
+  unheard     | 0s              | "hello"                       | 2             | 6s
+}
+
+type Ttl = Int where 30 <= it <= 400
+type Lead = Int where 1 <= it <= 12
+
+test "however a refresh fails, the next prefetch is 5 seconds later, and no later than it must be" (
+  failure: Failure,
+  ttl: Ttl,
+  renew_lead: Lead?,
+) {
+  set_time_limit(120s)
+  with_declined_name(ttl, () => {
+    Directory.set_script("p", [(failure.delay, failure.line)])
+    var earliest = 900ms * ttl
+    if renew_lead is some(seconds) {
+      wait_until(earliest - 1s * seconds)
+      expect command("renew 1 p", limit: 7s) == "unrenewed 1 p"
+      earliest = max(earliest, request_times()[0] + failure.lasts + 5s)
+    }
+
+    // Prefetches are looked for twice a second.
+    wait_until(1s * ttl + 10s)
+    refreshes = request_times().chunks(failure.requests).map(requests => requests[0])
+    for started_at in refreshes[if renew_lead is none { 0 } else { 1 }..] {
+      expect earliest <= started_at <= earliest + 520ms
+      earliest = started_at + failure.lasts + 5s
+    }
+
+    expect earliest + 520ms >= 1s * ttl
+  })
+}
