@@ -67,6 +67,8 @@
   forgets that.
 - A popular name is prefetched in the last tenth of its TTL, taken as at least 3 seconds and at most
   a minute or half the TTL.
+- After a name's refresh ends without a fresh answer, whatever it was for, the name isn't prefetched
+  for 5 seconds. A new answer ends that rest. It doesn't hold back queries, renews or due kept names.
 - The upstream's limit is for any one second. It's asked nothing in the first 1.1 seconds after a
   start, and each request counts toward the limit for 1.1 seconds. A link that holds a request up
   for over 100 ms longer than the next can still deliver them in a bunch.

@@ -9,6 +9,7 @@ import ./link { Link }
 import ./protocol { Holding, Name, Outcome, Seconds, Status }
 import ./refreshes { Refreshes }
 import ./renews { Renews, Stage, Ticket }
+import ./rests { Rests }
 import ./timeline
 
 // How long a client waits for a refresh, depending on what there is to give it otherwise.
@@ -56,6 +57,7 @@ pub type Resolver {
   pub readonly cache: Cache,
   pub readonly refreshes: Refreshes,
   pub readonly renews: Renews = Renews(),
+  rests: Rests = Rests(),
   schedule: Schedule,
   link: Link,
   waiting: Size = 0,
@@ -172,9 +174,10 @@ fn Resolver.request_refresh(edit self, name: Name) -> Bool {
 
 // Prefetches leave half of the renewals' queue for names that clients are waiting for.
 pub fn Resolver.queue_prefetches(edit self, now: Moment) {
+  @rests.forget_ended(now)
   for name in @cache.due_for_prefetch(now) {
     if @refreshes.queued_count(:renewal) >= @refreshes.max_queued / 2 { return }
-    _ = @refreshes.request(name, :renewal)
+    if not @rests.is_resting(name, now) { _ = @refreshes.request(name, :renewal) }
   }
 }
 
@@ -189,7 +192,9 @@ pub fn Resolver.start_refresh(edit self) -> Name? {
 
   claim every name in old @refreshes.in_flight { @refreshes.in_flight.has(name) }
 
-  @refreshes.start_next()
+  name = try @refreshes.start_next()
+  @rests.note_refresh_start(name)
+  name
 }
 
 // Notes that the name's refresh is about to send a request, which no earlier drop applies to.
@@ -226,6 +231,7 @@ pub fn Resolver.store(edit self, name: Name, take grant: Grant) -> Name? {
   }
 
   @renews.note(name, :store(grant.answer))
+  @rests.note_answer(name)
   @cache.store(name, grant)
 }
 
@@ -260,6 +266,7 @@ pub fn Resolver.end_refresh(edit self, name: Name, now: Moment) {
   }
 
   @refreshes.finish(name)
+  @rests.note_refresh_end(name, now)
   @schedule.note_refresh_end(name, now)
 
   // This refresh asked too early for a renew that's behind it, so that needs another.

@@ -42,3 +42,18 @@ test "prefetches leave room for the renewals that clients are waiting for" {
   expect resolver.refreshes.queued.size == 2
   expect resolver.look_up("expired", noon + 59s) == :wait(1500ms)
 }
+
+test "a name that's resting takes no room from the other prefetches" {
+  var resolver = Resolver(rate: 1, stale_hours: 1, cache: Cache(), started_at: noon)
+  popular: List<(Name, Seconds)> = [("sooner", 60), ("later", 61)]
+  for (name, ttl) in popular {
+    _ = resolver.store(name, Grant { answer: :unknown, asked_at: noon, ttl })
+    for _ in 0..3 { _ = resolver.look_up(name, noon) }
+  }
+
+  for (name, _) in popular {
+    resolver.queue_prefetches(noon + 59s)
+    expect resolver.start_refresh() == name
+    resolver.end_refresh(name, noon + 59s)
+  }
+}
