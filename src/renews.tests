@@ -236,6 +236,27 @@ test "a renew queues as a query's refresh would, and fails at once if there's no
   })
 }
 
+test "once 2000 renews are waiting, another fails at once and queues nothing" {
+  after_a_move(() => {
+    Directory.set_silent(true)
+    :ok(script) = Udp.connect("127.0.0.1", 8091) else panic("the resolver isn't there")
+    for id in 0..2000 {
+      expect Udp.write(script, "renew {id} a\n") is :sent
+      if id % 50 == 49 { wait(1ms) }  // Otherwise the socket would drop them.
+    }
+
+    expect timed("renew 6 z") == ("unrenewed 6 z", 0s)
+    expect timed("status 1") == ("link 1 up fresh 1 stale 0 lapsed 0 kept 0 missing 0", 0s)
+    expect timed_ask("a") == ("fresh 3597 is 10.0.0.7", 0s)
+
+    wait(15s)
+    expect Directory.count("z") == 0
+    Directory.set_silent(false)
+    answer_after(0s, "z")
+    expect command("renew 7 z") == "renewed 7 z is 10.0.0.8"
+  })
+}
+
 // ## Behind another refresh
 
 // A client asks for c, whose request gets this script. The name then moves, and is renewed.
