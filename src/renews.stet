@@ -40,6 +40,8 @@ pub fn Renews.stage(self, ticket: Ticket) -> Stage? {
   (try @stages.get(ticket.name)).get(ticket.number)
 }
 
+pub spec fn Renews.ticket_count(self) -> Int { @stages.values().sum(stages => stages.size) }
+
 pub fn Renews.has_any_behind(self, name: Name) -> Bool {
   @stages.get(name) is some(stages) and stages.any((_, stage) => stage is :behind)
 }

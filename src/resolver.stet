@@ -63,6 +63,9 @@ pub type Resolver {
   waiting: Size = 0,
 }
   claim @stale_cap >= 0s
+
+  // However many queries and renews come, only so many are ever waiting.
+  claim @waiting <= 2000 and @renews.ticket_count() <= 2000
   claim every method {
     @stale_cap == old @stale_cap and identical(@cache.kept, old @cache.kept)
   }
