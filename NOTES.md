@@ -1,9 +1,9 @@
 # Notes
 
 ## Open questions
-- When does a `renew` need room in the queue, if the name's refresh has already sent a request? Rule 5
-  makes it wait for that refresh, whose second request may be all that it needs. So I only look for
-  room if that refresh ends without asking again, and with none it's `unrenewed` then, not at once.
+- Should waiting drops have a limit, as renews do? While the disk hangs, each drop waits for 4 seconds
+  and holds a task, so a runaway script could use memory as it did with renews. No limit was given, so
+  there's none.
 
 ## What must always hold
 1. A fresh answer never promises me more time than the upstream granted, less the time that the
@@ -54,7 +54,10 @@
   A client that's waiting at a drop waits as long as it would have, and doesn't get the old answer.
 - A `renew` shares a refresh that has yet to send a request. If one has been sent, its answer is stored
   as usual, but the `renew` goes by that refresh's second request, or else by one more refresh that's
-  queued when it ends. Any number of renews share that one.
+  queued when it ends. All the renews that are waiting share that one. They only need room in the
+  queue then, and with none they're `unrenewed` then, not at once.
+- At most 2000 renews wait at once. Another is `unrenewed` at once and queues nothing, even if it could
+  have shared a refresh.
 - A `renew` whose answer is thrown away by a drop, or dropped before the reply is sent, is `unrenewed`.
 - A `renew` doesn't count toward a name's use or popularity, or among the 2000 waiting clients. Its
   answer is stored like any other, so that counts as a use and starts the popularity count again.

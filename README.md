@@ -86,8 +86,8 @@ These go to the `--admin` address, with IDs, names and line endings as in querie
 - SECONDS is the time left, rounded down: until expiry if fresh, and until the cap if stale.
 - `drop` removes the answer at once, and one that's on its way from the upstream is thrown away. `dropped` means that the drop is safely on disk, even if nothing was held. `unsaved` means that saving it failed or took 4 seconds. The answer is still gone, but a restart may bring it back, so drop it again once the disk works.
 - `renew` has the upstream asked about the name, whatever is held, and even in an outage or a kept name's minute of rest. Meanwhile clients get the answer that's held. `renewed` gives the answer to a request that was sent after the command, once that's in the cache. It doesn't wait for the disk, so a power failure just then can bring the old answer back. **A failing disk can undo a `renewed` too.** The reply is the same, but if the resolver is killed before the disk has caught up, or stops with `not saved`, the next start has the old answer, and serves it as fresh until it expires. Renew the name again then.
-- `unrenewed` means that the upstream had no fresh answer or didn't reply, the queue was full, a drop threw the answer away, the resolver stopped, or 15 seconds passed. After 15 seconds the refresh goes on, and its answer is still stored. Allow that long for the reply.
-- If a request for the name is already on its way, a `renew` waits for that refresh, and has the upstream asked again. Renews have no limit of their own, and each takes about 6 KB while it waits.
+- `unrenewed` means that the upstream had no fresh answer or didn't reply, the queue was full, 2000 renews were already waiting, a drop threw the answer away, the resolver stopped, or 15 seconds passed. After 15 seconds the refresh goes on, and its answer is still stored. Allow that long for the reply.
+- If a request for the name is already on its way, a `renew` waits for that refresh, and has the upstream asked again. At most 2000 renews wait at once, counted apart from the waiting clients. Another is `unrenewed` at once, and queues nothing.
 
 ### When to renew, and when to drop
 **Renew** when an answer has changed, as when a server moves. If the link turns out to be down, clients still have the old answer, and you can renew again later.
@@ -115,7 +115,7 @@ The numbers are those of the rules in NOTES.md. The proofs take Stet's libraries
 
 **Drops (7).** A drop removes that name's answer and no other, and so does replaying it. `dropped` is only sent once the drop is on disk. If the name is being refreshed, that refresh stores nothing unless it sends a request after the drop.
 
-**Renews (9, 10).** A `renew` queues a refresh or joins one, unless the queue is full. `renewed` only reports an answer that was stored after a request that followed the command, and hasn't been dropped. No renew is left waiting on a refresh that has ended. The command itself changes nothing in the cache, and its refresh can only change an answer by storing a fresh one. *It's only tested that a renew behind an earlier request gets its own refresh if there's room.*
+**Renews (9, 10).** No more than 2000 renews are ever waiting, and another changes nothing. Below that, a `renew` queues a refresh or joins one, unless the queue is full. `renewed` only reports an answer that was stored after a request that followed the command, and hasn't been dropped. No renew is left waiting on a refresh that has ended. The command itself changes nothing in the cache, and its refresh can only change an answer by storing a fresh one. *It's only tested that a renew behind an earlier request gets its own refresh if there's room, and that one which has been replied to gives up its place.*
 
 **`status` and `show`.** Neither changes the cache itself, or counts as a use of a name. `show` gives the answer that a client would get from the cache then, and for a fresh one the same seconds. *It's only tested that they ask the upstream nothing, and that `status` gives the right counts and state.*
 

@@ -26,7 +26,12 @@ table stage_after(stage: Stage, event: Event) -> Stage {
 pub data Ticket { name: Name, number: Int }
 
 // They're grouped by name, so that however many are waiting, other names' refreshes cost no more.
-pub type Renews { stages: Map<Name, Map<Int, Stage>> = Map(), next_number: Int = 0 }
+pub type Renews {
+  stages: Map<Name, Map<Int, Stage>> = Map(),
+  pub readonly ticket_count: Int = 0,
+  next_number: Int = 0,
+}
+  claim @ticket_count == @stages.values().sum(stages => stages.size)
   claim every ticket: Ticket { @stage(ticket) is none or ticket.number < @next_number }
 
 pub fn Renews.new() -> Renews {
@@ -40,8 +45,6 @@ pub fn Renews.stage(self, ticket: Ticket) -> Stage? {
   (try @stages.get(ticket.name)).get(ticket.number)
 }
 
-pub spec fn Renews.ticket_count(self) -> Int { @stages.values().sum(stages => stages.size) }
-
 pub fn Renews.has_any_behind(self, name: Name) -> Bool {
   @stages.get(name) is some(stages) and stages.any((_, stage) => stage is :behind)
 }
@@ -53,6 +56,7 @@ pub fn Renews.add(edit self, name: Name, is_in_flight: Bool) -> Ticket {
 
   ticket = Ticket { name, number: @next_number }
   @next_number += 1
+  @ticket_count += 1
   @stages.get_or_insert(name, Map())
     .put(ticket.number, if is_in_flight { :behind } else { :unasked })
   ticket
@@ -85,6 +89,6 @@ pub fn Renews.remove(edit self, ticket: Ticket) {
   }
 
   edit stages = @stages.get(ticket.name) else return
-  _ = stages.swap_remove(ticket.number)
+  if stages.swap_remove(ticket.number) is not none { @ticket_count -= 1 }
   if stages.is_empty() { _ = @stages.swap_remove(ticket.name) }
 }

@@ -57,7 +57,7 @@ test "each renew has a stage of its own, and leaves nothing behind" {
   expect renews.stage(first) is none and renews.stage(second) == :behind
   for ticket in [second, other] { renews.remove(ticket) }
 
-  expect renews.stages.is_empty()
+  expect renews.stages.is_empty() and renews.ticket_count == 0
 }
 
 // ## The command

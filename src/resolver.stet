@@ -19,6 +19,9 @@ const wait_before_unavailable = 4s
 // Each waiting client holds a task. With no bound they could hold up clients that needn't wait.
 pub const max_waiting = 2000
 
+// So does each waiting renew, and with no bound they could use up the memory.
+const max_renews = 2000
+
 // The most requests that the upstream may get in a second.
 pub type Rate = Int where 1 <= it <= 1000
 
@@ -65,7 +68,7 @@ pub type Resolver {
   claim @stale_cap >= 0s
 
   // However many queries and renews come, only so many are ever waiting.
-  claim @waiting <= 2000 and @renews.ticket_count() <= 2000
+  claim @waiting <= 2000 and @renews.ticket_count <= 2000
   claim every method {
     @stale_cap == old @stale_cap and identical(@cache.kept, old @cache.kept)
   }
@@ -322,14 +325,19 @@ pub fn Resolver.drop(edit self, name: Name, now: Moment) {
   @renews.note(name, :drop)
 }
 
-// Returns none if there's no room for the refresh. The ticket is held until `end_renew` is called.
+// Returns none if there's no room for the renew or its refresh. The ticket is held until
+// `end_renew` is called.
 pub fn Resolver.begin_renew(edit self, name: Name) -> Ticket? {
   // It changes no answer, and isn't a use of the name.
   claim identical(@cache, old @cache)
 
-  // It has a refresh unless the queue is full, and no earlier request counts for it.
-  claim (result is not none) == @refreshes.is_pending(name)
-  claim if result is none {
+  // Once 2000 are waiting, another is turned away, and queues nothing.
+  spec has_room = (old @renews).ticket_count < 2000
+  claim if not has_room { result is none and identical(self, old self) }
+
+  // Otherwise it has a refresh unless the queue is full, and no earlier request counts for it.
+  claim if has_room { (result is not none) == @refreshes.is_pending(name) }
+  claim if has_room and result is none {
     @refreshes.queued_count(if @cache.has(name) { :renewal } else { :miss })
       >= @refreshes.max_queued
   }
@@ -338,7 +346,7 @@ pub fn Resolver.begin_renew(edit self, name: Name) -> Ticket? {
     ticket.name == name and @renews.stage(ticket) is some(:behind | :unasked)
   }
 
-  if not @request_refresh(name) { return none }
+  if @renews.ticket_count >= max_renews or not @request_refresh(name) { return none }
   @renews.add(name, is_in_flight: @refreshes.in_flight.has(name))
 }
 

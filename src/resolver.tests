@@ -14,9 +14,12 @@ test "once too many clients are waiting, the next is answered at once" {
 
 test "renews and waiting clients don't take each other's places" {
   var resolver = Resolver(rate: 1, stale_hours: 1, cache: Cache(), started_at: noon)
-  for _ in 0..2000 { expect resolver.begin_renew("scanner") is not none }
+  tickets = List.filled_by(2000, _ => resolver.begin_renew("scanner") else panic("there's room"))
   for _ in 0..2000 { expect resolver.look_up("scanner", noon) == :wait(4s) }
 
+  expect resolver.begin_renew("scanner") is none
+  resolver.end_renew(tickets[0])
+  expect resolver.look_up("scanner", noon) == :reply(:unavailable)
   expect resolver.begin_renew("scanner") is not none
 }
 
