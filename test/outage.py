@@ -79,8 +79,9 @@ def overfill(names, link_is_up, count=50):
     return names[:count] + names[2 * count :] + added, names[count : 2 * count]
 
 
-def start(*options):
-    resolver = subprocess.Popen([*COMMAND, *options], stdout=subprocess.PIPE, text=True)
+def start(*options, stderr=None):
+    command = [*COMMAND, *options]
+    resolver = subprocess.Popen(command, stdout=subprocess.PIPE, stderr=stderr, text=True)
     assert resolver.stdout.readline().startswith("listening on")
     return resolver
 
