@@ -24,7 +24,9 @@ To ask it something, from bash:
 
 That prints `fresh 7 printer.office 59 is 10.0.0.7`, say, or `unavailable 7 printer.office` if there's no directory.
 
-SIGTERM stops it cleanly, and it exits with 0 as soon as everything is saved. If the disk is failing or slow, it keeps trying for 10 seconds. Then it exits with 1, and standard error gets a line with `not saved`. The next start may then lack the latest answers, and have dropped ones back. If the resolver was started on a full disk, it can take about half a minute to notice that there's room again, so wait for `the cache has been saved again` before you stop it.
+SIGTERM stops it cleanly, and it exits with 0 as soon as everything is saved. If the disk is failing or slow, it keeps trying for 10 seconds. Then it exits with 1, and standard error gets a line with `not saved`. The next start may then lack the latest answers, and have dropped ones back.
+
+A very slow disk can make a stop take longer, since a sync that has begun can't be cut short. And if the resolver was started on a full disk, it can take about half a minute to notice that there's room again, so wait for `the cache has been saved again` before you stop it.
 
 It exits with 2 for a bad option or list of names, 3 if another resolver has the folder, 4 if the cache is damaged, and 1 for any other failure, such as an address that can't be opened. To start again with an empty cache, remove the folder. An earlier release may refuse a later one's cache, also with 4.
 

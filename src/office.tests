@@ -174,6 +174,14 @@ pub fn with_office(options: [Text] = [], scene: fn()) {
 // Stops the resolver if it's running, and starts it.
 pub fn restart(options: [Text] = []) { start(places + options) }
 
+// Like `restart`, for a scene that may need over the 30 seconds that `send_sigterm` allows a stop.
+pub fn restart_as_process(options: [Text]) -> scenarios.HostProcess {
+  send_sigterm()
+  process = scenarios.start_command((places + options).join(" "))
+  wait(2s)
+  process
+}
+
 // Runs the resolver until it gives up.
 pub fn run_to_exit(options: [Text]) -> scenarios.CommandResult {
   scenarios.run_command((places + options).join(" "))

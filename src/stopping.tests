@@ -2,8 +2,8 @@
 import tasks
 import server/scenarios { DiskFault, checkpoint, power_loss, set_disk_fault, wait }
 import ./office {
-  Directory, FakeDirectory, Uptime, UptimeShift, ask, command, lines_with, restart, timed_stop,
-  with_admin, with_office,
+  Directory, FakeDirectory, Uptime, UptimeShift, ask, command, lines_with, restart,
+  restart_as_process, timed_stop, with_admin, with_office,
 }
 
 with scenarios, Directory = FakeDirectory(), Uptime = UptimeShift()
@@ -137,7 +137,7 @@ type DiskChanges = List<(Tenths, DiskState)> where it.size <= 2
 // Each name's answer, without the time that it has left.
 fn held_answers() -> List<Text?> {
   Machine.all.map(machine => {
-    reply = command("show 1 {machine.name}")
+    reply = command("show 1 {machine.name}", limit: 2m)
     expect reply.starts_with("held 1 {machine.name} ")
     reply.cut_text(" is ").1.map(value => "{value}")
   })
@@ -147,9 +147,9 @@ fn take_step(step: Step) {
   match step {
     :renew(machine) => {
       Directory.set(machine.name, 3600, "NOW")
-      expect command("renew 1 {machine.name}").starts_with("renewed")
+      expect command("renew 1 {machine.name}", limit: 2m).starts_with("renewed")
     }
-    :drop(machine) => expect command("drop 1 {machine.name}") != ""
+    :drop(machine) => expect command("drop 1 {machine.name}", limit: 2m) != ""
     :set_disk(state) => set_disk_fault(state.fault, optional: true)
     :pause(tenths) => wait(100ms * tenths)
   }
@@ -162,16 +162,26 @@ test "a stop either says that it failed, or leaves every answer and drop for the
 ) {
   set_time_limit(120s)
   after_a_move(() => {
-    since = checkpoint()
-    for step in [Step.set_disk(first_state)] + steps { take_step(step) }
+    process = restart_as_process(with_admin)
+    var state_at_stop = first_state
+    for step in [Step.set_disk(first_state)] + steps {
+      take_step(step)
+      if step is :set_disk(state) { state_at_stop = state }
+    }
 
     held = held_answers()
-    ((exit_code, took), _) = tasks.all(timed_stop, () => {
-      for (tenths, state) in during_stop {
-        wait(100ms * tenths)
-        set_disk_fault(state.fault, optional: true)
-      }
-    })
+    since = checkpoint()
+    sent_at = scenarios.now()
+    process.signal(:term)
+    ((exit_code, took), _) = tasks.all(
+      () => (process.wait_for_exit(5m), 1ms * (scenarios.now() - sent_at)),
+      () => {
+        for (tenths, state) in during_stop {
+          wait(100ms * tenths)
+          set_disk_fault(state.fault, optional: true)
+        }
+      },
+    )
 
     power_loss()
     set_disk_fault(:ok)
@@ -179,7 +189,11 @@ test "a stop either says that it failed, or leaves every answer and drop for the
     if lines_with("not saved", since).is_empty() {
       expect exit_code == 0 and held_answers() == held
     } else {
-      expect exit_code == 1 and 10s <= took <= 11s
+      expect exit_code == 1 and took >= 10s
+
+      // In a scene nothing else runs, not even a timeout, while the log syncs to catch up.
+      states = [state_at_stop] + during_stop.map(((_, state)) => state)
+      expect took <= 11s or states.any(state => state.fault is :slow(_))
     }
   })
 }
