@@ -113,7 +113,7 @@ The numbers are those of the rules in NOTES.md. The proofs take Stet's libraries
 
 **Restarts (2, 3).** Every answer that's stored is handed to the log, with the name that it evicted. A start replays every record, and replaying one makes the same change again. When the log is rewritten, it gets just the answers that the cache had. *Catching up after the disk has failed is only tested.*
 
-**Stops (11).** The resolver only exits with 0 once the log has taken a last record, no refused record is still to be made up for, and the log has confirmed that all of it is on disk. *It's only tested that nothing changes the cache after that, and that a stop keeps trying for 10 seconds.*
+**Stops (11).** A stop only exits with 0 once the log has taken a last record, and has confirmed that it and all those before it are on disk. A stop that gives up exits with 1. *It's only tested that what the disk had refused has been saved by then, that nothing changes the cache afterward, and that a stop keeps trying for 10 seconds.*
 
 **Drops (7).** A drop removes that name's answer and no other, and so does replaying it. `dropped` is only sent once the drop is on disk. If the name is being refreshed, that refresh stores nothing unless it sends a request after the drop.
 

@@ -225,6 +225,7 @@ fn wait_until_stop_is_overdue() {
 // Keeps trying until the task's time is up.
 fn save_all_or_quit() {
   claim last try_to_save_all returned true
+  claim before tasks.Exit.quit(code) { code == 1 }
 
   while not try_to_save_all() {
     if tasks.sleep(last_save_interval) is not :woke {
