@@ -132,6 +132,13 @@ src/rules.tests checks the rules from outside, over generated days and under sim
 
 The limits on names, values, TTLs and options are checked at run time, as each is read.
 
+## Limits
+- Clients have no quotas, so one of them can fill the queue for cached names as well as the queue for new ones. Other clients then get `stale` or `unavailable`, and renews fail.
+- Changing `--upstream` keeps the old directory's answers. To be rid of them, remove the data folder.
+- On a very slow disk, nothing is served until the start has finished with it.
+- Drops that are waiting for the disk have no limit on their number.
+- After a kill, a log that's then cut short, as by an unfinished copy, can still open, and bring a dropped name back. After a clean stop the same damage exits with 4.
+
 ## What can be missed
 If the date is set back and the machine then boots, answers can seem younger by that much, and be served past the cap. That happens if the date is set back:
 
