@@ -1,16 +1,11 @@
 // These scenes send the administrator's commands to the real main.
 import server/scenarios { checkpoint, power_loss, send_sigterm, set_disk_fault, wait }
 import ./office {
-  Directory, FakeDirectory, Stop, Uptime, UptimeShift, ask, command, link_news, restart,
-  run_to_exit, send, stop, timed_ask, with_admin, with_office,
+  Directory, FakeDirectory, Stop, Uptime, UptimeShift, ask, command, learn, link_news, restart,
+  run_to_exit, send, stop, timed, timed_ask, with_admin, with_office,
 }
 
 with scenarios, Directory = FakeDirectory(), Uptime = UptimeShift()
-
-fn learn(name: Str) {
-  Directory.set(name, 60, "10.0.0.7")
-  expect ask(name) == "fresh 59 is 10.0.0.7"
-}
 
 // ## The address
 
@@ -146,12 +141,6 @@ test "the next query treats a dropped name as new" {
   })
 }
 
-// Returns the reply, and how long it took in milliseconds.
-fn timed_command(line: Str, client: Str = "admin") -> (Text, Int) {
-  sent_at = scenarios.now()
-  (command(line, client), scenarios.now() - sent_at)
-}
-
 test "a drop that the disk doesn't take is unsaved, and can be repeated once it does" {
   fault = each(scenarios.DiskFault.full, :error)
   how = each(Stop.all)
@@ -161,8 +150,8 @@ test "a drop that the disk doesn't take is unsaved, and can be repeated once it 
     Directory.set_silent(true)
     set_disk_fault(fault)
     for _ in 0..2 {
-      (reply, millis) = timed_command("drop 8 a")
-      expect reply == "unsaved 8 a" and millis <= 4000
+      (reply, took) = timed(() => command("drop 8 a"))
+      expect reply == "unsaved 8 a" and took <= 4s
     }
 
     expect ask("a") == "unavailable"
@@ -191,22 +180,22 @@ test "an unsaved drop is saved when the resolver catches up" {
 }
 
 test "a drop waits up to 4 seconds for a slow disk, and nobody else waits with it" {
-  (sync_time, expected, tenths) = each((3900ms, "dropped 1 a", 39), (4100ms, "unsaved 1 a", 40))
+  (sync_time, expected, due) = each((3900ms, "dropped 1 a", 3900ms), (4100ms, "unsaved 1 a", 4s))
   with_office(with_admin, () => {
     for name in ["a", "b"] { learn(name) }
 
     wait(1s)
     set_disk_fault(:slow(sync_time))
-    ((reply, millis), _) = tasks.all(
-      () => timed_command("drop 1 a"),
+    ((reply, took), _) = tasks.all(
+      () => timed(() => command("drop 1 a")),
       () => {
         wait(100ms)
         expect timed_ask("b") == ("fresh 58 is 10.0.0.7", 0s)
-        (shown, waited) = timed_command("show 2 a", "other-admin")
-        expect shown == "held 2 a nothing" and waited < 10
+        (shown, waited) = timed(() => command("show 2 a", "other-admin"))
+        expect shown == "held 2 a nothing" and waited < 10ms
       },
     )
-    expect reply == expected and millis / 100 == tenths
+    expect reply == expected and due <= took < due + 100ms
   })
 }
 
@@ -237,13 +226,9 @@ fn ask_and_drop_after(pause: Duration) -> (Text, Duration) {
   reply
 }
 
-fn answer_after(delay: Duration) {
-  Directory.set_script("c", [(delay, "fresh ID NAME 60 is 10.0.0.7")])
-}
-
 test "an answer that was asked for before a drop is thrown away" {
   with_office(with_admin, () => {
-    answer_after(800ms)
+    Directory.answer_after(800ms, "c", 60, "10.0.0.7")
     (first, second) = tasks.all(
       () => ask_and_drop_after(300ms),
       () => {
@@ -262,7 +247,7 @@ test "an answer that was asked for before a drop is thrown away" {
 test "a second request counts if it's sent after the drop, and not if it's sent before" {
   (dropped_at, reply) = each((900ms, "fresh 58 is 10.0.0.7"), (1100ms, "unavailable"))
   with_office(with_admin, () => {
-    answer_after(1500ms)
+    Directory.answer_after(1500ms, "c", 60, "10.0.0.7")
     expect ask_and_drop_after(dropped_at) == (reply, 2500ms)
     expect Directory.count("c") == 2
   })
@@ -271,7 +256,7 @@ test "a second request counts if it's sent after the drop, and not if it's sent 
 test "a request that's waiting for the limit at a drop counts" {
   with_office(with_admin + ["--rate", "1"], () => {
     learn("a")
-    answer_after(10ms)
+    Directory.set("c", 60, "10.0.0.7")
     expect ask_and_drop_after(300ms) == ("fresh 59 is 10.0.0.7", 1100ms)
   })
 }

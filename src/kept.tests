@@ -2,8 +2,8 @@ import server/scenarios { wait, write_file }
 import ./grant { Grant }
 import ./protocol { Seconds }
 import ./office {
-  Directory, FakeDirectory, Uptime, UptimeShift, ask, command, restart, run_to_exit, timed_ask,
-  with_admin, with_office,
+  Directory, FakeDirectory, Uptime, UptimeShift, ask, command, restart_keeping, run_to_exit,
+  timed_ask, with_office,
 }
 
 with scenarios, Directory = FakeDirectory(), Uptime = UptimeShift()
@@ -43,11 +43,6 @@ test "a file that can't be used stops the start, before the data folder is touch
     ended = run_to_exit(["--keep", file])
     expect ended.exit_code == 2 and ended.stderr.contains(complaint)
   })
-}
-
-fn restart_keeping(names: Str, options: [Text] = []) {
-  write_file("kept.txt", names)
-  restart(with_admin + ["--keep", "kept.txt"] + options)
 }
 
 test "the file is read at each start, and a kept name is missing if it has no answer to serve" {

@@ -5,7 +5,7 @@ import server/scenarios {
   checkpoint, kill, move_clock, power_loss, send_sigterm, set_disk_fault, wait,
 }
 import ./office {
-  Directory, FakeDirectory, Stop, Uptime, UptimeShift, ask, fail_to_start, link_news, reboot,
+  Directory, FakeDirectory, Stop, Uptime, UptimeShift, ask, fail_to_start, learn, link_news, reboot,
   restart, send, sleep_machine, stop, timed_ask, timed_stop, with_office,
 }
 
@@ -23,8 +23,7 @@ test "a query gets a reply, and nothing else does" {
 
 test "an answer is kept for its TTL, and counts down" {
   with_office(() => {
-    Directory.set("printer", 60, "10.0.0.7")
-    expect ask("printer") == "fresh 59 is 10.0.0.7"
+    learn("printer")
 
     Directory.set("printer", 100, "10.0.0.8")
     wait(59s)
@@ -38,8 +37,7 @@ test "an answer is kept for its TTL, and counts down" {
 
 test "a name that has been removed stays unknown for the TTL" {
   with_office(() => {
-    Directory.set("printer", 10, "10.0.0.7")
-    expect ask("printer") == "fresh 9 is 10.0.0.7"
+    learn("printer", ttl: 10)
 
     Directory.set_script("printer", [(10ms, "fresh ID NAME 30 unknown")])
     wait(10s)
@@ -114,27 +112,23 @@ test "a request has a second to be answered, and its retry is heard while the cl
     (3010ms, "unavailable", 2),
   )
   with_office(() => {
-    Directory.set_script("printer", [(delay, "fresh ID NAME 60 is 10.0.0.7")])
+    Directory.answer_after(delay, "printer", 60, "10.0.0.7")
     expect ask("printer") == reply and Directory.count("printer") == requests
   })
 }
 
 test "the time that a slow reply took counts against its TTL" {
   with_office(() => {
-    Directory.set_script("printer", [(1500ms, "fresh ID NAME 60 is 10.0.0.7")])
+    Directory.answer_after(1500ms, "printer", 60, "10.0.0.7")
     expect ask("printer") == "fresh 58 is 10.0.0.7"
   })
 }
 
 // ## A slow upstream
 
-fn answer_after(delay: Duration) {
-  Directory.set_script("printer.office", [(delay, "fresh ID NAME 60 is 10.0.0.7")])
-}
-
 test "an upstream that always takes 2.2 seconds is heard" {
   with_office(() => {
-    answer_after(2200ms)
+    Directory.answer_after(2200ms, "printer.office", 60, "10.0.0.7")
     expect timed_ask("printer.office") == ("fresh 57 is 10.0.0.7", 3200ms)
     expect Directory.count("printer.office") == 2
   })
@@ -142,7 +136,7 @@ test "an upstream that always takes 2.2 seconds is heard" {
 
 test "an answer that comes after its client has been replied to is stored" {
   with_office(() => {
-    answer_after(4500ms)
+    Directory.answer_after(4500ms, "printer.office", 60, "10.0.0.7")
     expect timed_ask("printer.office") == ("unavailable", 4s)
     wait(2500ms)
     expect timed_ask("printer.office") == ("fresh 54 is 10.0.0.7", 0s)
@@ -153,7 +147,7 @@ test "an answer that comes after its client has been replied to is stored" {
 test "the retry has 5 seconds to be answered" {
   (delay, reply) = each((4990ms, "fresh 54 is 10.0.0.7"), (5010ms, "unavailable"))
   with_office(() => {
-    answer_after(delay)
+    Directory.answer_after(delay, "printer.office", 60, "10.0.0.7")
     expect ask("printer.office") == "unavailable"
     wait(2500ms)
     expect ask("printer.office") == reply
@@ -162,7 +156,7 @@ test "the retry has 5 seconds to be answered" {
 
 test "a reply that takes over 5 seconds is never heard" {
   with_office(() => {
-    answer_after(5500ms)
+    Directory.answer_after(5500ms, "printer.office", 60, "10.0.0.7")
     expect timed_ask("printer.office") == ("unavailable", 4s)
     wait(3s)
     expect timed_ask("printer.office") == ("unavailable", 4s)
@@ -171,10 +165,7 @@ test "a reply that takes over 5 seconds is never heard" {
 
 test "an outage is noticed while the second request is still waiting, and no more are sent" {
   with_office(() => {
-    for name in ["a", "b"] {
-      Directory.set(name, 60, "10.0.0.7")
-      expect ask(name) == "fresh 59 is 10.0.0.7"
-    }
+    for name in ["a", "b"] { learn(name) }
 
     wait(1m)
     Directory.set_silent(true)
@@ -201,10 +192,9 @@ test "an outage counts from when the second request has had 2 seconds, for half 
 
 test "a slow name isn't an outage if another gets a reply meanwhile" {
   with_office(() => {
-    Directory.set("printer", 60, "10.0.0.7")
-    expect ask("printer") == "fresh 59 is 10.0.0.7"
+    learn("printer")
     wait(1m)
-    answer_after(4500ms)
+    Directory.answer_after(4500ms, "printer.office", 60, "10.0.0.7")
     expect ask("printer.office", "other-desk", limit: 500ms) == ""
     expect ask("scanner") == "fresh 29 unknown"
     wait(3s)
@@ -353,8 +343,7 @@ test "prefetches keep to the limit, and go on through a flood of misses" {
 
 // Has the resolver learn the printer's address, which expires a minute later, and drops the link.
 fn begin_outage() {
-  Directory.set("printer", 60, "10.0.0.7")
-  expect ask("printer") == "fresh 59 is 10.0.0.7"
+  learn("printer")
   Directory.set_silent(true)
 }
 
@@ -500,8 +489,7 @@ test "an upstream that declines leaves the stale answer in use" {
 
 test "a name that was removed before an outage doesn't come back in it" {
   with_office(() => {
-    Directory.set("printer", 10, "10.0.0.7")
-    expect ask("printer") == "fresh 9 is 10.0.0.7"
+    learn("printer", ttl: 10)
     Directory.set_script("printer", [(10ms, "fresh ID NAME 0 unknown")])
     wait(10s)
     expect ask("printer") == "stale unknown"

@@ -1,7 +1,8 @@
 // In these scenes the data folder moves to a machine with another uptime, during an outage.
 import server/scenarios { checkpoint, move_clock, send_sigterm, wait }
 import ./office {
-  Directory, FakeDirectory, Uptime, UptimeShift, ask, lines_with, reboot, restart, with_office,
+  Directory, FakeDirectory, Uptime, UptimeShift, ask, learn, lines_with, reboot, restart,
+  with_office,
 }
 
 with scenarios, Directory = FakeDirectory(), Uptime = UptimeShift()
@@ -13,8 +14,7 @@ const day = 24h
 fn after_a_stop(uptime: Duration, ttl: Int = 3600, scene: fn()) {
   Uptime.move_by(uptime)
   with_office(() => {
-    Directory.set("a", ttl, "10.0.0.7")
-    expect ask("a") == "fresh {ttl - 1} is 10.0.0.7"
+    learn("a", ttl)
     Directory.set_silent(true)
     send_sigterm()
     scene()

@@ -5,7 +5,7 @@ import net
 import tasks
 import unix
 import server/scenarios {
-  kill, move_clock, power_loss, send_sigterm, start, udp_connect_to, wait, write_bytes,
+  kill, move_clock, power_loss, send_sigterm, start, udp_connect_to, wait, write_bytes, write_file,
 }
 import ./main as program
 
@@ -20,6 +20,7 @@ pub data Heard { id: Text, name: Text, at: Int, from_port: Int }
 
 pub shared port Directory = FakeDirectory {
   set,
+  answer_after,
   set_script,
   set_silent,
   set_lag,
@@ -40,7 +41,11 @@ pub type FakeDirectory {
 pub fn FakeDirectory.new() -> FakeDirectory { FakeDirectory {} }
 
 pub fn FakeDirectory.set(edit self, name: Str, ttl: Int, value: Str) {
-  @set_script(name, [(10ms, "fresh ID NAME {ttl} is {value}")])
+  @answer_after(10ms, name, ttl, value)
+}
+
+pub fn FakeDirectory.answer_after(edit self, delay: Duration, name: Str, ttl: Int, value: Str) {
+  @set_script(name, [(delay, "fresh ID NAME {ttl} is {value}")])
 }
 
 pub fn FakeDirectory.set_script(edit self, name: Str, take script: Script) {
@@ -162,6 +167,9 @@ const places: List<Text> = [
   "--listen", "127.0.0.1:8090", "--upstream", "127.0.0.1:9000", "--data", "data",
 ]
 
+pub const with_admin: List<Text> = ["--admin", "127.0.0.1:8091"]
+pub const with_kept: List<Text> = with_admin + ["--keep", "kept.txt"]
+
 // Runs a scene in which the resolver has been started with these options.
 pub fn with_office(options: [Text] = [], scene: fn()) {
   scenarios.run(main, autostart: false, beside: run_directory, () => {
@@ -173,6 +181,12 @@ pub fn with_office(options: [Text] = [], scene: fn()) {
 
 // Stops the resolver if it's running, and starts it.
 pub fn restart(options: [Text] = []) { start(places + options) }
+
+// Restarts the resolver with `with_kept`, and with this as the file that lists the names.
+pub fn restart_keeping(list: Str, options: [Text] = []) {
+  write_file("kept.txt", list)
+  restart(with_kept + options)
+}
 
 // Like `restart`, for a scene that may need over the 30 seconds that `send_sigterm` allows a stop.
 pub fn restart_as_process(options: [Text]) -> scenarios.HostProcess {
@@ -204,15 +218,6 @@ pub fn ask(name: Str, client: Str = "desk", limit: Duration = 5s) -> Text {
   send("ask 7 {name}\n", client, limit).replace(" 7 {name}", "").trim_suffix("\n")
 }
 
-// Like `ask`, but it also returns how long the reply took, to the nearest tenth of a second.
-pub fn timed_ask(name: Str, client: Str = "desk") -> (Text, Duration) {
-  asked_at = scenarios.now()
-  reply = ask(name, client)
-  (reply, 100ms * ((scenarios.now() - asked_at + 50) / 100))
-}
-
-pub const with_admin: List<Text> = ["--admin", "127.0.0.1:8091"]
-
 // Sends a line to the administrator's address, and returns the reply's, or "" if none comes.
 pub fn command(line: Str, client: Str = "admin", limit: Duration = 5s) -> Text {
   udp_connect_to(client, 8091)
@@ -230,15 +235,6 @@ pub fn lines_with(words: Str, since: scenarios.Checkpoint) -> List<Text> {
   since.log_lines().filter(line => line.contains(words))
 }
 
-// Sends SIGTERM, and returns the exit code and how long the stop took.
-pub fn timed_stop() -> (Int, Duration) {
-  since = scenarios.checkpoint()
-  sent_at = scenarios.now()
-  send_sigterm()
-  [exit_code] = since.exit_codes() else panic("it wasn't running")
-  (exit_code, 1ms * (scenarios.now() - sent_at))
-}
-
 pub type Stop = sigterm | kill | power_loss
 
 pub fn stop(how: Stop) {
@@ -247,4 +243,60 @@ pub fn stop(how: Stop) {
     :kill => kill()
     :power_loss => power_loss()
   }
+}
+
+// ## Timing
+
+// Returns an action's result, and how long it took.
+pub fn timed<T>(action: fn() -> T) -> (T, Duration) {
+  began_at = scenarios.now()
+  outcome = action()
+  (outcome, 1ms * (scenarios.now() - began_at))
+}
+
+// A scene's client notices a reply a few milliseconds late, so these two round to a tenth of a
+// second.
+pub fn timed_ask(name: Str, client: Str = "desk") -> (Text, Duration) {
+  to_nearest_tenth(timed(() => ask(name, client)))
+}
+
+// Each line has a client of its own, so that several can wait at once. The pause isn't timed.
+pub fn timed_command(line: Str, pause: Duration = 0s) -> (Text, Duration) {
+  wait(pause)
+  to_nearest_tenth(timed(() => command(line, client: line, limit: 20s)))
+}
+
+fn to_nearest_tenth(timing: (Text, Duration)) -> (Text, Duration) {
+  (reply, took) = timing
+  (reply, 100ms * ((took.ms() + 50) / 100))
+}
+
+// Sends SIGTERM, and returns the exit code and how long the stop took.
+pub fn timed_stop() -> (Int, Duration) {
+  since = scenarios.checkpoint()
+  (_, took) = timed(send_sigterm)
+  [exit_code] = since.exit_codes() else panic("it wasn't running")
+  (exit_code, took)
+}
+
+// ## Common beginnings
+
+// Has the resolver hold a name as 10.0.0.7.
+pub fn learn(name: Str, ttl: Int = 60) {
+  Directory.set(name, ttl, "10.0.0.7")
+  expect ask(name) == "fresh {ttl - 1} is 10.0.0.7"
+}
+
+// Runs a scene in which these names have been held as 10.0.0.7 for 2.5 seconds, after one request
+// each. They have since moved to 10.0.0.8, which the directory gives at once.
+pub fn after_a_move(names: [Text] = ["a"], options: [Text] = [], ttl: Int = 3600, scene: fn()) {
+  with_office(with_admin + options, () => {
+    for name in names {
+      learn(name, ttl)
+      Directory.answer_after(0s, name, 3600, "10.0.0.8")
+    }
+
+    wait(2500ms)
+    scene()
+  })
 }

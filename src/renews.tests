@@ -1,8 +1,9 @@
 import tasks
-import server/scenarios { checkpoint, send_sigterm, set_disk_fault, wait, write_file }
+import server/scenarios { checkpoint, send_sigterm, set_disk_fault, wait }
 import ./office {
-  Directory, FakeDirectory, Script, Uptime, UptimeShift, ask, command, has_one_refresh_per_name,
-  link_news, restart, send, timed_ask, with_admin, with_office,
+  Directory, FakeDirectory, Script, Uptime, UptimeShift, after_a_move, ask, command,
+  has_one_refresh_per_name, link_news, restart, restart_keeping, send, timed_ask, timed_command,
+  with_admin, with_office,
 }
 
 with scenarios, Directory = FakeDirectory(), Uptime = UptimeShift()
@@ -62,32 +63,10 @@ test "each renew has a stage of its own, and leaves nothing behind" {
 
 // ## The command
 
-fn answer_after(delay: Duration, name: Str = "a") {
-  Directory.set_script(name, [(delay, "fresh ID NAME 3600 is 10.0.0.8")])
-}
-
-// Runs a scene in which a is held as 10.0.0.7, after one request, and has since moved to 10.0.0.8.
-fn after_a_move(options: [Text] = [], ttl: Int = 3600, scene: fn()) {
-  with_office(with_admin + options, () => {
-    Directory.set("a", ttl, "10.0.0.7")
-    expect ask("a").ends_with("is 10.0.0.7")
-    wait(2500ms)
-    answer_after(0s)
-    scene()
-  })
-}
-
-// Returns the reply, and how long it took to the nearest tenth of a second.
-fn timed(line: Str, pause: Duration = 0s) -> (Text, Duration) {
-  wait(pause)
-  sent_at = scenarios.now()
-  reply = command(line, line, limit: 20s)
-  (reply, 100ms * ((scenarios.now() - sent_at + 50) / 100))
-}
-
 test "a renew replaces a fresh answer, and the new one outlasts a restart" {
   after_a_move(() => {
-    expect timed("renew 1 A") == ("renewed 1 a is 10.0.0.8", 0s) and Directory.count("a") == 2
+    expect timed_command("renew 1 A") == ("renewed 1 a is 10.0.0.8", 0s)
+      and Directory.count("a") == 2
     wait(500ms)
     expect send("ask 2 a\n") == "fresh 2 a 3599 is 10.0.0.8\n"
 
@@ -99,7 +78,7 @@ test "a renew replaces a fresh answer, and the new one outlasts a restart" {
 
 test "a stale or lapsed answer is renewed, and so is one that hasn't changed" {
   (stale_hours, held) = each(("1", "stale 3598 is 10.0.0.7"), ("0", "lapsed"))
-  after_a_move(["--stale-hours", stale_hours], ttl: 1, () => {
+  after_a_move(options: ["--stale-hours", stale_hours], ttl: 1, () => {
     expect command("show 1 a") == "held 1 a {held}"
     for _ in 0..2 { expect command("renew 2 a") == "renewed 2 a is 10.0.0.8" }
 
@@ -109,13 +88,14 @@ test "a stale or lapsed answer is renewed, and so is one that hasn't changed" {
 
 test "queries and other commands don't wait for a renew" {
   after_a_move(() => {
-    answer_after(800ms)
+    Directory.answer_after(800ms, "a", 3600, "10.0.0.8")
     (renewed, _) = tasks.all(
-      () => timed("renew 3 a"),
+      () => timed_command("renew 3 a"),
       () => {
         wait(400ms)
         expect timed_ask("a") == ("fresh 3597 is 10.0.0.7", 0s)
-        expect timed("status 4") == ("link 4 up fresh 1 stale 0 lapsed 0 kept 0 missing 0", 0s)
+        expect timed_command("status 4")
+          == ("link 4 up fresh 1 stale 0 lapsed 0 kept 0 missing 0", 0s)
       },
     )
     expect renewed == ("renewed 3 a is 10.0.0.8", 800ms)
@@ -126,12 +106,12 @@ test "a renew in an outage leaves the answer as it was, and the next finds the l
   after_a_move(() => {
     since = checkpoint()
     Directory.set_silent(true)
-    expect timed("renew 4 a") == ("unrenewed 4 a", 6s) and Directory.count("a") == 3
+    expect timed_command("renew 4 a") == ("unrenewed 4 a", 6s) and Directory.count("a") == 3
     expect command("status 1").starts_with("link 1 down ")
     expect ask("a") == "fresh 3591 is 10.0.0.7"
 
     Directory.set_silent(false)
-    expect timed("renew 5 a") == ("renewed 5 a is 10.0.0.8", 0s)
+    expect timed_command("renew 5 a") == ("renewed 5 a is 10.0.0.8", 0s)
     expect command("status 1").starts_with("link 1 up ") and link_news(since) == ["down", "back"]
   })
 }
@@ -140,7 +120,7 @@ test "a reply with no fresh answer fails a renew at once, but `unknown` is an an
   refusal = each("unavailable ID NAME", "stale ID NAME is 10.0.0.8")
   after_a_move(() => {
     Directory.set_script("a", [(0s, refusal)])
-    expect timed("renew 6 a") == ("unrenewed 6 a", 0s) and Directory.count("a") == 2
+    expect timed_command("renew 6 a") == ("unrenewed 6 a", 0s) and Directory.count("a") == 2
     expect ask("a") == "fresh 3597 is 10.0.0.7"
 
     Directory.set_script("a", [(0s, "fresh ID NAME 3600 unknown")])
@@ -152,7 +132,7 @@ test "a reply with no fresh answer fails a renew at once, but `unknown` is an an
 
 test "a name that isn't held is renewed, whatever its TTL" {
   with_office(with_admin, () => {
-    answer_after(0s, "c")
+    Directory.answer_after(0s, "c", 3600, "10.0.0.8")
     expect command("renew 8 c") == "renewed 8 c is 10.0.0.8"
     wait(500ms)
     expect command("show 9 c") == "held 9 c fresh 3599 is 10.0.0.8"
@@ -170,8 +150,7 @@ test "a name that isn't held is renewed, whatever its TTL" {
 test "a kept name is renewed during its rest, which then begins again" {
   with_office(() => {
     Directory.set("p", 1, "10.0.0.8")
-    write_file("kept.txt", "p\n")
-    restart(with_admin + ["--keep", "kept.txt"])
+    restart_keeping("p\n")
     wait(20s)
     expect command("renew 12 p") == "renewed 12 p is 10.0.0.8" and Directory.count("p") == 2
     wait(59_900ms)
@@ -203,7 +182,7 @@ test "a renew doesn't wait for the disk" {
   fault = each(scenarios.DiskFault.full, :error, :slow(3s))
   after_a_move(() => {
     set_disk_fault(fault)
-    expect timed("renew 1 a") == ("renewed 1 a is 10.0.0.8", 0s)
+    expect timed_command("renew 1 a") == ("renewed 1 a is 10.0.0.8", 0s)
     expect ask("a").ends_with("is 10.0.0.8")
   })
 }
@@ -212,7 +191,7 @@ test "a renew that's waiting at a stop is unrenewed then" {
   after_a_move(() => {
     Directory.set_silent(true)
     (reply, _) = tasks.all(
-      () => timed("renew 1 a"),
+      () => timed_command("renew 1 a"),
       () => {
         wait(300ms)
         send_sigterm()
@@ -225,10 +204,11 @@ test "a renew that's waiting at a stop is unrenewed then" {
 }
 
 test "a renew queues as a query's refresh would, and fails at once if there's no room" {
-  after_a_move(["--rate", "1"], () => {
+  after_a_move(options: ["--rate", "1"], () => {
     // One is sent, one waits for the limit, and two fill the queue for new names.
     names = ["b", "c", "d", "e", "f", "a"]
-    replies = tasks.map_index(names.size, i => timed("renew 1 {names[i]}", pause: 100ms * i))
+    replies =
+      tasks.map_index(names.size, i => timed_command("renew 1 {names[i]}", pause: 100ms * i))
     expect replies[3] == ("renewed 1 e unknown", 4100ms)
     expect replies[4] == ("unrenewed 1 f", 0s) and Directory.count("f") == 0
     expect replies[5] == ("renewed 1 a is 10.0.0.8", 1700ms)
@@ -245,14 +225,14 @@ test "once 2000 renews are waiting, another fails at once and queues nothing" {
       if id % 50 == 49 { wait(1ms) }  // Otherwise the socket would drop them.
     }
 
-    expect timed("renew 6 z") == ("unrenewed 6 z", 0s)
-    expect timed("status 1") == ("link 1 up fresh 1 stale 0 lapsed 0 kept 0 missing 0", 0s)
+    expect timed_command("renew 6 z") == ("unrenewed 6 z", 0s)
+    expect timed_command("status 1") == ("link 1 up fresh 1 stale 0 lapsed 0 kept 0 missing 0", 0s)
     expect timed_ask("a") == ("fresh 3597 is 10.0.0.7", 0s)
 
     wait(15s)
     expect Directory.count("z") == 0
     Directory.set_silent(false)
-    answer_after(0s, "z")
+    Directory.answer_after(0s, "z", 3600, "10.0.0.8")
     expect command("renew 7 z") == "renewed 7 z is 10.0.0.8"
   })
 }
@@ -268,8 +248,8 @@ fn renew_during_query(script: Script, pause: Duration) -> ((Text, Duration), (Te
       () => timed_ask("c"),
       () => {
         wait(pause)
-        answer_after(200ms, "c")
-        timed("renew 1 c")
+        Directory.answer_after(200ms, "c", 3600, "10.0.0.8")
+        timed_command("renew 1 c")
       },
     ),
   )
@@ -299,9 +279,9 @@ test "a second request will do if it's sent after the command, and not if it's s
 
 test "renews share a request that's sent after all of them" {
   after_a_move(() => {
-    answer_after(800ms)
+    Directory.answer_after(800ms, "a", 3600, "10.0.0.8")
     replies = always(has_one_refresh_per_name, () => {
-      tasks.map_index(4, i => timed("renew {i} a", pause: 200ms * i))
+      tasks.map_index(4, i => timed_command("renew {i} a", pause: 200ms * i))
     })
 
     expect replies[0] == ("renewed 0 a is 10.0.0.8", 800ms)
@@ -319,8 +299,8 @@ test "a renew shares a refresh that's queued or waiting for the limit" {
   with_office(with_admin + ["--rate", "1"], () => {
     names = ["b", "c", "d"]
     (_, (reply, _)) = tasks.all(
-      () => tasks.map_index(names.size, i => timed("renew 1 {names[i]}", pause: 100ms * i)),
-      () => timed("renew 2 {name}", pause: 500ms),
+      () => tasks.map_index(names.size, i => timed_command("renew 1 {names[i]}", pause: 100ms * i)),
+      () => timed_command("renew 2 {name}", pause: 500ms),
     )
     wait(10s)
     expect reply == "renewed 2 {name} unknown" and Directory.count(name) == 1
@@ -331,7 +311,7 @@ test "in an outage each renew fails with the first refresh that asks after it" {
   after_a_move(() => {
     Directory.set_silent(true)
     pauses = [0s, 500ms, 2s]
-    waits = tasks.map_index(3, i => timed("renew {i} a", pauses[i]))
+    waits = tasks.map_index(3, i => timed_command("renew {i} a", pauses[i]))
     expect waits == [("unrenewed 0 a", 6s), ("unrenewed 1 a", 5500ms), ("unrenewed 2 a", 10s)]
     wait(1m)
     expect Directory.count("a") == 5 and ask("a").ends_with("is 10.0.0.7")
@@ -342,7 +322,8 @@ test "a renew that finds no room when the earlier refresh ends fails then" {
   with_office(with_admin + ["--rate", "1"], () => {
     Directory.set_script("c", [(800ms, "unavailable ID NAME")])
     names = ["c", "c", "d", "e", "f"]
-    replies = tasks.map_index(names.size, i => timed("renew {i} {names[i]}", pause: 100ms * i))
+    replies =
+      tasks.map_index(names.size, i => timed_command("renew {i} {names[i]}", pause: 100ms * i))
     expect replies[1] == ("unrenewed 1 c", 700ms) and Directory.count("c") == 1
   })
 }
@@ -350,12 +331,13 @@ test "a renew that finds no room when the earlier refresh ends fails then" {
 test "a renew gives up after 15 seconds, and its answer is still stored" {
   with_office(() => {
     // Each of these needs a retry, and the kept ones take every other turn at the limit.
-    for name in ["k1", "k2", "k3", "k4", "k5", "b", "c", "d"] { answer_after(4800ms, name) }
+    for name in ["k1", "k2", "k3", "k4", "k5", "b", "c", "d"] {
+      Directory.answer_after(4800ms, name, 3600, "10.0.0.8")
+    }
 
-    write_file("kept.txt", "k1\nk2\nk3\nk4\nk5\n")
-    restart(with_admin + ["--keep", "kept.txt", "--rate", "1"])
+    restart_keeping("k1\nk2\nk3\nk4\nk5\n", ["--rate", "1"])
     renews = [("b", 700ms), ("c", 800ms), ("d", 1300ms)]
-    replies = tasks.map(renews, ((name, pause)) => timed("renew 1 {name}", pause))
+    replies = tasks.map(renews, ((name, pause)) => timed_command("renew 1 {name}", pause))
     expect replies[2] == ("unrenewed 1 d", 15s) and command("show 2 d") == "held 2 d nothing"
     wait(5s)
     expect command("show 3 d").ends_with("is 10.0.0.8")
@@ -368,7 +350,7 @@ test "nobody waits for a renew if the upstream's port is closed" {
       ["--listen", "127.0.0.1:8090", "--upstream", "127.0.0.1:9001", "--data", "data"] + with_admin
     )
     wait(2s)
-    expect timed("renew 1 a") == ("unrenewed 1 a", 0s)
+    expect timed_command("renew 1 a") == ("unrenewed 1 a", 0s)
   })
 }
 
@@ -380,8 +362,9 @@ test "a renew fails if a drop throws its answer away, but not if it asks again a
     (1500ms, ("renewed 1 a is 10.0.0.8", 2500ms), "fresh 3598 is 10.0.0.8"),
   )
   after_a_move(() => {
-    answer_after(delay)
-    (reply, dropped) = tasks.all(() => timed("renew 1 a"), () => timed("drop 2 a", pause: 300ms))
+    Directory.answer_after(delay, "a", 3600, "10.0.0.8")
+    (reply, dropped) =
+      tasks.all(() => timed_command("renew 1 a"), () => timed_command("drop 2 a", pause: 300ms))
     expect reply == expected and dropped == ("dropped 2 a", 0s)
     expect command("show 3 a") == "held 3 a {held}"
   })
@@ -389,16 +372,16 @@ test "a renew fails if a drop throws its answer away, but not if it asks again a
 
 test "a renew that comes after a drop doesn't bring back the answer that was on its way" {
   after_a_move(() => {
-    Directory.set_script("a", [(800ms, "fresh ID NAME 60 is 10.0.0.7")])
+    Directory.answer_after(800ms, "a", 60, "10.0.0.7")
     (_, _, reply, shown) = tasks.all(
-      () => timed("renew 1 a"),
-      () => timed("drop 2 a", pause: 200ms),
+      () => timed_command("renew 1 a"),
+      () => timed_command("drop 2 a", pause: 200ms),
       () => {
         wait(400ms)
-        answer_after(500ms)
-        timed("renew 3 a")
+        Directory.answer_after(500ms, "a", 3600, "10.0.0.8")
+        timed_command("renew 3 a")
       },
-      () => timed("show 4 a", pause: 1s),
+      () => timed_command("show 4 a", pause: 1s),
     )
     expect shown.0 == "held 4 a nothing" and reply == ("renewed 3 a is 10.0.0.8", 900ms)
   })

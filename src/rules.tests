@@ -3,10 +3,10 @@
 // any reply can be judged against the true time.
 import sim
 import tasks
-import server/scenarios { checkpoint, move_clock, set_disk_fault, wait, write_file }
+import server/scenarios { checkpoint, move_clock, set_disk_fault, wait }
 import ./office {
   Directory, FakeDirectory, Stop, Uptime, UptimeShift, ask, command, has_one_refresh_per_name,
-  reboot, restart, stop, timed_stop, with_admin, with_office,
+  reboot, restart, restart_keeping, stop, timed_stop, with_admin, with_kept, with_office,
 }
 
 with scenarios, Directory = FakeDirectory(), Uptime = UptimeShift()
@@ -141,14 +141,6 @@ test "the rules hold for a query that comes a whole second into a TTL" {
 
 // ## Days with an administrator
 
-// Starts the resolver with these names kept, and returns its options.
-fn restart_keeping(machines: [Machine]) -> List<Text> {
-  write_file("kept.txt", machines.map(machine => "{machine.name}\n").join(""))
-  all_options = options + with_admin + ["--keep", "kept.txt"]
-  restart(all_options)
-  all_options
-}
-
 // Drops a name while a client is asking for it. Returns when, if the drop was confirmed.
 fn drop_during_query(machine: Machine, pause: Duration) -> Int? {
   (dropped_at, _) = tasks.all(
@@ -192,13 +184,13 @@ test "the rules hold on any day, whatever is dropped or kept" (day: AdminDay, ke
   set_time_limit(120s)
   with_office(options, () => {
     fill_directory()
-    all_options = restart_keeping(kept)
+    restart_keeping(kept.map(machine => "{machine.name}\n").join(""), options)
     always(has_one_refresh_per_name, () => {
       var expiries = Map<Machine, Int>(), drops = Map<Machine, Int>()
       ask_together(Machine.all, edit expiries)
       for event in day {
         match event {
-          :office(usual) => live_through_event(usual, edit expiries, all_options)
+          :office(usual) => live_through_event(usual, edit expiries, with_kept + options)
           :drop(machine, is_late) => {
             dropped_at = drop_during_query(machine, if is_late { 1200ms } else { 200ms })
             drops[machine] = dropped_at else panic("the disk works")
@@ -411,7 +403,7 @@ test "a confirmed drop holds whatever fails, and then through a power failure" {
     fill_directory()
     expect ask("scanner").starts_with("fresh")
     wait(1m)
-    all_options = restart_keeping([:printer])
+    restart_keeping("printer\n", options)
     wait(2s)
 
     // The old answer is held, and a request for a new one is on its way.
@@ -423,7 +415,7 @@ test "a confirmed drop holds whatever fails, and then through a power failure" {
     }))
 
     stop(:power_loss)
-    restart(all_options)
+    restart(with_kept + options)
     if confirmed_at is some(dropped_at) { expect_nothing_from_before(dropped_at, :scanner) }
   })
 }

@@ -2,28 +2,15 @@
 import tasks
 import server/scenarios { DiskFault, checkpoint, power_loss, set_disk_fault, wait }
 import ./office {
-  Directory, FakeDirectory, Uptime, UptimeShift, ask, command, lines_with, restart,
-  restart_as_process, timed_stop, with_admin, with_office,
+  Directory, FakeDirectory, Uptime, UptimeShift, after_a_move, ask, command, lines_with, restart,
+  restart_as_process, timed, timed_stop, with_admin,
 }
 
 with scenarios, Directory = FakeDirectory(), Uptime = UptimeShift()
 
-// Runs a scene in which a and c are saved as 10.0.0.7, and every name has since moved to 10.0.0.8.
-fn after_a_move(scene: fn()) {
-  with_office(with_admin, () => {
-    for name in ["a", "c"] {
-      Directory.set(name, 3600, "10.0.0.7")
-      expect ask(name) == "fresh 3599 is 10.0.0.7"
-    }
-
-    for name in ["a", "b", "c"] { Directory.set(name, 3600, "10.0.0.8") }
-
-    wait(2s)
-    scene()
-  })
-}
-
+// Renews a, learns b and drops c while the disk is failing, and then drops the link.
 fn make_unsaved_changes(fault: DiskFault) {
+  Directory.set("b", 3600, "10.0.0.8")
   set_disk_fault(fault)
   expect command("renew 1 a") == "renewed 1 a is 10.0.0.8"
   expect ask("b") == "fresh 3599 is 10.0.0.8"
@@ -48,7 +35,7 @@ fn is_fresh(reply: Str, value: Str) -> Bool {
 test "a stop saves what the disk had refused, as soon as the disk works again" {
   fault = each(DiskFault.full, :error)
   failing_for = each(0s, 1s, 5s, 9s)
-  after_a_move(() => {
+  after_a_move(["a", "c"], () => {
     since = checkpoint()
     make_unsaved_changes(fault)
     (exit_code, took) = stop_with_disk_back_after(failing_for)
@@ -63,7 +50,7 @@ test "a stop saves what the disk had refused, as soon as the disk works again" {
 
 test "a stop gives up on the disk after 10 seconds, and says so" {
   fault = each(DiskFault.full, :error)
-  after_a_move(() => {
+  after_a_move(["a", "c"], () => {
     since = checkpoint()
     make_unsaved_changes(fault)
     (exit_code, took) = timed_stop()
@@ -78,7 +65,7 @@ test "a stop gives up on the disk after 10 seconds, and says so" {
 // The log then has to be copied before it takes a record, and only tries that now and then.
 test "a stop's exit code is right after a start on a disk that's still full" {
   running = each(2s, 6s, 20s, 10m)
-  after_a_move(() => {
+  after_a_move(["a", "c"], () => {
     make_unsaved_changes(:full)
     expect timed_stop().0 == 1
     Directory.set_silent(false)
@@ -94,7 +81,7 @@ test "a stop's exit code is right after a start on a disk that's still full" {
 
 test "a drop that's waiting for the disk doesn't lengthen a stop" {
   fault = each(DiskFault.error, :slow(1m))
-  after_a_move(() => {
+  after_a_move(["a", "c"], () => {
     set_disk_fault(fault)
     (reply, (exit_code, took)) = tasks.all(
       () => command("drop 1 c"),
@@ -108,7 +95,7 @@ test "a drop that's waiting for the disk doesn't lengthen a stop" {
 }
 
 test "a stop doesn't wait if the disk has always worked" {
-  after_a_move(() => {
+  after_a_move(["a", "c"], () => {
     since = checkpoint()
     expect command("renew 1 a") == "renewed 1 a is 10.0.0.8"
     (exit_code, took) = timed_stop()
@@ -161,7 +148,7 @@ test "a stop either says that it failed, or leaves every answer and drop for the
   during_stop: DiskChanges,
 ) {
   set_time_limit(120s)
-  after_a_move(() => {
+  after_a_move(["a", "c"], () => {
     process = restart_as_process(with_admin)
     var state_at_stop = first_state
     for step in [Step.set_disk(first_state)] + steps {
@@ -171,10 +158,9 @@ test "a stop either says that it failed, or leaves every answer and drop for the
 
     held = held_answers()
     since = checkpoint()
-    sent_at = scenarios.now()
     process.signal(:term)
     ((exit_code, took), _) = tasks.all(
-      () => (process.wait_for_exit(5m), 1ms * (scenarios.now() - sent_at)),
+      () => timed(() => process.wait_for_exit(5m)),
       () => {
         for (tenths, state) in during_stop {
           wait(100ms * tenths)
@@ -200,7 +186,7 @@ test "a stop either says that it failed, or leaves every answer and drop for the
 
 test "a stop that exits with 0 has lost nothing, whatever fails during it" {
   set_time_limit(120s)
-  after_a_move(() => {
+  after_a_move(["a", "c"], () => {
     make_unsaved_changes(:full)
     held = held_answers()
     set_disk_fault(:ok)

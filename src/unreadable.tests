@@ -1,20 +1,13 @@
 // In these scenes the upstream sends replies that are outside the protocol.
 import server/scenarios { checkpoint, wait }
 import ./office {
-  Directory, FakeDirectory, Uptime, UptimeShift, ask, command, lines_with, link_news, timed_ask,
-  with_admin, with_office,
+  Directory, FakeDirectory, Uptime, UptimeShift, ask, command, learn, lines_with, link_news,
+  timed_ask, with_admin, with_office,
 }
 
 with scenarios, Directory = FakeDirectory(), Uptime = UptimeShift()
 
 const too_long = "fresh ID NAME 3600 is {"v".repeat(513)}"
-
-// Has the resolver hold a name as 10.0.0.7, which then moves to 10.0.0.8.
-fn learn(name: Str, ttl: Int) {
-  Directory.set(name, ttl, "10.0.0.7")
-  expect ask(name).ends_with(" is 10.0.0.7")
-  Directory.set(name, 3600, "10.0.0.8")
-}
 
 test "an unreadable reply is unavailable at once, and isn't an outage" {
   line: Text = each(
@@ -25,6 +18,7 @@ test "an unreadable reply is unavailable at once, and isn't an outage" {
   )
   with_office(with_admin, () => {
     learn("e", ttl: 1)
+    Directory.set("e", 3600, "10.0.0.8")
     wait(2s)
     since = checkpoint()
     Directory.set_script("big", [(10ms, line)])

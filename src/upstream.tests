@@ -25,7 +25,7 @@ fn ask_and_wake(pauses: [Duration]) -> (Text, Duration) {
 
 test "a client that gets a stray wake still gets the upstream's answer" {
   with_office(() => {
-    Directory.set_script("printer", [(800ms, "fresh ID NAME 60 is 10.0.0.7")])
+    Directory.answer_after(800ms, "printer", 60, "10.0.0.7")
     expect ask_and_wake([300ms]) == ("fresh 59 is 10.0.0.7", 800ms)
   })
 }
@@ -39,7 +39,7 @@ test "a client that gets a stray wake still waits 4 seconds for a silent upstrea
 
 test "a renew that gets a stray wake still gets the upstream's answer" {
   with_office(with_admin, () => {
-    Directory.set_script("printer", [(800ms, "fresh ID NAME 60 is 10.0.0.7")])
+    Directory.answer_after(800ms, "printer", 60, "10.0.0.7")
     (reply, _) = tasks.all(
       () => command("renew 1 printer"),
       () => {
