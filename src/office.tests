@@ -218,6 +218,11 @@ pub fn ask(name: Str, client: Str = "desk", limit: Duration = 5s) -> Text {
   send("ask 7 {name}\n", client, limit).replace(" 7 {name}", "").trim_suffix("\n")
 }
 
+// Asks for this many new names at once, each from a client of its own.
+pub fn ask_many(prefix: Str, count: Int) -> List<Text> {
+  tasks.map_index(count, i => ask("{prefix}-{i}", "{prefix}-{i}"))
+}
+
 // Sends a line to the administrator's address, and returns the reply's, or "" if none comes.
 pub fn command(line: Str, client: Str = "admin", limit: Duration = 5s) -> Text {
   udp_connect_to(client, 8091)
@@ -279,12 +284,26 @@ pub fn timed_stop() -> (Int, Duration) {
   (exit_code, took)
 }
 
-// ## Common beginnings
+// ## Common steps
 
 // Has the resolver hold a name as 10.0.0.7.
 pub fn learn(name: Str, ttl: Int = 60) {
   Directory.set(name, ttl, "10.0.0.7")
   expect ask(name) == "fresh {ttl - 1} is 10.0.0.7"
+}
+
+// Has the resolver learn the printer's address, which expires a minute later, and drops the link.
+pub fn begin_outage() {
+  learn("printer")
+  Directory.set_silent(true)
+}
+
+// Expects the answer from `begin_outage` to be served until this long after its expiry.
+pub fn expect_cap(cap: Duration) {
+  move_clock(60s + cap - 3s)
+  expect ask("printer") == "stale is 10.0.0.7"
+  wait(2s)
+  expect ask("printer") == "unavailable"
 }
 
 // Runs a scene in which these names have been held as 10.0.0.7 for 2.5 seconds, after one request

@@ -1,12 +1,101 @@
-// These scenes stop the real main while its disk is failing, or has just been.
+// These scenes stop the real main, make its disk fail, or do both.
 import tasks
-import server/scenarios { DiskFault, checkpoint, power_loss, set_disk_fault, wait }
+import server/scenarios { DiskFault, checkpoint, power_loss, send_sigterm, set_disk_fault, wait }
 import ./office {
-  Directory, FakeDirectory, Uptime, UptimeShift, after_a_move, ask, command, lines_with, restart,
-  restart_as_process, timed, timed_stop, with_admin,
+  Directory, FakeDirectory, Stop, Uptime, UptimeShift, after_a_move, ask, begin_outage, command,
+  lines_with, restart, restart_as_process, stop, timed, timed_stop, with_admin, with_office,
 }
 
 with scenarios, Directory = FakeDirectory(), Uptime = UptimeShift()
+
+// ## A stop
+
+test "SIGTERM stops it cleanly" {
+  with_office(() => {
+    since = checkpoint()
+    send_sigterm()
+    expect since.exit_codes() == [0] and checkpoint().at - since.at < 1000
+  })
+}
+
+test "a client that's waiting at a shutdown gets the stale answer" {
+  with_office(() => {
+    begin_outage()
+    wait(1m)
+    (reply, _) = tasks.all(
+      () => ask("printer", limit: 1s),
+      () => {
+        wait(200ms)
+        send_sigterm()
+      },
+    )
+    expect reply == "stale is 10.0.0.7"
+  })
+}
+
+// ## A bad disk
+
+test "answers are served while the disk is failing, and saved once it works again" {
+  fault = each(scenarios.DiskFault.full, :error)
+  how = each(Stop.all)
+  with_office(() => {
+    set_disk_fault(fault)
+    expect ask("scanner") == "fresh 29 unknown"
+    wait(2s)
+    begin_outage()
+    wait(10s)
+    expect ask("printer") == "fresh 49 is 10.0.0.7"
+
+    // A clean stop catches up by itself. Otherwise that takes up to a minute.
+    set_disk_fault(:ok)
+    wait(if how is :sigterm { 5s } else { 1m })
+    stop(how)
+    wait(1m)
+    restart()
+    expect ask("printer") == "stale is 10.0.0.7"
+    expect ask("scanner") == "stale unknown"
+  })
+}
+
+// Expects a disk that has refused an answer to be given it once, if each sync then takes this long.
+fn expect_catch_up(sync_time: Duration) {
+  with_office(() => {
+    since = checkpoint()
+    set_disk_fault(:full)
+    begin_outage()
+    set_disk_fault(:slow(sync_time))
+    wait(5m)
+    writes = scenarios.count_writes_containing("10.0.0.7")
+    wait(5m)
+    expect writes > 0 and scenarios.count_writes_containing("10.0.0.7") == writes
+    expect since.was_logged("the cache has been saved again")
+
+    power_loss()
+    set_disk_fault(:ok)
+    restart()
+    expect ask("printer") == "stale is 10.0.0.7"
+  })
+}
+
+test "a slow disk catches up once, and isn't rewritten every minute" { expect_catch_up(4s) }
+
+type SyncMillis = Int where 1 <= it <= 20_000
+
+test "a disk catches up however slow it is" (millis: SyncMillis) { expect_catch_up(1ms * millis) }
+
+test "it starts on a full disk, and serves what it had saved" {
+  how = each(Stop.all)
+  with_office(() => {
+    begin_outage()
+    wait(1m)
+    stop(how)
+    set_disk_fault(:full)
+    restart()
+    expect ask("printer") == "stale is 10.0.0.7"
+  })
+}
+
+// ## A stop on a bad disk
 
 // Renews a, learns b and drops c while the disk is failing, and then drops the link.
 fn make_unsaved_changes(fault: DiskFault) {
