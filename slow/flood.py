@@ -8,7 +8,7 @@ import sys
 import time
 
 sys.path.append(str(pathlib.Path(__file__).parent.parent / "test"))
-from outage import CACHE_SIZE, TTL, ask_all, start, start_directory
+from office import CACHE_SIZE, TTL, ask_all, start, start_directory
 
 
 def main():

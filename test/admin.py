@@ -6,21 +6,21 @@ cache. If they fill the cache, it adds one more to see which is evicted.
 """
 import os
 import pathlib
-import socket
 import subprocess
 import time
 
-from outage import CACHE_SIZE, COMMAND, NAMES, PORT, TTL
-from outage import answer_for, ask_all, start, start_directory
+from office import CACHE_SIZE, COMMAND, NAMES, PORT, TTL
+from office import answer_for, ask_all, largest_names, new_client, start, start_directory
 
 KEPT = 500
-ADMIN = ("--admin", f"127.0.0.1:{PORT + 2}")
+ADMIN_PORT = PORT + 2
+ADMIN = ("--admin", f"127.0.0.1:{ADMIN_PORT}")
 
 
 def command_all(verb, names, at_once=50):
     """Returns the replies in the names' order, each without its id and name."""
     replies = {}
-    with new_admin() as admin:
+    with new_client(ADMIN_PORT) as admin:
         for first in range(0, len(names), at_once):
             batch = range(first, min(first + at_once, len(names)))
             for index in batch:
@@ -32,15 +32,8 @@ def command_all(verb, names, at_once=50):
     return [replies[index] for index in range(len(names))]
 
 
-def new_admin():
-    admin = socket.socket(socket.AF_INET, socket.SOCK_DGRAM)
-    admin.connect(("127.0.0.1", PORT + 2))
-    admin.settimeout(20)
-    return admin
-
-
 def status():
-    with new_admin() as admin:
+    with new_client(ADMIN_PORT) as admin:
         admin.send(b"status 1\n")
         _, _, state, *words = admin.recv(2048).decode().split()
     return {"state": state, **dict(zip(words[::2], map(int, words[1::2])))}
@@ -64,7 +57,7 @@ def is_held(name, reply):
 
 def main():
     link_is_up = start_directory()
-    names = [f"{index}.".ljust(253, "n") for index in range(NAMES)]
+    names = largest_names()
     kept, others = names[:KEPT], names[KEPT:]
 
     assert subprocess.run([*COMMAND, *keeping(names[: KEPT + 1])]).returncode == 2

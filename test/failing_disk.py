@@ -8,7 +8,7 @@ import resource
 import subprocess
 import time
 
-from outage import NAMES, TTL, ask_all, start, start_directory
+from office import NAMES, TTL, ask_all, largest_names, start, start_directory
 
 
 def limit_files(resolver, size):
@@ -30,7 +30,7 @@ def stop(resolver, failing_for=None):
 
 def main():
     link_is_up = start_directory()
-    names = [f"{index}.".ljust(253, "n") for index in range(NAMES)]
+    names = largest_names()
 
     # The limit would apply to standard error too, if that were a file.
     resolver = start(stderr=subprocess.PIPE)
