@@ -61,7 +61,62 @@ test "a mark is due at first, and then after a minute" {
   expect is_mark_due(Mark { date: noon + 60s, time: noon + 60s }, saved)
 }
 
-// ## A small cache, through the real log
+// ## Through the real log
+
+with Fs, Disk, FileInfo, FileControl = FakeDisk.new(), Process = FakeProcess.new()
+
+type Action =
+  | store(answers: List<(Name, Answer)>, ttl: Seconds)
+  | look_up(Name)
+  | show(List<Name>)
+  | drop(Name)
+  | checkpoint
+
+// Starts from the log, carries out the actions at noon, and stops. Returns what the watched names
+// would get at `time`: once for the start, once after each action, and once for the stop.
+fn run_process(
+  take empty: Cache,
+  actions: [Action],
+  watched: [Name],
+  time: Moment,
+) -> List<List<Outcome>> {
+  (log, recovered) = open("data", empty)
+  (date, uptime) = timeline.read_clocks()
+  with wal.Wal = take log,
+      Backlog = Refusals(),
+      Time = Timeline(date, uptime, recovered.last_mark),
+      Shared = Resolver(rate: 1, stale_hours: 24, take recovered.cache, started_at: noon) {
+    var held: List<List<Outcome>> = [outcomes(watched, time)]
+    while_open(() => {
+      for action in actions {
+        carry_out(action)
+        held.push(outcomes(watched, time))
+      }
+    })
+
+    held + [outcomes(watched, time)]
+  }
+}
+
+fn outcomes(watched: [Name], time: Moment) -> List<Outcome> {
+  watched.map(name => Shared.best_outcome(name, time))
+}
+
+fn carry_out(action: Action) {
+  match action {
+    :store(answers, ttl) => {
+      for (name, answer) in answers { store(name, Grant { answer, asked_at: noon, ttl }) }
+    }
+    :look_up(name) => _ = Shared.look_up(name, noon)
+    :show(shown) => {
+      for name in shown { _ = Shared.holding(name, noon) }
+    }
+    :drop(name) => expect drop(name)
+    :checkpoint => expect wal.checkpoint_now()
+  }
+}
+
+// ## A small cache
 
 const names: List<Name> = ["a", "b", "c", "d"]
 const max_names = 2
@@ -71,67 +126,57 @@ type Step = store(Index) | store_known(Index) | look_up(Index) | drop(Index) | c
 type Run = List<Step> where it.size <= 8
 type Runs = List<Run> where it.size <= 3
 
-with Fs, Disk, FileInfo, FileControl = FakeDisk.new(), Process = FakeProcess.new()
+// Runs a process with a small cache. Returns what that held at the start and at the stop.
+fn run_steps(steps: [Step], kept: [Name] = []) -> (List<Outcome>, List<Outcome>) {
+  actions = List.filled_by(steps.size, at => steps[at].action(ttl: Seconds(at + 1)))
+  held = run_process(Cache(max_names, Set.of(kept)), actions, watched: names, time: noon)
+  for at, step in steps {
+    if step is :store(i) | :store_known(i) { expect_known_names_spared(i, held[at], held[at + 1]) }
+  }
 
-// Starts from the log, takes the steps and stops. Returns what the cache held at either end.
-fn run_process(steps: [Step], kept: [Name] = []) -> (List<Outcome>, List<Outcome>) {
-  (log, recovered) = open("data", Cache(max_names, Set.of(kept)))
-  (date, uptime) = timeline.read_clocks()
-  with wal.Wal = take log,
-      Backlog = Refusals(),
-      Time = Timeline(date, uptime, recovered.last_mark),
-      Shared = Resolver(rate: 1, stale_hours: 1, take recovered.cache, started_at: noon) {
-    at_start = held()
-    while_open(() => {
-      for at, step in steps {
-        match step {
-          :store(i) => store_and_check(i, :unknown, Seconds(at + 1))
-          :store_known(i) => store_and_check(i, :known("1"), Seconds(at + 1))
-          :look_up(i) => _ = Shared.look_up(names[i], noon)
-          :drop(i) => expect drop(names[i])
-          :checkpoint => expect wal.checkpoint_now()
-        }
-      }
-    })
+  (held[0], held[held.size - 1])
+}
 
-    (at_start, held())
+fn Step.action(self, ttl: Seconds) -> Action {
+  match self {
+    :store(i) => :store([(names[i], :unknown)], ttl)
+    :store_known(i) => :store([(names[i], :known("1"))], ttl)
+    :look_up(i) => :look_up(names[i])
+    :drop(i) => :drop(names[i])
+    :checkpoint => :checkpoint
   }
 }
 
-fn held() -> List<Outcome> { names.map(name => Shared.best_outcome(name, noon)) }
-
 // No other name loses its `is` answer while those take up nine tenths of the cache or less.
-fn store_and_check(index: Index, answer: Answer, ttl: Seconds) {
-  before = held()
-  store(names[index], Grant { answer, asked_at: noon, ttl })
+fn expect_known_names_spared(stored: Index, before: [Outcome], after: [Outcome]) {
   if 10 * before.count(outcome => outcome is :fresh(:known(_), _)) > 9 * max_names { return }
-  for other, outcome in held() {
-    if other != index and before[other] is :fresh(:known(_), _) { expect outcome == before[other] }
+  for other, outcome in after {
+    if other != stored and before[other] is :fresh(:known(_), _) { expect outcome == before[other] }
   }
 }
 
 test "a full cache comes back with the same names" {
-  (_, at_stop) = run_process([:store(0), :store(1), :look_up(0), :store(2)])
+  (_, at_stop) = run_steps([:store(0), :store(1), :look_up(0), :store(2)])
   expect at_stop == [:fresh(:unknown, 1), :unavailable, :fresh(:unknown, 4), :unavailable]
-  expect run_process([]).0 == at_stop
+  expect run_steps([]).0 == at_stop
 }
 
 test "a checkpoint keeps the order of eviction" {
-  _ = run_process([:store(0), :store(1), :look_up(0), :checkpoint])
-  (_, at_stop) = run_process([:store(2)])
+  _ = run_steps([:store(0), :store(1), :look_up(0), :checkpoint])
+  (_, at_stop) = run_steps([:store(2)])
   expect at_stop == [:fresh(:unknown, 1), :unavailable, :fresh(:unknown, 1), :unavailable]
 }
 
 test "a checkpoint keeps the order of eviction among known names too" {
-  _ = run_process([:store_known(0), :store_known(1), :look_up(0), :checkpoint])
-  (_, at_stop) = run_process([:store(2)])
+  _ = run_steps([:store_known(0), :store_known(1), :look_up(0), :checkpoint])
+  (_, at_stop) = run_steps([:store(2)])
   expect at_stop == [:fresh(:known("1"), 1), :unavailable, :fresh(:unknown, 1), :unavailable]
 }
 
 test "a name that was passed over is the next to be evicted, once it's no longer kept" {
   steps: List<Step> = each([:store(2)], [:store(2), :checkpoint])
-  _ = run_process([Step.store(0), :store(1)] + steps, kept: ["a"])
-  (at_start, at_stop) = run_process([:store(3)])
+  _ = run_steps([Step.store(0), :store(1)] + steps, kept: ["a"])
+  (at_start, at_stop) = run_steps([:store(3)])
   expect at_start == [:fresh(:unknown, 1), :unavailable, :fresh(:unknown, 3), :unavailable]
   expect at_stop == [:unavailable, :unavailable, :fresh(:unknown, 3), :fresh(:unknown, 1)]
 }
@@ -151,32 +196,22 @@ test "a record that can't be read stops the start" {
 test "each process starts with the answers that the last one stopped with" (runs: Runs) {
   var expected = List.filled(names.size, Outcome.unavailable)
   for steps in runs {
-    (at_start, at_stop) = run_process(steps)
+    (at_start, at_stop) = run_steps(steps)
     expect at_start == expected
     expected = at_stop
   }
 
-  expect run_process([]).0 == expected
+  expect run_steps([]).0 == expected
 }
 
 // ## A cache of the real size
 
-// Starts from the log and stores these answers. Returns what `asked` get once they've expired.
+// Runs a process that stores these answers. Returns what `asked` get once they've expired.
 fn store_and_ask(answers: [(Name, Answer)], asked: [Name], kept: [Name] = []) -> List<Outcome> {
-  (log, recovered) = open("data", Cache(kept: Set.of(kept)))
-  (date, uptime) = timeline.read_clocks()
-  with wal.Wal = take log,
-      Backlog = Refusals(),
-      Time = Timeline(date, uptime, recovered.last_mark),
-      Shared = Resolver(rate: 1, stale_hours: 24, take recovered.cache, started_at: noon) {
-    for name in asked { _ = Shared.holding(name, noon) }  // Showing a name isn't a use of it.
-
-    while_open(() => {
-      for (name, answer) in answers { store(name, Grant { answer, asked_at: noon, ttl: 60 }) }
-    })
-
-    asked.map(name => Shared.best_outcome(name, noon + 1h))
-  }
+  // Showing a name isn't a use of it.
+  actions: List<Action> = [:show(asked), :store(answers, ttl: 60)]
+  held = run_process(Cache(kept: Set.of(kept)), actions, watched: asked, time: noon + 1h)
+  held[held.size - 1]
 }
 
 test "the office's names outlast a flood of unknown ones, and a restart" {
