@@ -1,8 +1,8 @@
 // These scenes send the administrator's commands to the real main.
 import server/scenarios { checkpoint, power_loss, send_sigterm, set_disk_fault, wait }
 import ./office {
-  Directory, FakeDirectory, Stop, Uptime, UptimeShift, ask, command, learn, link_news, restart,
-  run_to_exit, send, stop, timed, timed_ask, with_admin, with_office,
+  Directory, FakeDirectory, Stop, Uptime, UptimeShift, ask, command, learn, link_news, link_state,
+  restart, run_to_exit, send, stop, timed, timed_ask, with_admin, with_office,
 }
 
 with scenarios, Directory = FakeDirectory(), Uptime = UptimeShift()
@@ -73,10 +73,6 @@ test "showing a name doesn't make it popular" {
   })
 }
 
-fn link_state() -> Text {
-  command("status 1").words().get(2) else panic("there's no status")
-}
-
 test "the link is down from when an outage is noticed until the upstream next replies" {
   with_office(with_admin, () => {
     since = checkpoint()
@@ -122,6 +118,16 @@ test "a name that has been dropped stays gone, even if the power fails at once" 
     power_loss()
     restart_in_outage()
     expect ask("a") == "unavailable" and ask("b").ends_with("is 10.0.0.7")
+  })
+}
+
+test "a final dot makes another name, which a drop leaves alone" {
+  with_office(with_admin, () => {
+    for name in ["files.office", "files.office."] { learn(name, ttl: 3600) }
+
+    expect command("drop 1 files.office") == "dropped 1 files.office"
+    expect command("show 2 files.office") == "held 2 files.office nothing"
+    expect ask("files.office.") == "fresh 3599 is 10.0.0.7" and Directory.heard().size == 2
   })
 }
 

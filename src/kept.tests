@@ -3,7 +3,7 @@ import ./grant { Grant }
 import ./protocol { Seconds }
 import ./office {
   Directory, FakeDirectory, Uptime, UptimeShift, ask, command, restart_keeping, run_to_exit,
-  timed_ask, with_office,
+  timed_ask, with_new_office, with_office,
 }
 
 with scenarios, Directory = FakeDirectory(), Uptime = UptimeShift()
@@ -144,6 +144,23 @@ test "a kept name is refreshed within a second of its expiry or its drop, and no
     expect command("show 3 a") == "held 3 a nothing"
     wait(3s)
     expect Directory.count("a") == 4
+  })
+}
+
+test "kept names that are dropped are refreshed in the order of their drops" {
+  with_new_office(() => {
+    for name in ["a", "b", "c", "d", "e"] { Directory.set(name, 3600, "10.0.0.7") }
+
+    restart_keeping("a\nb\nc\nd\ne\n", ["--rate", "1"])
+    wait(70s)
+    dropped: List<Text> = ["e", "d", "c", "b", "a"]
+    for name in dropped {
+      expect command("drop 1 {name}") == "dropped 1 {name}"
+      wait(50ms)
+    }
+
+    wait(10s)
+    expect Directory.heard()[5..].map(heard => heard.name) == dropped
   })
 }
 

@@ -13,6 +13,7 @@ import ./main as program
 
 // In a script, each reply comes after its delay, and ID and NAME stand for the request's. NOW
 // stands for the time at which the request arrived, and BAD for a byte that isn't UTF-8.
+// A reply that ends in PAD and a number is filled out with x's to that many bytes.
 pub type Script = List<(Duration, Text)>
 
 // `at` is on the scene's own clock, in milliseconds, which no change of the date moves.
@@ -79,8 +80,9 @@ pub fn FakeDirectory.hear(edit self, take heard: Heard) -> Script {
   @scripts.get(heard.name) else [(10ms, "fresh ID NAME 30 unknown")]
 }
 
-fn run_directory() {
-  :ok(socket) = Udp.listen("127.0.0.1", 9000) else panic("the directory's port is taken")
+// Runs until it's canceled.
+pub fn run_directory(at_port: net.Port) {
+  :ok(socket) = Udp.listen("127.0.0.1", at_port) else panic("the directory's port is taken")
   tasks.workers<(net.Peer, List<u8>)>(
     () => {
       var datagram = List<u8>()
@@ -95,10 +97,16 @@ fn run_directory() {
       for (delay, line) in Directory.hear(Heard { id, name, at, from_port: Int(from.port) }) {
         _ = tasks.sleep(delay)
         reply = line.replace("ID", id).replace("NAME", name).replace("NOW", "{at}")
-        _ = Udp.reply(socket, sender, reply.bytes.replace("BAD", [0xff]))
+        _ = Udp.reply(socket, sender, padded(reply).bytes.replace("BAD", [0xff]))
       }
     },
   )
+}
+
+fn padded(reply: Str) -> Text {
+  (beginning, digits) = reply.cut_text("PAD")
+  size = digits?.to_int() else return reply
+  beginning.pad_end(size, 'x')
 }
 
 // The resolver is waiting on a request for as long as the socket that it came from is open.
@@ -163,16 +171,23 @@ fn main() -> u8 {
 
 // ## The resolver and its clients
 
-const places: List<Text> = [
-  "--listen", "127.0.0.1:8090", "--upstream", "127.0.0.1:9000", "--data", "data",
-]
+const directory_port = 9000
+
+fn places(upstream_port: net.Port = directory_port) -> List<Text> {
+  ["--listen", "127.0.0.1:8090", "--upstream", "127.0.0.1:{upstream_port}", "--data", "data"]
+}
 
 pub const with_admin: List<Text> = ["--admin", "127.0.0.1:8091"]
 pub const with_kept: List<Text> = with_admin + ["--keep", "kept.txt"]
 
+// Runs a scene in which the resolver has never been started.
+pub fn with_new_office(scene: fn()) {
+  scenarios.run(main, autostart: false, beside: () => run_directory(directory_port), scene)
+}
+
 // Runs a scene in which the resolver has been started with these options.
 pub fn with_office(options: [Text] = [], scene: fn()) {
-  scenarios.run(main, autostart: false, beside: run_directory, () => {
+  with_new_office(() => {
     restart(options)
     wait(2s)  // The resolver asks the upstream nothing in its first second.
     scene()
@@ -180,7 +195,9 @@ pub fn with_office(options: [Text] = [], scene: fn()) {
 }
 
 // Stops the resolver if it's running, and starts it.
-pub fn restart(options: [Text] = []) { start(places + options) }
+pub fn restart(options: [Text] = [], upstream_port: net.Port = directory_port) {
+  start(places(upstream_port) + options)
+}
 
 // Restarts the resolver with `with_kept`, and with this as the file that lists the names.
 pub fn restart_keeping(list: Str, options: [Text] = []) {
@@ -191,14 +208,14 @@ pub fn restart_keeping(list: Str, options: [Text] = []) {
 // Like `restart`, for a scene that may need over the 30 seconds that `send_sigterm` allows a stop.
 pub fn restart_as_process(options: [Text]) -> scenarios.HostProcess {
   send_sigterm()
-  process = scenarios.start_command((places + options).join(" "))
+  process = scenarios.start_command((places() + options).join(" "))
   wait(2s)
   process
 }
 
 // Runs the resolver until it gives up.
 pub fn run_to_exit(options: [Text]) -> scenarios.CommandResult {
-  scenarios.run_command((places + options).join(" "))
+  scenarios.run_command((places() + options).join(" "))
 }
 
 // Starts the resolver while something else has its port, and expects it to give up.
@@ -227,6 +244,14 @@ pub fn ask_many(prefix: Str, count: Int) -> List<Text> {
 pub fn command(line: Str, client: Str = "admin", limit: Duration = 5s) -> Text {
   udp_connect_to(client, 8091)
   write_bytes(client, "{line}\n", limit).bytes().utf8_lossy().trim_suffix("\n")
+}
+
+pub fn link_state() -> Text {
+  command("status 1").words().get(2) else panic("there's no status")
+}
+
+pub fn is_fresh(reply: Str, value: Str) -> Bool {
+  reply.starts_with("fresh ") and reply.ends_with(" is {value}")
 }
 
 // What standard error has said of the link, as "down" or "back" for each line.

@@ -346,9 +346,7 @@ test "a renew gives up after 15 seconds, and its answer is still stored" {
 
 test "nobody waits for a renew if the upstream's port is closed" {
   with_office(() => {
-    scenarios.start(
-      ["--listen", "127.0.0.1:8090", "--upstream", "127.0.0.1:9001", "--data", "data"] + with_admin
-    )
+    restart(with_admin, upstream_port: 9001)
     wait(2s)
     expect timed_command("renew 1 a") == ("unrenewed 1 a", 0s)
   })

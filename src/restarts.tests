@@ -1,8 +1,9 @@
 // These scenes stop the resolver in each way, and check what the next start serves.
+import tasks
 import server/scenarios { kill, wait }
 import ./office {
-  Directory, FakeDirectory, Stop, Uptime, UptimeShift, ask, begin_outage, expect_cap, reboot,
-  restart, stop, with_office,
+  Directory, FakeDirectory, Stop, Uptime, UptimeShift, ask, begin_outage, command, expect_cap,
+  is_fresh, learn, reboot, restart, run_directory, stop, with_admin, with_office,
 }
 
 with scenarios, Directory = FakeDirectory(), Uptime = UptimeShift()
@@ -70,5 +71,25 @@ test "the latest answer is the one that comes back, before or after a checkpoint
     kill()
     restart()
     expect ask("printer") == "stale is 10.0.0.7"
+  })
+}
+
+test "a restart with another upstream keeps the old one's answers, until they're renewed" {
+  with_office(() => {
+    learn("a", ttl: 3600)
+    with Directory = FakeDirectory() {
+      Directory.set("a", 3600, "10.0.0.8")
+      tasks.cancel_when(
+        () => {
+          restart(with_admin, upstream_port: 9001)
+          wait(2s)
+          expect is_fresh(ask("a"), "10.0.0.7")
+          wait(10s)
+          expect Directory.heard().is_empty()
+          expect command("renew 1 a") == "renewed 1 a is 10.0.0.8"
+        },
+        () => run_directory(9001),
+      )
+    }
   })
 }

@@ -3,7 +3,8 @@ import tasks
 import server/scenarios { DiskFault, checkpoint, power_loss, send_sigterm, set_disk_fault, wait }
 import ./office {
   Directory, FakeDirectory, Stop, Uptime, UptimeShift, after_a_move, ask, begin_outage, command,
-  lines_with, restart, restart_as_process, stop, timed, timed_stop, with_admin, with_office,
+  is_fresh, lines_with, restart, restart_as_process, stop, timed, timed_stop, with_admin,
+  with_office,
 }
 
 with scenarios, Directory = FakeDirectory(), Uptime = UptimeShift()
@@ -115,10 +116,6 @@ fn stop_with_disk_back_after(pause: Duration) -> (Int, Duration) {
   })
 
   ending
-}
-
-fn is_fresh(reply: Str, value: Str) -> Bool {
-  reply.starts_with("fresh ") and reply.ends_with(" is {value}")
 }
 
 test "a stop saves what the disk had refused, as soon as the disk works again" {

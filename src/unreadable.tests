@@ -2,7 +2,7 @@
 import server/scenarios { checkpoint, wait }
 import ./office {
   Directory, FakeDirectory, Uptime, UptimeShift, ask, command, learn, lines_with, link_news,
-  timed_ask, with_admin, with_office,
+  link_state, timed_ask, timed_command, with_admin, with_office,
 }
 
 with scenarios, Directory = FakeDirectory(), Uptime = UptimeShift()
@@ -25,7 +25,7 @@ test "an unreadable reply is unavailable at once, and isn't an outage" {
     expect timed_ask("big") == ("unavailable", 0s)
 
     wait(10s)
-    expect Directory.count("big") == 1 and command("status 1").starts_with("link 1 up ")
+    expect Directory.count("big") == 1 and link_state() == "up"
     expect lines_with("unreadable reply", since) is [logged] and logged.contains("big")
     expect link_news(since).is_empty()
     expect ask("e") == "fresh 3599 is 10.0.0.8"
@@ -67,15 +67,31 @@ test "an unreadable datagram that isn't a reply to the request is ignored" {
   })
 }
 
-// The directory fills in the ID, whose length varies, so this leaves room for the longest.
-test "a datagram of over 1024 bytes is ignored" {
-  (padding, reply) = each((990, "unavailable"), (1020, "fresh 3599 is 10.0.0.8"))
+test "a datagram is ignored if it has over 1024 bytes, or a tab after the name" {
+  (odd, reply, warnings) = each(
+    ("fresh ID NAME\t60 is 10.0.0.9", "fresh 3599 is 10.0.0.7", 0),
+    ("fresh ID NAME PAD1025", "fresh 3599 is 10.0.0.7", 0),
+    ("fresh ID NAME PAD1024", "unavailable", 1),
+  )
   with_office(() => {
-    Directory.set_script("d", [
-      (10ms, "fresh ID NAME {"v".repeat(padding)}"),
-      (10ms, "fresh ID NAME 3600 is 10.0.0.8"),
-    ])
-    expect ask("d") == reply
+    since = checkpoint()
+    Directory.set_script("d", [(0s, odd), (50ms, "fresh ID NAME 3600 is 10.0.0.7")])
+    expect ask("d") == reply and lines_with("unreadable reply", since).size == warnings
+  })
+}
+
+test "an unreadable reply ends an outage" {
+  with_office(with_admin, () => {
+    learn("a", ttl: 3600)
+    since = checkpoint()
+    Directory.set_silent(true)
+    expect timed_command("renew 1 a") == ("unrenewed 1 a", 6s) and link_state() == "down"
+
+    Directory.set_silent(false)
+    Directory.set_script("a", [(0s, "fresh ID NAME sixty is 10.0.0.8")])
+    expect timed_command("renew 2 a") == ("unrenewed 2 a", 0s) and link_state() == "up"
+    expect ask("a") == "fresh 3593 is 10.0.0.7"
+    for words in ["upstream back", "unreadable reply"] { expect lines_with(words, since).size == 1 }
   })
 }
 

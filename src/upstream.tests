@@ -4,8 +4,8 @@ import ./cache { Cache }
 import ./resolver { Resolver }
 import ./timeline { Time, Timeline }
 import ./office {
-  Directory, FakeDirectory, Uptime, UptimeShift, ask, begin_outage, command, learn, timed_ask,
-  with_admin, with_office,
+  Directory, FakeDirectory, Uptime, UptimeShift, ask, begin_outage, command, learn, restart,
+  timed_ask, with_admin, with_office,
 }
 
 with scenarios, Directory = FakeDirectory(), Uptime = UptimeShift()
@@ -157,9 +157,7 @@ test "a slow name isn't an outage if another gets a reply meanwhile" {
 
 test "nobody waits for an upstream whose port is closed" {
   with_office(() => {
-    scenarios.start([
-      "--listen", "127.0.0.1:8090", "--upstream", "127.0.0.1:9001", "--data", "data",
-    ])
+    restart(upstream_port: 9001)
     wait(2s)
     expect timed_ask("printer") == ("unavailable", 0s)
   })
