@@ -272,6 +272,26 @@ test "a client doesn't go on to wait for the name's next refresh"
   )
 }
 
+// A scene can't show this. There the pool of workers happens to give a stray wake as each refresh
+// ends, which it doesn't promise to.
+test "the end of a refresh wakes the queue, for a renew that was behind it"
+    with Time = Timeline(Moment.epoch(), 0s),
+      Shared = Resolver(rate: 1, stale_hours: 1, cache: Cache(), started_at: Moment.epoch()) {
+  _ = Shared.look_up("printer", Clock.now())
+  expect Shared.start_refresh() == "printer" and Shared.begin_renew("printer") is not none
+  began = Clock.monotonic()
+  _ = tasks.all(
+    () => {
+      next = tasks.limit_waits(4s, () => refresh_queued.wait_for_item(() => Shared.start_refresh()))
+      expect next is :ok("printer") and (Clock.monotonic() - began).seconds() == 1
+    },
+    () => {
+      _ = tasks.sleep(1s)
+      end_refresh("printer")
+    },
+  )
+}
+
 test "a datagram is a reply just if it has the request's id and name, whatever bytes follow" (
   query: Query,
   other: Query,
