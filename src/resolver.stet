@@ -7,7 +7,7 @@ import ./grant { Grant }
 import ./kept { Schedule }
 import ./link { Link }
 import ./protocol { Holding, Name, Outcome, Seconds, Status }
-import ./refreshes { Refreshes }
+import ./refreshes { Queue, Refreshes }
 import ./renews { Renews, Stage, Ticket }
 import ./rests { Rests }
 import ./timeline
@@ -74,10 +74,14 @@ pub type Resolver {
   }
   claim every method except [store, drop] { @cache.holds_same_as(old @cache) }
   claim every method except [start_refresh, end_refresh] {
-    @refreshes.in_flight == old @refreshes.in_flight
+    every name: Name {
+      @refreshes.in_flight.has(name) == (old @refreshes).in_flight.has(name)
+    }
   }
   claim every method except [drop, note_request, end_refresh] {
-    @refreshes.outdated == old @refreshes.outdated
+    every name: Name {
+      @refreshes.is_outdated(name) == (old @refreshes).is_outdated(name)
+    }
   }
 
   // A renew only counts as asked once a request is sent, and only gets an answer that is stored.
@@ -94,7 +98,7 @@ pub type Resolver {
     }
   }
 
-// About two seconds' worth of each kind of refresh may be queued. Any more would come too late for
+// About two seconds' worth of refreshes may be in each queue. Any more would come too late for
 // the clients that are waiting.
 pub fn Resolver.new(
   rate: Rate,
@@ -149,7 +153,7 @@ pub fn Resolver.stop_waiting(edit self) {
   @waiting = Size.of(@waiting - 1) else panic("nobody was waiting")
 }
 
-pub fn Resolver.refresh_id(self, name: Name) -> Int? { @refreshes.ids.get(name) }
+pub fn Resolver.refresh_id(self, name: Name) -> Int? { @refreshes.pending_id(name) }
 
 pub fn Resolver.best_outcome(self, name: Name, now: Moment) -> Outcome {
   claim @is_right(result, name, now)
@@ -173,17 +177,23 @@ pub spec fn Resolver.is_right(self, outcome: Outcome, name: Name, now: Moment) -
 
 // ## Refreshes
 
-// Returns false if the name has no refresh pending, and there's no room for one.
-fn Resolver.request_refresh(edit self, name: Name) -> Bool {
-  @refreshes.request(name, if @cache.has(name) { :renewal } else { :miss })
+// Anyone can make up new names without end. They have a queue of their own, so that they can't keep
+// the office's answers from being refreshed. Any answer that's held counts, even one past the cap.
+fn Resolver.queue_for(self, name: Name) -> Queue {
+  if @cache.has(name) { :cached_names } else { :new_names }
 }
 
-// Prefetches leave half of the renewals' queue for names that clients are waiting for.
+// Returns false if the name has no refresh pending, and there's no room for one.
+fn Resolver.request_refresh(edit self, name: Name) -> Bool {
+  @refreshes.request(name, @queue_for(name))
+}
+
+// Prefetches leave half of the cached names' queue for those that clients are waiting for.
 pub fn Resolver.queue_prefetches(edit self, now: Moment) {
   @rests.forget_ended(now)
   for name in @cache.due_for_prefetch(now) {
-    if @refreshes.queued_count(:renewal) >= @refreshes.max_queued / 2 { return }
-    if not @rests.is_resting(name, now) { _ = @refreshes.request(name, :renewal) }
+    if @refreshes.count(:cached_names) >= @refreshes.max_queued / 2 { return }
+    if not @rests.is_resting(name, now) { _ = @refreshes.request(name, :cached_names) }
   }
 }
 
@@ -196,7 +206,7 @@ pub fn Resolver.start_refresh(edit self) -> Name? {
     not (old @refreshes).in_flight.has(name) and @refreshes.in_flight.has(name)
   }
 
-  claim every name in old @refreshes.in_flight { @refreshes.in_flight.has(name) }
+  claim every name, _ in old @refreshes.in_flight { @refreshes.in_flight.has(name) }
 
   name = try @refreshes.start_next()
   @rests.note_refresh_start(name)
@@ -221,7 +231,7 @@ pub fn Resolver.note_request(edit self, name: Name) {
 }
 
 // Whether the name has been dropped since its refresh last sent a request.
-pub fn Resolver.is_outdated(self, name: Name) -> Bool { @refreshes.outdated.has(name) }
+pub fn Resolver.is_outdated(self, name: Name) -> Bool { @refreshes.is_outdated(name) }
 
 // Returns the name that was evicted to make room, if any.
 pub fn Resolver.store(edit self, name: Name, take grant: Grant) -> Name? {
@@ -256,13 +266,18 @@ pub fn Resolver.note_silence(edit self, started_at: Moment, now: Moment) -> Bool
 
 pub fn Resolver.end_refresh(edit self, name: Name, now: Moment) {
   claim not @refreshes.in_flight.has(name)
-  claim every other in old @refreshes.in_flight { other == name or @refreshes.in_flight.has(other) }
-  claim every other in old @refreshes.outdated { other == name or @is_outdated(other) }
+  claim every other, _ in old @refreshes.in_flight {
+    other == name or @refreshes.in_flight.has(other)
+  }
+
+  claim every other: Name {
+    if other != name and (old self).is_outdated(other) { @is_outdated(other) }
+  }
 
   // No renew is left to wait for a refresh that has ended, and none loses its answer.
   claim every ticket: Ticket {
     if ticket.name == name and @renews.stage(ticket) is some(:behind | :unasked | :asked) {
-      @refreshes.queued.has(name) and (old @renews).stage(ticket) is some(:behind)
+      @refreshes.is_queued(name) and (old @renews).stage(ticket) is some(:behind)
     }
   }
 
@@ -338,7 +353,7 @@ pub fn Resolver.begin_renew(edit self, name: Name) -> Ticket? {
   // Otherwise it has a refresh unless the queue is full, and no earlier request counts for it.
   claim if has_room { (result is not none) == @refreshes.is_pending(name) }
   claim if has_room and result is none {
-    @refreshes.queued_count(if @cache.has(name) { :renewal } else { :miss })
+    @refreshes.count(if @cache.has(name) { :cached_names } else { :new_names })
       >= @refreshes.max_queued
   }
 

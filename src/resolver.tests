@@ -1,3 +1,5 @@
+import ./refreshes { Line }
+
 const noon = Moment.from_seconds(1_800_014_400)
 
 test "once too many clients are waiting, the next is answered at once" {
@@ -23,7 +25,7 @@ test "renews and waiting clients don't take each other's places" {
   expect resolver.begin_renew("scanner") is not none
 }
 
-test "a cached name is renewed even when the queue is full of new ones" {
+test "a cached name is refreshed even when the queue is full of new ones" {
   var resolver = Resolver(rate: 1, stale_hours: 1, cache: Cache(), started_at: noon)
   _ = resolver.store("printer", Grant { answer: :unknown, asked_at: noon - 1m, ttl: 10 })
   expect resolver.look_up("a", noon) == :wait(4s) and resolver.look_up("b", noon) == :wait(4s)
@@ -31,7 +33,7 @@ test "a cached name is renewed even when the queue is full of new ones" {
   expect resolver.look_up("printer", noon) == :wait(1500ms)
 }
 
-test "prefetches leave room for the renewals that clients are waiting for" {
+test "prefetches leave room for the refreshes that clients are waiting for" {
   var resolver = Resolver(rate: 2, stale_hours: 1, cache: Cache(), started_at: noon)
   _ = resolver.store("expired", Grant { answer: :unknown, asked_at: noon, ttl: 10 })
   popular: List<Name> = ["a", "b", "c", "d", "e"]
@@ -42,7 +44,7 @@ test "prefetches leave room for the renewals that clients are waiting for" {
 
   for _ in 0..3 { resolver.queue_prefetches(noon + 59s) }
 
-  expect resolver.refreshes.queued.size == 2
+  expect Line.all.map(line => resolver.refreshes.count(line)) == [0, 2, 0]
   expect resolver.look_up("expired", noon + 59s) == :wait(1500ms)
 }
 
