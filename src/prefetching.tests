@@ -92,7 +92,7 @@ test "a declined prefetch isn't repeated for 5 seconds" {
   })
 }
 
-test "the prefetch after a rest gets the new answer" {
+test "the prefetch after a backoff gets the new answer" {
   with_declined_name(() => {
     wait_until(188s)
     Directory.set("p", 3600, "10.0.0.8")
@@ -101,13 +101,14 @@ test "the prefetch after a rest gets the new answer" {
   })
 }
 
-test "a rest doesn't hold back a renew, whose answer ends it" {
+test "a backoff doesn't hold back a renew, whose answer ends it" {
   with_declined_name(() => {
     wait_until(182s)
     Directory.set("p", 2, "10.0.0.8")
     expect command("renew 5 p", limit: 50ms) == "renewed 5 p is 10.0.0.8"
 
-    // The new answer is due for a prefetch in a second, when the rest would still have had a while.
+    // The new answer is due for a prefetch in a second, when the backoff would still have had a
+    // while.
     for _ in 0..3 { expect ask("p") == "fresh 1 is 10.0.0.8" }
 
     wait(2s)
@@ -115,7 +116,7 @@ test "a rest doesn't hold back a renew, whose answer ends it" {
   })
 }
 
-test "a rest doesn't hold back a query" {
+test "a backoff doesn't hold back a query" {
   with_declined_name(ttl: 10, () => {
     wait_until(10_100ms)
     expect request_times().size == 1

@@ -17,6 +17,7 @@ table turns_after(line: Line) -> [Line; 3] {
 pub data Flight {
   id: Int,
   is_outdated: Bool = false,  // The name has been dropped since the latest request.
+  has_answer: Bool = false,   // An answer has been stored.
 }
 
 // A name gets an id as it joins a line, which tells this refresh from the name's next one.
@@ -135,7 +136,12 @@ pub fn Refreshes.note_request(edit self, name: Name) {
   if edit @in_flight.get(name) is some(flight) { flight.is_outdated = false }
 }
 
-pub fn Refreshes.finish(edit self, name: Name) {
+pub fn Refreshes.note_answer(edit self, name: Name) {
+  if edit @in_flight.get(name) is some(flight) { flight.has_answer = true }
+}
+
+// Returns the refresh that has ended.
+pub fn Refreshes.finish(edit self, name: Name) -> Flight? {
   claim not @in_flight.has(name)
   claim every other, _ in old @in_flight { other == name or @in_flight.has(other) }
 

@@ -5,7 +5,7 @@ test "a name has one refresh, however often it's requested" {
   expect refreshes.request("a", :new_names)
   expect refreshes.start_next() is none
 
-  refreshes.finish("a")
+  expect refreshes.finish("a") is not none
   expect not refreshes.is_pending("a")
   expect refreshes.request("a", :cached_names)
   expect refreshes.start_next() == "a"
@@ -18,7 +18,7 @@ test "a refresh keeps its id until it ends, and the name's next one has another"
   expect refreshes.start_next() == "a" and refreshes.request("a", :new_names)
   expect refreshes.pending_id("a") == first
 
-  refreshes.finish("a")
+  expect refreshes.finish("a") is not none
   expect refreshes.pending_id("a") is none
   expect refreshes.request("a", :new_names)
   expect refreshes.pending_id("a") is some(second) and second != first

@@ -2,6 +2,7 @@
 // reads a clock.
 must only panic explicitly
 
+import ./backoffs { Backoffs }
 import ./cache { Cache }
 import ./grant { Grant }
 import ./kept { Schedule }
@@ -9,7 +10,6 @@ import ./link { Link }
 import ./protocol { Holding, Name, Outcome, Seconds, Status }
 import ./refreshes { Queue, Refreshes }
 import ./renews { Renews, Stage, Ticket }
-import ./rests { Rests }
 import ./timeline
 
 // How long a client waits for a refresh, depending on what there is to give it otherwise.
@@ -60,7 +60,7 @@ pub type Resolver {
   pub readonly cache: Cache,
   pub readonly refreshes: Refreshes,
   pub readonly renews: Renews = Renews(),
-  rests: Rests = Rests(),
+  backoffs: Backoffs = Backoffs(),
   schedule: Schedule,
   link: Link,
   waiting: Size = 0,
@@ -190,10 +190,10 @@ fn Resolver.request_refresh(edit self, name: Name) -> Bool {
 
 // Prefetches leave half of the cached names' queue for those that clients are waiting for.
 pub fn Resolver.queue_prefetches(edit self, now: Moment) {
-  @rests.forget_ended(now)
+  @backoffs.forget_ended(now)
   for name in @cache.due_for_prefetch(now) {
     if @refreshes.count(:cached_names) >= @refreshes.max_queued / 2 { return }
-    if not @rests.is_resting(name, now) { _ = @refreshes.request(name, :cached_names) }
+    if not @backoffs.holds_back(name, now) { _ = @refreshes.request(name, :cached_names) }
   }
 }
 
@@ -208,9 +208,7 @@ pub fn Resolver.start_refresh(edit self) -> Name? {
 
   claim every name, _ in old @refreshes.in_flight { @refreshes.in_flight.has(name) }
 
-  name = try @refreshes.start_next()
-  @rests.note_refresh_start(name)
-  name
+  @refreshes.start_next()
 }
 
 // Notes that the name's refresh is about to send a request, which no earlier drop applies to.
@@ -247,7 +245,8 @@ pub fn Resolver.store(edit self, name: Name, take grant: Grant) -> Name? {
   }
 
   @renews.note(name, :store(grant.answer))
-  @rests.note_answer(name)
+  @refreshes.note_answer(name)
+  @backoffs.note_answer(name)
   @cache.store(name, grant)
 }
 
@@ -286,8 +285,10 @@ pub fn Resolver.end_refresh(edit self, name: Name, now: Moment) {
     if ticket.name != name or before is some(:renewed(_)) { @renews.stage(ticket) == before }
   }
 
-  @refreshes.finish(name)
-  @rests.note_refresh_end(name, now)
+  if @refreshes.finish(name) is some(flight) and not flight.has_answer {
+    @backoffs.note_failure(name, now)
+  }
+
   @schedule.note_refresh_end(name, now)
 
   // This refresh asked too early for a renew that's behind it, so that needs another.

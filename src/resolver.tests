@@ -48,7 +48,7 @@ test "prefetches leave room for the refreshes that clients are waiting for" {
   expect resolver.look_up("expired", noon + 59s) == :wait(1500ms)
 }
 
-test "a name that's resting takes no room from the other prefetches" {
+test "a name that's backing off takes no room from the other prefetches" {
   var resolver = Resolver(rate: 1, stale_hours: 1, cache: Cache(), started_at: noon)
   popular: List<(Name, Seconds)> = [("sooner", 60), ("later", 61)]
   for (name, ttl) in popular {
