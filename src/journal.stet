@@ -6,7 +6,8 @@ import bytes { Bytes }
 import io
 import tasks
 import server/wal
-import ./cache { Cache }
+
+import ./checkpoints
 import ./grant { Grant }
 import ./protocol { Name }
 import ./resolver { Shared }
@@ -17,84 +18,14 @@ const mark_interval = 1m
 const last_save_timeout = 10s
 const last_save_interval = 100ms
 const drop_timeout = 4s
-const records_between_yields = 1000
 
 // The last record's mark says how the times in all of them relate to the date.
-data Record { mark: Mark, stored: Stored? = none, dropped: Name? = none }
+pub data Record { mark: Mark, stored: Stored? = none, dropped: Name? = none }
 
 // Queries aren't logged, so a replay couldn't work out for itself which name was evicted.
-data Stored { name: Name, grant: Grant, evicted: Name? = none }
+pub data Stored { name: Name, grant: Grant, evicted: Name? = none }
 
 Record is Bytes
-
-// ## Reading
-
-pub data Recovered { cache: Cache, last_mark: Mark? = none }
-
-pub fn open(folder: Path, take empty: Cache = Cache()) -> (wal.Writer, Recovered) {
-  claim if succeeds {
-    if result.1.last_mark is some(mark) { not mark.is_past_horizon() }
-  }
-
-  claim if succeeds { identical(result.1.cache.kept, (old empty).kept) }
-
-  // The saved answers are given up for no other reason.
-  claim before Recovered.start_over(held) { held.is_past_horizon() }
-  claim never uses Cache.clear except [Recovered.start_over]
-
-  var recovered = Recovered { cache: empty }
-  log = wal.open(folder, "answers", encoded => {
-    // Every record is replayed, and one that can't be read stops the start.
-    claim result == (bytes.try_decode<Record> returned some(_))
-    claim after bytes.try_decode<Record> returned some(record) { Recovered.apply(_, record) called }
-
-    record = bytes.try_decode<Record>(encoded) else return false
-
-    // The process that wrote this record had started over.
-    if recovered.is_past_horizon() and not record.mark.is_past_horizon() { recovered.start_over() }
-    recovered.apply(record)
-    true
-  })
-
-  if recovered.is_past_horizon() {
-    Log.line("the date has jumped by thousands of years in all, so the cache starts again empty")
-    recovered.start_over()
-  }
-
-  (log, recovered)
-}
-
-fn Recovered.is_past_horizon(self) -> Bool { @last_mark is some(mark) and mark.is_past_horizon() }
-
-fn Recovered.start_over(edit self) {
-  @cache.clear()
-  @last_mark = none
-}
-
-fn Recovered.apply(edit self, record: Record) {
-  claim @last_mark == record.mark
-  claim if record.stored is none and record.dropped is none { @cache.holds_same_as(old @cache) }
-  claim if record.stored is none and record.dropped is some(name) {
-    @cache.lacks_only(name, old @cache)
-  }
-
-  // Replaying a record gives the cache the answers that it had once that one was stored.
-  claim if record.stored is some(Stored { name, grant, evicted }) {
-    every live: Cache {
-      if live.has_stored(name, grant, evicted, old @cache) { @cache.holds_same_as(live) }
-    }
-  }
-
-  @last_mark = record.mark
-  if record.stored is some(Stored { name, grant, evicted }) {
-    if evicted is some(other) { @cache.remove(other) }
-    _ = @cache.store(name, grant)
-  } else if record.dropped is some(name) {
-    @cache.remove(name)
-  }
-}
-
-// ## Writing
 
 // Whether the disk has refused a record since the last time that the whole cache was saved.
 pub shared port Backlog = Refusals { note_refusal, take_refusal, is_clear }
@@ -212,7 +143,7 @@ pub fn while_open<R: Owned, E>(serve: fn() -> R fails E) -> R fails E {
       tasks.limit_waits(last_save_timeout, save_all_or_quit)
       result
     }, wait_until_stop_is_overdue),
-    () => wal.run_writer(dump, encoded => bytes.try_decode<Record>(encoded) is not none),
+    checkpoints.run_writer,
   )
 }
 
@@ -266,54 +197,4 @@ fn keep_marks() {
 fn is_mark_due(mark: Mark, saved: Mark?) -> Bool {
   last = saved else return true
   mark.is_set_back_since(last) or mark.time - last.time >= mark_interval
-}
-
-// This works from a copy, so that queries are answered meanwhile. The oldest name of each kind goes
-// first, so a replay restores the order of eviction.
-fn dump(checkpoint: wal.Checkpoint) -> Bool {
-  // A checkpoint that's finished has every answer, and it never has any other.
-  claim if result {
-    last Shared.copy_of_cache returned whole and every name: Name { is_dumped(whole, name) }
-  }
-
-  // It has the time too, even if the cache is empty.
-  claim put called
-  claim before put(_, record) { last timeline.mark returned mark and record.mark == mark }
-
-  claim before put(_, record) { record.dropped is none }
-  claim before put(_, record) {
-    if record.stored is some(Stored { name, grant, evicted }) {
-      last Shared.copy_of_cache returned whole
-        and whole.grant_for(name) == grant
-        and evicted is none
-    }
-  }
-
-  mark = timeline.mark()
-  var cache = Shared.copy_of_cache(), count = 0
-  spec whole = cache
-  put(checkpoint, Record { mark })
-  while cache.pop_oldest() is some((name, grant)) {
-    invariant every each: Name {
-      cache.grant_for(each) is none or cache.grant_for(each) == whole.grant_for(each)
-    }
-
-    invariant every each: Name { cache.grant_for(each) is not none or is_dumped(whole, each) }
-
-    put(checkpoint, Record { mark, stored: Stored { name, grant } })
-    count += 1
-    if count % records_between_yields == 0 and not checkpoint.yield_now() { return false }
-  }
-
-  true
-}
-
-fn put(checkpoint: wal.Checkpoint, record: Record) {
-  claim wal.Checkpoint.put(_, bytes.encode(record)) called
-
-  checkpoint.put(bytes.encode(record))
-}
-
-spec fn is_dumped(cache: Cache, name: Name) -> Bool {
-  cache.grant_for(name) is none or any put(_, record) returned _ { record.stored?.name == name }
 }

@@ -1,58 +1,13 @@
-import codec
 import system { FakeDisk }
 import unix { FakeProcess }
+
+import ./cache { Cache }
 import ./protocol { Answer, Outcome, Seconds, Value }
+import ./replay
 import ./resolver { Resolver }
 import ./timeline { Time, Timeline }
 
 const noon = Moment.from_seconds(1_800_014_400)
-
-fn record_of(name: Name, evicted: Name? = none) -> Record {
-  grant = Grant { answer: :unknown, asked_at: noon, ttl: 60 }
-  Record { mark: Mark { date: noon, time: noon }, stored: Stored { name, grant, evicted } }
-}
-
-test "a replay evicts the name that was evicted, and not the one that was stored first" {
-  var recovered = Recovered { cache: Cache(max_names: 2) }
-  for record in [record_of("a"), record_of("b"), record_of("c", evicted: "b")] {
-    recovered.apply(record)
-  }
-
-  expect recovered.cache.has("a") and recovered.cache.has("c") and not recovered.cache.has("b")
-}
-
-test "a replay that has to make room for itself spares a kept name" {
-  // The record of a drop that made room for c was refused.
-  var recovered = Recovered { cache: Cache(max_names: 2, kept: Set.of<Name>(["a"])) }
-  for record in [record_of("a"), record_of("b"), record_of("c")] { recovered.apply(record) }
-
-  expect recovered.cache.has("a") and recovered.cache.has("c") and not recovered.cache.has("b")
-}
-
-test "a log from a release that evicted either kind of answer opens with the answers that it had" {
-  var recovered = Recovered { cache: Cache(max_names: 2) }
-  _ = recovered.cache.store("a", Grant { answer: :known("1"), asked_at: noon, ttl: 60 })
-  for record in [record_of("b"), record_of("c", evicted: "a")] { recovered.apply(record) }
-
-  expect recovered.cache.has("b") and recovered.cache.has("c") and not recovered.cache.has("a")
-}
-
-test "a record that was saved with no uptime can be read" {
-  saved = codec.from_hex(
-    "82da23b393822b08d8c61e0010e7821a65061e0010e7821a650683df30e13838d64161416283e45b5f9d70ff1e"
-      + "0010e7821a6506c0cc04183c"
-  ) else panic("that's hex")
-  expect bytes.try_decode<Record>(saved) == record_of("a", evicted: "b")
-}
-
-test "a record that was saved before there were drops can be read" {
-  saved = codec.from_hex(
-    "82da23b393831c002b08d8c61b00a493d61e0010e7821a65061e0010e7821a650683df30e13838d6"
-      + "4161416283e45b5f9d70ff1e0010e7821a6506c0cc04183c"
-  ) else panic("that's hex")
-  mark = Mark { date: noon, time: noon, uptime: 1h }
-  expect bytes.try_decode<Record>(saved) == Record { ..record_of("a", evicted: "b"), mark }
-}
 
 test "a mark is due at first, and then after a minute" {
   saved = Mark { date: noon, time: noon }
@@ -80,7 +35,7 @@ fn run_process(
   watched: [Name],
   time: Moment,
 ) -> List<List<Outcome>> {
-  (log, recovered) = open("data", empty)
+  (log, recovered) = replay.open("data", empty)
   (date, uptime) = timeline.read_clocks()
   with wal.Wal = take log,
       Backlog = Refusals(),
@@ -182,7 +137,7 @@ test "a name that was passed over is the next to be evicted, once it's no longer
 }
 
 test "a record that can't be read stops the start" {
-  (log, _) = open("data")
+  (log, _) = replay.open("data")
   with wal.Wal = take log {
     tasks.cancel_when(
       () => { expect wal.wait_synced(wal.write("junk")) },
@@ -190,7 +145,7 @@ test "a record that can't be read stops the start" {
     )
   }
 
-  expect open("data") fails _
+  expect replay.open("data") fails _
 }
 
 test "each process starts with the answers that the last one stopped with" (runs: Runs) {

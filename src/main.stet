@@ -10,12 +10,14 @@ import settings
 import system
 import tasks
 import server/wal
+
 import ./admin
 import ./cache { Cache }
 import ./clients
 import ./journal { Backlog, Refusals }
 import ./kept
 import ./protocol { Name }
+import ./replay
 import ./resolver { Rate, Resolver, Shared, StaleHours }
 import ./timeline { Mark, Time, Timeline }
 import ./upstream
@@ -48,14 +50,14 @@ claim never uses Time.advance except [timeline.mark]
 // The resolver gets the cap that was set, and the answers that were saved.
 claim before Resolver.new(_, stale_hours, cache, _) {
   (last cli.read<Options> returned options and stale_hours == options.stale_hours)
-    and any journal.open returned opened { identical(cache, opened.1.cache) }
+    and any replay.open returned opened { identical(cache, opened.1.cache) }
 }
 
 // The saved answers are read into a cache that has room for all of them.
-claim before journal.open(_, empty) { empty.size() == 0 and empty.max_names() == 100_000 }
+claim before replay.open(_, empty) { empty.size() == 0 and empty.max_names() == 100_000 }
 
 // It keeps the names that were listed, even while the log is replayed.
-claim before journal.open(_, empty) {
+claim before replay.open(_, empty) {
   last read_kept_names returned names and identical(empty.kept, names)
 }
 
@@ -63,7 +65,7 @@ claim before journal.open(_, empty) {
 claim never uses Timeline.new except [resume_time]
 
 claim before resume_time(last_mark) {
-  any journal.open returned opened { last_mark == opened.1.last_mark }
+  any replay.open returned opened { last_mark == opened.1.last_mark }
 }
 
 // The upstream is the one that was named, and it gets the limit that was set.
@@ -139,7 +141,7 @@ fn serve(options: Options) -> u8 {
 // and 1 for any other failure.
 fn main() -> u8 {
   // However it ends, it hands the log its time, which may show that the date has been set back.
-  claim after journal.open returned _ { journal.save_mark called }
+  claim after replay.open returned _ { journal.save_mark called }
 
   // It only exits with 0 once everything has been saved.
   claim if succeeds and result == 0 { journal.try_to_save_all returned true }
@@ -151,7 +153,7 @@ fn main() -> u8 {
   }
 
   _serving = serving.begin()
-  (log, recovered) = journal.open(options.data.path(), Cache(kept: kept_names))
+  (log, recovered) = replay.open(options.data.path(), Cache(kept: kept_names))
   with wal.Wal = take log,
       Backlog = Refusals(),
       Time = resume_time(recovered.last_mark),
