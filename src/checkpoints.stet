@@ -2,7 +2,7 @@
 import bytes
 import server/wal
 import ./cache { Cache }
-import ./journal { Record, Stored }
+import ./journal { Backlog, Record, Stored }
 import ./protocol { Name }
 import ./resolver { Shared }
 import ./timeline
@@ -12,6 +12,17 @@ const records_between_yields = 1000
 // Syncs the log, and makes checkpoints as they're needed. It closes the log when it's canceled.
 pub fn run_writer() {
   wal.run_writer(dump, encoded => bytes.try_decode<Record>(encoded) is not none)
+}
+
+// Saves the whole cache if the log has a backlog. That's a lot to write, so call it once the disk
+// has taken a record again.
+pub fn catch_up() {
+  // A backlog isn't forgotten until the cache has been saved.
+  claim after Backlog.clear returned true { wal.checkpoint_now returned true or Backlog.set called }
+
+  // It's cleared first, so that a record that's refused during the checkpoint sets it again.
+  if not Backlog.clear() { return }
+  if wal.checkpoint_now() { Log.line("the cache has been saved again") } else { _ = Backlog.set() }
 }
 
 // This works from a copy, so that queries are answered meanwhile. The oldest name of each kind goes

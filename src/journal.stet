@@ -27,19 +27,19 @@ pub data Stored { name: Name, grant: Grant, evicted: Name? = none }
 
 Record is Bytes
 
-// Whether the disk has refused a record since the last time that the whole cache was saved.
-pub shared port Backlog = Refusals { note_refusal, take_refusal, is_clear }
+// The log has a backlog from when the disk refuses a record until a checkpoint has made up for it.
+pub shared port Backlog = BacklogFlag { set, clear, is_clear }
 
-pub type Refusals { has_any: Bool = false }
+pub type BacklogFlag { is_set: Bool = false }
 
-pub fn Refusals.new() -> Refusals { Refusals {} }
+pub fn BacklogFlag.new() -> BacklogFlag { BacklogFlag {} }
 
-// Returns true if it's the first.
-pub fn Refusals.note_refusal(edit self) -> Bool { not replace(edit @has_any, true) }
+// These two return true if they change it.
+pub fn BacklogFlag.set(edit self) -> Bool { not replace(edit @is_set, true) }
 
-pub fn Refusals.take_refusal(edit self) -> Bool { replace(edit @has_any, false) }
+pub fn BacklogFlag.clear(edit self) -> Bool { replace(edit @is_set, false) }
 
-pub fn Refusals.is_clear(self) -> Bool { not @has_any }
+pub fn BacklogFlag.is_clear(self) -> Bool { not @is_set }
 
 // Puts an answer in the cache and in the log. Nothing may wait between the two, or a checkpoint
 // could begin there.
@@ -88,6 +88,13 @@ fn is_synced_in_time(number: Int) -> Bool {
   as_cleanup(() => tasks.limit_waits(drop_timeout, () => wal.wait_synced(number)))
 }
 
+// Returns false if the disk refused it.
+pub fn save_mark(mark: Mark) -> Bool {
+  claim last write(Record { mark }) returned number and (number is not none) == result
+
+  write(Record { mark }) is not none
+}
+
 // Returns the record's number, or none if the disk refused it.
 fn write(record: Record) -> Int? {
   // The log is given the record as it is, and no refusal goes unnoted.
@@ -95,34 +102,13 @@ fn write(record: Record) -> Int? {
   claim if result is some(number) {
     wal.write(bytes.encode(record)) returned number
   } else {
-    wal.write never returned _ and Backlog.note_refusal called
+    wal.write never returned _ and Backlog.set called
   }
 
   wal.write(bytes.encode(record)) catch e {
-    if Backlog.note_refusal() { Log.line("couldn't save the cache, and will try again: {e}") }
+    if Backlog.set() { Log.line("couldn't save the cache, and will try again: {e}") }
     return none
   }
-}
-
-// Saves a mark. If the disk takes that after refusing earlier records, saves the whole cache too.
-fn save_mark(mark: Mark) -> Bool {
-  claim last write(Record { mark }) returned number and (number is not none) == result
-
-  // A refusal isn't forgotten until the cache has been saved.
-  claim after Backlog.take_refusal returned true {
-    wal.checkpoint_now returned true or Backlog.note_refusal called
-  }
-
-  if write(Record { mark }) is none { return false }
-  if Backlog.take_refusal() {
-    if wal.checkpoint_now() {
-      Log.line("the cache has been saved again")
-    } else {
-      _ = Backlog.note_refusal()
-    }
-  }
-
-  true
 }
 
 // Runs `serve` with the log's background work beside it, saves what's left, and closes the log.
@@ -179,7 +165,9 @@ fn try_to_save_all() -> Bool {
   claim before Backlog.is_clear { save_mark returned true }
   claim before wal.last_seq { save_mark returned true }
 
-  save_mark(timeline.mark()) and Backlog.is_clear() and wal.wait_synced(wal.last_seq())
+  if not save_mark(timeline.mark()) { return false }
+  checkpoints.catch_up()
+  Backlog.is_clear() and wal.wait_synced(wal.last_seq())
 }
 
 // After a boot the next process goes by the date, so it has to learn of it whenever that's set
@@ -189,7 +177,11 @@ fn keep_marks() {
   var saved: Mark? = none
   loop {
     mark = timeline.mark()
-    if is_mark_due(mark, saved) and save_mark(mark) { saved = mark }
+    if is_mark_due(mark, saved) and save_mark(mark) {
+      saved = mark
+      checkpoints.catch_up()
+    }
+
     if tasks.sleep(upkeep_interval) is not :woke { return }
   }
 }

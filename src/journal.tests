@@ -38,7 +38,7 @@ fn run_process(
   (log, recovered) = replay.open("data", empty)
   (date, uptime) = timeline.read_clocks()
   with wal.Wal = take log,
-      Backlog = Refusals(),
+      Backlog = BacklogFlag(),
       Time = Timeline(date, uptime, recovered.last_mark),
       Shared = Resolver(rate: 1, stale_hours: 24, take recovered.cache, started_at: noon) {
     var held: List<List<Outcome>> = [outcomes(watched, time)]

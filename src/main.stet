@@ -14,7 +14,7 @@ import server/wal
 import ./admin
 import ./cache { Cache }
 import ./clients
-import ./journal { Backlog, Refusals }
+import ./journal { Backlog, BacklogFlag }
 import ./kept
 import ./protocol { Name }
 import ./replay
@@ -155,7 +155,7 @@ fn main() -> u8 {
   _serving = serving.begin()
   (log, recovered) = replay.open(options.data.path(), Cache(kept: kept_names))
   with wal.Wal = take log,
-      Backlog = Refusals(),
+      Backlog = BacklogFlag(),
       Time = resume_time(recovered.last_mark),
       Shared = Resolver(options.rate, options.stale_hours, take recovered.cache, timeline.now()) {
     journal.while_open(() => serve(options))
