@@ -1,22 +1,17 @@
-// Keeps the cache in a log on disk, so that it comes back after a restart.
+// Writes each change to the cache to a log on disk, so that the cache comes back after a restart.
 //
 // Queries don't wait for the disk. Losing an answer's record is no worse than never having asked,
-// since the name's earlier answer still carries its own expiry. Only a drop waits for its record.
+// since the name's earlier answer still carries its own expiry. A drop waits for its record, and a
+// stop waits for all of them.
 import bytes { Bytes }
-import io
 import tasks
 import server/wal
 
-import ./checkpoints
 import ./grant { Grant }
 import ./protocol { Name }
 import ./resolver { Shared }
 import ./timeline { Mark }
 
-const upkeep_interval = 1s
-const mark_interval = 1m
-const last_save_timeout = 10s
-const last_save_interval = 100ms
 const drop_timeout = 4s
 
 // The last record's mark says how the times in all of them relate to the date.
@@ -109,84 +104,4 @@ fn write(record: Record) -> Int? {
     if Backlog.set() { Log.line("couldn't save the cache, and will try again: {e}") }
     return none
   }
-}
-
-// Runs `serve` with the log's background work beside it, saves what's left, and closes the log.
-// If that can't be saved in time, it ends the program with 1.
-pub fn while_open<R: Owned, E>(serve: fn() -> R fails E) -> R fails E {
-  claim save_mark called
-  claim before save_mark(mark) {
-    any timeline.mark returned made { made == mark }
-  } except [serve]
-
-  claim if succeeds { try_to_save_all returned true }
-
-  // If the date was set back before this start, the next one has to know, even if `serve` fails.
-  _ = save_mark(timeline.mark())
-  tasks.cancel_when(
-    () => tasks.cancel_when(() => {
-      result = tasks.cancel_when(serve, keep_marks)
-      tasks.limit_waits(last_save_timeout, save_all_or_quit)
-      result
-    }, wait_until_stop_is_overdue),
-    checkpoints.run_writer,
-  )
-}
-
-// `serve` may go on waiting for a drop after the signal, and that counts toward a stop's time.
-fn wait_until_stop_is_overdue() {
-  _ = Signal.wait_for_term()
-  _ = tasks.sleep(last_save_timeout)
-}
-
-// Keeps trying until the task's time is up.
-fn save_all_or_quit() {
-  claim last try_to_save_all returned true
-  claim before tasks.Exit.quit(code) { code == 1 }
-
-  while not try_to_save_all() {
-    if tasks.sleep(last_save_interval) is not :woke {
-      // Closing the log would wait for the disk again. Left open, it's as it would be after a kill.
-      tasks.quit(io.report(1, "resolver: the latest changes to the cache were not saved"))
-    }
-  }
-}
-
-// Returns true if the time and the whole cache are safely on disk. Nothing else may be writing.
-fn try_to_save_all() -> Bool {
-  // It isn't enough that the log has taken a record, since its sync can still fail.
-  claim if result {
-    save_mark returned true
-      and Backlog.is_clear returned true
-      and last wal.last_seq returned number
-      and wal.wait_synced(number) returned true
-  }
-
-  claim before Backlog.is_clear { save_mark returned true }
-  claim before wal.last_seq { save_mark returned true }
-
-  if not save_mark(timeline.mark()) { return false }
-  checkpoints.catch_up()
-  Backlog.is_clear() and wal.wait_synced(wal.last_seq())
-}
-
-// After a boot the next process goes by the date, so it has to learn of it whenever that's set
-// back. A recent mark also lets it notice more such changes that are made while the resolver is
-// stopped.
-fn keep_marks() {
-  var saved: Mark? = none
-  loop {
-    mark = timeline.mark()
-    if is_mark_due(mark, saved) and save_mark(mark) {
-      saved = mark
-      checkpoints.catch_up()
-    }
-
-    if tasks.sleep(upkeep_interval) is not :woke { return }
-  }
-}
-
-fn is_mark_due(mark: Mark, saved: Mark?) -> Bool {
-  last = saved else return true
-  mark.is_set_back_since(last) or mark.time - last.time >= mark_interval
 }

@@ -5,16 +5,11 @@ import ./cache { Cache }
 import ./protocol { Answer, Outcome, Seconds, Value }
 import ./replay
 import ./resolver { Resolver }
+import ./stopping { Shutdown }
 import ./timeline { Time, Timeline }
+import ./upkeep
 
 const noon = Moment.from_seconds(1_800_014_400)
-
-test "a mark is due at first, and then after a minute" {
-  saved = Mark { date: noon, time: noon }
-  expect is_mark_due(saved, none)
-  expect not is_mark_due(Mark { date: noon + 59s, time: noon + 59s }, saved)
-  expect is_mark_due(Mark { date: noon + 60s, time: noon + 60s }, saved)
-}
 
 // ## Through the real log
 
@@ -42,11 +37,13 @@ fn run_process(
       Time = Timeline(date, uptime, recovered.last_mark),
       Shared = Resolver(rate: 1, stale_hours: 24, take recovered.cache, started_at: noon) {
     var held: List<List<Outcome>> = [outcomes(watched, time)]
-    while_open(() => {
+    _ = upkeep.while_open(() => {
       for action in actions {
         carry_out(action)
         held.push(outcomes(watched, time))
       }
+
+      Shutdown { exit_code: 0, began_at: Clock.monotonic() }
     })
 
     held + [outcomes(watched, time)]

@@ -19,7 +19,9 @@ import ./kept
 import ./protocol { Name }
 import ./replay
 import ./resolver { Rate, Resolver, Shared, StaleHours }
+import ./stopping { Shutdown }
 import ./timeline { Mark, Time, Timeline }
+import ./upkeep
 import ./upstream
 
 // There's no way to the upstream that skips the limiter.
@@ -112,29 +114,40 @@ fn resume_time(last_mark: Mark?) -> Timeline {
   Timeline(date, uptime, last_mark)
 }
 
-// Runs until it's told to stop or a socket fails, and returns the exit code.
-fn serve(options: Options) -> u8 {
+// Runs until it's told to stop or a socket fails.
+fn serve(options: Options) -> Shutdown {
   socket = net.listen_udp(options.listen.host, options.listen.port)
   admin_socket = options.admin.map(address => net.listen_udp(address.host, address.port)) catch e {
-    return io.report(1, "resolver: couldn't open the administrator's address: {e}")
+    exit_code = io.report(1, "resolver: couldn't open the administrator's address: {e}")
+    return Shutdown { exit_code, began_at: Clock.monotonic() }
   }
 
   Console.line("listening on {options.listen}")
-  tasks.cancel_when(
-    () => {
-      if admin_socket is some(commands) {
-        tasks.cancel_when(() => clients.serve(socket), () => admin.serve(commands))
-      } else {
-        clients.serve(socket)
-      }
 
-      if tasks.is_canceled() { 0 } else { io.report(1, "resolver: a socket failed") }
-    },
-    () => tasks.cancel_when(
-      () => upstream.run(options.upstream, options.rate),
-      () => { _ = Signal.wait_for_term() },
-    ),
+  // The signal or a failed socket ends all three.
+  (exit_code, _, began_at) = tasks.race(
+    () => answer_requests(socket, admin_socket),
+    () => upstream.run(options.upstream, options.rate),
+    wait_for_stop,
   )
+  Shutdown { exit_code, began_at }
+}
+
+// Runs until it's canceled or either socket fails, and returns the exit code.
+fn answer_requests(socket: net.Socket, admin_socket: net.Socket?) -> u8 {
+  if admin_socket is some(commands) {
+    tasks.cancel_when(() => clients.serve(socket), () => admin.serve(commands))
+  } else {
+    clients.serve(socket)
+  }
+
+  if tasks.is_canceled() { 0 } else { io.report(1, "resolver: a socket failed") }
+}
+
+// Returns the time at which the signal came, or this task was canceled.
+fn wait_for_stop() -> MonotonicTime {
+  _ = Signal.wait_for_term()
+  Clock.monotonic()
 }
 
 // The exit code is 2 for a bad option or list of names, 3 if the data is in use, 4 if it's damaged,
@@ -144,7 +157,7 @@ fn main() -> u8 {
   claim after replay.open returned _ { journal.save_mark called }
 
   // It only exits with 0 once everything has been saved.
-  claim if succeeds and result == 0 { journal.try_to_save_all returned true }
+  claim if succeeds and result == 0 { stopping.try_to_save_all returned true }
 
   system.private_file_modes()
   options = cli.read<Options>("resolver")
@@ -158,6 +171,6 @@ fn main() -> u8 {
       Backlog = BacklogFlag(),
       Time = resume_time(recovered.last_mark),
       Shared = Resolver(options.rate, options.stale_hours, take recovered.cache, timeline.now()) {
-    journal.while_open(() => serve(options))
+    upkeep.while_open(() => serve(options))
   }
 }
