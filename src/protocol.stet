@@ -8,7 +8,7 @@ pub const max_ttl_seconds = 365 * 86_400
 const max_name_size = 253
 const max_value_size = 512
 const name_bytes = ascii_set("abcdefghijklmnopqrstuvwxyz0123456789.-_")
-const word_ends = ascii_set(" \r\n")
+const name_ends = ascii_set(" \r\n")
 
 // A name is kept in lower case, so that two spellings of it are one name.
 pub type Name = Text
@@ -96,58 +96,62 @@ fn Answer.words(self) -> Text {
 // ## Reading
 
 pub fn parse_query(datagram: [u8]) -> Query? {
-  Message { verb: "ask", query, rest: none } = try parse_message(datagram) else return none
+  Message { verb: "ask", query, tail: [] } = try parse_message(datagram) else return none
   query
 }
 
+// Returns the query that a reply is for, even if the rest of the reply can't be read.
+pub fn parse_replied_query(datagram: [u8]) -> Query? {
+  message = try parse_message(datagram)
+  if message.verb is "fresh" | "stale" | "unavailable" { message.query } else { none }
+}
+
 pub fn parse_reply(datagram: [u8]) -> Reply? {
-  Message { verb, query, rest } = try parse_message(datagram)
-  outcome: Outcome = match verb {
+  message = try parse_message(datagram)
+  outcome: Outcome = match message.verb {
     "fresh" => {
-      (digits, answer) = (try rest).cut(' ')
+      (digits, answer) = (try message.last_words()).cut(' ')
       :fresh(try parse_answer(try answer), try Seconds.of(try digits.parse_digits(10)))
     }
-    "stale" => :stale(try parse_answer(try rest))
-    "unavailable" if rest is none => :unavailable
+    "stale" => :stale(try parse_answer(try message.last_words()))
+    "unavailable" if message.tail.is_empty() => :unavailable
     else => return none
   }
 
-  Reply { query, outcome }
-}
-
-// Returns the query that a reply is for, whatever follows the name. That needn't even be UTF-8.
-pub fn parse_replied_query(datagram: [u8]) -> Query? {
-  (verb, after_verb) = datagram.cut(' ')
-  if verb.utf8() is not some("fresh" | "stale" | "unavailable") { return none }
-  (id, after_id) = (try after_verb).cut(' ')
-  (name, _) = (try after_id).cut_in(word_ends)
-  Query { id: try id.to_u64(), name: try parse_name(try name.utf8()) }
+  Reply { query: message.query, outcome }
 }
 
 pub fn parse_command(datagram: [u8]) -> Command? {
-  if (try line_of(datagram)).strip_prefix("status ") is some(id) { return :status(try id.to_u64()) }
+  if line_of(datagram).strip_prefix("status ") is some(id) { return :status(try id.to_u64()) }
   match try parse_message(datagram) {
-    Message { verb: "show", query, rest: none } => :show(query)
-    Message { verb: "drop", query, rest: none } => :drop(query)
-    Message { verb: "renew", query, rest: none } => :renew(query)
+    Message { verb: "show", query, tail: [] } => :show(query)
+    Message { verb: "drop", query, tail: [] } => :drop(query)
+    Message { verb: "renew", query, tail: [] } => :renew(query)
     else => none
   }
 }
 
-fn line_of(datagram: [u8]) -> Str? {
-  text = try datagram.utf8()
-  text.strip_suffix("\r\n") else text.trim_suffix("\n")
+fn line_of(datagram: [u8]) -> [u8] {
+  datagram.strip_suffix("\r\n") else datagram.strip_suffix("\n") else datagram
 }
 
-// Every datagram but a `status` begins with a verb, an id and a name.
-type Message { verb: Str, query: Query, rest: Str? }
+// Every datagram but a `status` begins with a verb, an id and a name. `tail` is the rest of the
+// line from just after the name. It isn't checked here, and needn't even be UTF-8.
+type Message { verb: Str, query: Query, tail: [u8] }
 
+// A CR or an LF ends the name as a space does, so that a reply with a stray line ending there can
+// still be matched to its query. No message with such a tail is valid.
 fn parse_message(datagram: [u8]) -> Message? {
-  (verb, after_verb) = (try line_of(datagram)).cut(' ')
+  (verb, after_verb) = line_of(datagram).cut(' ')
   (id, after_id) = (try after_verb).cut(' ')
-  (name, rest) = (try after_id).cut(' ')
-  Message { verb, query: Query { id: try id.to_u64(), name: try parse_name(name) }, rest }
+  rest = try after_id
+  name_end = rest.find_in(name_ends) else rest.size
+  query = Query { id: try id.to_u64(), name: try parse_name(try rest[..name_end].utf8()) }
+  Message { verb: try verb.utf8(), query, tail: rest[name_end..] }
 }
+
+// The text after the name and its space.
+fn Message.last_words(self) -> Str? { (try @tail.strip_prefix(" ")).utf8() }
 
 pub fn parse_name(word: Str) -> Name? { Name.of(word.lower_ascii()) }
 

@@ -15,6 +15,8 @@ test "anything else isn't a query" {
     "ask 18446744073709551616 printer",
     "ask 7 printer office",
     "ask 7 printer\n\n",
+    "ask 7 printer\r",
+    "ask 7 printer \n",
     "ask 7 büro",
     "unavailable 7 printer",
   )
@@ -40,7 +42,10 @@ test "anything else can't be read as a reply" {
     "fresh 7 printer -1 unknown",
     "fresh 7 printer 31536001 unknown",
     "fresh 7 printer 60 is a\nb",
+    "fresh 7 printer\n60 unknown",
     "stale 7 printer",
+    "stale 7 printer\runknown",
+    "unavailable 7 printer\n\n",
     "unavailable 7 printer today",
   )
   expect parse_reply(datagram) is none
