@@ -128,7 +128,7 @@ The numbers are those of the rules in NOTES.md. The proofs take Stet's libraries
 ## What's only tested
 Besides the gaps above, that's the options and their defaults, prefetching and its backoff, which kept names are refreshed and when, noticing an outage, what's logged, the timeouts, how long a client or a renew waits, and the bounds on queues.
 
-src/rules.tests checks the rules from outside, over generated days and under simulated crashes, lost datagrams and disk faults. Some of those days drop, keep and renew names. src/stopping.tests stops the resolver under generated and simulated disk faults. src/renews.tests has renews overlap queries, drops and each other. src/dates.tests compares the warning after a move with what an answer lost. src/unreadable.tests has the upstream send replies made of good and bad parts. src/upstream.tests gives waiting clients stray wakes. src/cache.tests compares evictions with a plain list's. src/journal.tests takes a small cache through evictions, checkpoints and restarts, and a full one through a flood. test/outage.py takes the built program through an outage, and slow/full_cache.sh does that with an overfull cache of the largest answers, which takes about 200 MB of memory. slow/flood.py floods it with 100,000 unknown names. test/failing_disk.py stops it while a real disk refuses writes, and slow/full_cache_failing_disk.sh does that with a full cache. test/admin.py has it keep, show, renew and drop names, and slow/full_cache_admin.sh does that with a full cache, where a `status` holds queries up for about 3 ms.
+src/rules.tests checks the rules from outside, over generated days and under simulated crashes, lost datagrams and disk faults. Some of those days drop, keep and renew names. src/stopping.tests stops the resolver under generated and simulated disk faults. src/renews.tests has renews overlap queries, drops and each other. src/dates.tests compares the warning after a move with what an answer lost. src/unreadable.tests has the upstream send replies made of good and bad parts. src/waits.tests gives waiting clients stray wakes. src/cache.tests compares evictions with a plain list's. src/journal.tests takes a small cache through evictions, checkpoints and restarts, and a full one through a flood. test/outage.py takes the built program through an outage, and slow/full_cache.sh does that with an overfull cache of the largest answers, which takes about 200 MB of memory. slow/flood.py floods it with 100,000 unknown names. test/failing_disk.py stops it while a real disk refuses writes, and slow/full_cache_failing_disk.sh does that with a full cache. test/admin.py has it keep, show, renew and drop names, and slow/full_cache_admin.sh does that with a full cache, where a `status` holds queries up for about 3 ms.
 
 The limits on names, values, TTLs and options are checked at run time, as each is read.
 

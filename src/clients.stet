@@ -4,7 +4,7 @@ import tasks
 import ./protocol { Name, Outcome, Query, Reply }
 import ./resolver { Shared }
 import ./timeline
-import ./upstream
+import ./waits
 
 data Request { client: net.Peer, query: Query }
 
@@ -56,31 +56,31 @@ fn resolve(name: Name) -> Outcome {
   // The outcome is the resolver's, for this name at the time that was last read.
   claim before Shared.look_up(asked, now) { asked == name and timeline.was_just_read(now) }
   claim before Shared.best_outcome(asked, now) { asked == name and timeline.was_just_read(now) }
-  claim if upstream.wait_for_refresh never called {
+  claim if waits.wait_for_refresh never called {
     last Shared.look_up returned :reply(outcome) and outcome == result
   } else {
     last Shared.best_outcome returned outcome and outcome == result
   }
 
   // A client that has waited gets an outcome and a time from after its wait. It has no other wait.
-  claim never uses tasks except [upstream.wait_for_refresh, tasks.Notify.wake_all]
-  claim after upstream.wait_for_refresh returned _ { Shared.best_outcome called }
+  claim never uses tasks except [waits.wait_for_refresh, tasks.Notify.wake_all]
+  claim after waits.wait_for_refresh returned _ { Shared.best_outcome called }
   claim before Shared.best_outcome(_, _) {
-    after upstream.wait_for_refresh returned _ { timeline.now called }
+    after waits.wait_for_refresh returned _ { timeline.now called }
   }
 
   // A client gives up its place among those that wait, or in time nobody could wait at all.
-  claim Shared.stop_waiting.calls.size == upstream.wait_for_refresh.calls.size
+  claim Shared.stop_waiting.calls.size == waits.wait_for_refresh.calls.size
 
   decision = Shared.look_up(name, timeline.now())
 
   // Any name without a fresh answer may have been queued, even if its client needn't wait.
-  if decision is not :reply(:fresh(_, _)) { upstream.refresh_queued.wake_all() }
+  if decision is not :reply(:fresh(_, _)) { waits.refresh_queued.wake_all() }
   match decision {
     :reply(outcome) => outcome
     :wait(limit) => {
       _waiter = Waiter {}
-      upstream.wait_for_refresh(name, limit)
+      waits.wait_for_refresh(name, limit)
       Shared.best_outcome(name, timeline.now())
     }
   }

@@ -6,17 +6,16 @@ import settings
 import tasks
 import ./grant { Grant }
 import ./journal
-import ./protocol { Answer, Name, Query, Reply }
-import ./renews { Ticket }
+import ./protocol { Name, Query, Reply }
 import ./resolver { Rate, Shared }
 import ./timeline
+import ./waits { refresh_ended, refresh_queued }
 
 const connect_timeout = 1s
 const first_timeout = 1s
 const retry_timeout = 5s
 const outage_timeout = 2s  // how much of that may pass before the link seems down
 const unasked_interval = 500ms
-const renew_timeout = 15s
 
 // A refresh that goes unanswered holds one for 6 seconds. They fit in a limit of 1024 open files.
 const max_sockets = 1000
@@ -27,58 +26,6 @@ const rate_margin = 100ms
 
 shared port Limit = rate_limit.Limiter
 
-pub const refresh_queued = tasks.Notify.new()
-const any_refresh_ended = tasks.Notify.new()
-
-fn refresh_ended(name: Name) -> tasks.Notify { any_refresh_ended.derive_from_text(name) }
-
-// Waits for the refresh that the name has now. By the time that this task runs again, another query
-// may have queued the next one.
-pub fn wait_for_refresh(name: Name, limit: Duration) {
-  // A wake may be a stray one, so its only wait is one that checks again after each.
-  claim never uses tasks except [tasks.Notify.wait_until]
-
-  awaited = Shared.refresh_id(name) else return
-  _ = refresh_ended(name).wait_until(limit, () => Shared.refresh_id(name) != awaited)
-}
-
-unique type Renew { ticket: Ticket } cleanup Shared.end_renew(ticket)
-
-// Has the upstream asked about a name, and returns its answer if that's stored in time.
-pub fn renew(name: Name) -> Answer? {
-  // The result is what has come of this command, as read after its only wait.
-  claim before Shared.begin_renew(renewed) { renewed == name }
-  claim before Shared.renew_stage(ticket) {
-    last Shared.begin_renew returned some(begun) and begun == ticket
-  }
-
-  claim if result is some(answer) {
-    last Shared.renew_stage returned :renewed(stored) and stored == answer
-  }
-
-  claim if result is none {
-    Shared.begin_renew returned none
-      or (last Shared.renew_stage returned stage and stage is not :renewed(_))
-  }
-
-  claim never uses tasks except [wait_for_renew, tasks.Notify.wake_all]
-  claim after wait_for_renew returned _ { Shared.renew_stage called }
-
-  // Whether or not it fails, it doesn't touch an answer itself.
-  claim never uses Shared except [Shared.begin_renew, Shared.renew_stage, Shared.end_renew]
-
-  waiting = Renew { ticket: try Shared.begin_renew(name) }
-  refresh_queued.wake_all()
-  wait_for_renew(waiting.ticket)
-  :renewed(answer) = Shared.renew_stage(waiting.ticket) else return none
-  answer
-}
-
-fn wait_for_renew(ticket: Ticket) {
-  _ = refresh_ended(ticket.name)
-    .wait_until(renew_timeout, () => { Shared.renew_stage(ticket) is :renewed(_) | :unrenewed })
-}
-
 // A name is in flight for as long as its Refresh exists, however the task that owns it ends.
 unique type Refresh { name: Name } cleanup end_refresh(name)
 
@@ -87,7 +34,7 @@ fn end_refresh(name: Name) {
 
   Shared.end_refresh(name, timeline.now())
   refresh_ended(name).wake_all()
-  refresh_queued.wake_all()  // A renew may have been waiting to queue the next.
+  refresh_queued.wake_all()  // That may have queued another, for a renew that was behind it.
 }
 
 // A request that has been sent. Each has its own socket and a random id, which makes its reply hard
