@@ -41,11 +41,16 @@ fn end_refresh(name: Name) {
 // to forge, and keeps a late reply from being taken for the reply to a later request.
 type Request { socket: net.Socket, query: Query, asked_at: Moment }
 
+// What a reply from the upstream comes to.
+type Response = granted(Grant) | declined | unreadable
+
 // After `:silence` a reply may still come, but not after `:unreachable`.
-type Response = granted(Grant) | declined | unreadable | silence | unreachable
+type Heard = reply(Response) | silence | unreachable
 
 type Job { refresh: Refresh, first_try: Request? }
   claim if @first_try is some(request) { request.query.name == @refresh.name }
+
+// ## Starting refreshes
 
 // Runs until it's canceled.
 pub fn run(peer: settings.Peer, rate: Rate) {
@@ -109,6 +114,9 @@ fn next_job(peer: settings.Peer) -> tasks.Next<Job> {
   :ok(Job { refresh, first_try: send(peer, name, is_retry: false) })
 }
 
+// ## One refresh
+
+// Sees a refresh through, from its first request to its end.
 fn complete(peer: settings.Peer, take job: Job) {
   spec name = old job.refresh.name
 
@@ -121,10 +129,10 @@ fn complete(peer: settings.Peer, take job: Job) {
       }
   }
 
-  claim after receive returned :granted(grant) { hand_in(_, grant) called }
+  claim after receive returned :reply(:granted(grant)) { hand_in(_, grant) called }
 
   // A reply that can't be read ends the refresh as a sign of life, and with nothing stored.
-  claim after receive returned :unreadable {
+  claim after receive returned :reply(:unreadable) {
     Shared.note_reply called
       and Shared.note_silence never called
       and send never called
@@ -150,23 +158,30 @@ fn complete(peer: settings.Peer, take job: Job) {
 
   Job { refresh, first_try } = take job
   started_at = timeline.now()
-  var response = finish_first_try(first_try)
-  if response is :silence | :unreachable {
-    retry = send(peer, refresh.name, is_retry: true)
-    response = receive(retry, outage_timeout)
-    if response is :silence | :unreachable { note_silence(started_at) }
-
-    // The link may only be slow.
-    if response is :silence { response = receive(retry, retry_timeout - outage_timeout) }
+  response = match finish_first_try(first_try) {
+    :reply(first) => first
+    :silence | :unreachable => retry(peer, refresh.name, started_at) else return
   }
 
-  if response is :silence | :unreachable { return }
-  if Shared.note_reply(timeline.now()) { Log.line("upstream back: it has replied again") }
-  if response is :unreadable and Shared.note_unreadable_reply(timeline.now()) {
-    Log.line("unreadable reply from the upstream, for {refresh.name}")
-  }
-
+  note_reply(refresh.name, response)
   if response is :granted(grant) { hand_in(refresh.name, grant) }
+}
+
+// This takes the request, so that its socket is closed before a retry is sent.
+fn finish_first_try(take sent: Request?) -> Heard { receive(sent, first_timeout) }
+
+// Asks once more, for a refresh that began at `started_at`. Returns none if there's no reply.
+fn retry(peer: settings.Peer, name: Name, started_at: Moment) -> Response? {
+  request = send(peer, name, is_retry: true)
+  heard = receive(request, outage_timeout)
+  if heard is :reply(response) { return response }
+
+  note_silence(started_at)
+  if heard is :unreachable { return none }
+
+  // The link may only be slow.
+  :reply(late) = receive(request, retry_timeout - outage_timeout) else return none
+  late
 }
 
 // Stores an answer, unless the name has been dropped since it was asked for.
@@ -180,6 +195,14 @@ fn hand_in(name: Name, grant: Grant) {
   if not Shared.is_outdated(name) { journal.store(name, grant) }
 }
 
+// Any reply shows that the link is up, even one that can't be read.
+fn note_reply(name: Name, response: Response) {
+  if Shared.note_reply(timeline.now()) { Log.line("upstream back: it has replied again") }
+  if response is :unreadable and Shared.note_unreadable_reply(timeline.now()) {
+    Log.line("unreadable reply from the upstream, for {name}")
+  }
+}
+
 fn note_silence(started_at: Moment) {
   // A stop cuts every refresh short, which says nothing about the link.
   if tasks.is_canceled() { return }
@@ -188,8 +211,7 @@ fn note_silence(started_at: Moment) {
   }
 }
 
-// This takes the request, so that its socket is closed before a retry is sent.
-fn finish_first_try(take sent: Request?) -> Response { receive(sent, first_timeout) }
+// ## One request
 
 // Returns none if the request couldn't be sent, as when there's no route to the upstream.
 fn send(peer: settings.Peer, name: Name, is_retry: Bool) -> Request? {
@@ -227,7 +249,7 @@ fn send(peer: settings.Peer, name: Name, is_retry: Bool) -> Request? {
 }
 
 // Waits for the request's reply, ignoring any other datagram.
-fn receive(sent: Request?, limit: Duration) -> Response {
+fn receive(sent: Request?, limit: Duration) -> Heard {
   // An answer comes from a datagram on the request's own socket.
   claim before Udp.receive(socket, _, _) {
     sent is some(request) and identical(socket, request.socket)
@@ -237,14 +259,16 @@ fn receive(sent: Request?, limit: Duration) -> Response {
     any Udp.receive(_, received, _) returned :ok(_, _) { received == datagram }
   }
 
-  claim if result is :granted(_) {
+  claim if result is :reply(heard) and heard is :granted(_) {
     sent is some(request) and any response_to(query, asked_at, _) returned response {
-      query == request.query and asked_at == request.asked_at and response == some(result)
+      query == request.query and asked_at == request.asked_at and response == some(heard)
     }
   }
 
   // A reply that has been received isn't dropped, whether or not it has an answer.
-  claim every response_to returned response { response is none or response == some(result) }
+  claim every response_to returned response {
+    if response is some(heard) { result == :reply(heard) }
+  }
 
   request = sent else return :unreachable
   tasks.limit_waits(limit, () => {
@@ -257,7 +281,7 @@ fn receive(sent: Request?, limit: Duration) -> Response {
       }
 
       if response_to(request.query, request.asked_at, datagram) is some(response) {
-        return response
+        return :reply(response)
       }
     }
   })
