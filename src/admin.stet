@@ -1,6 +1,7 @@
 // Carries out the commands that come to the administrator's address.
 import net
 import tasks
+import ./incoming { Request }
 import ./journal
 import ./protocol { Answer, Command, Name, Report }
 import ./renews { Ticket }
@@ -8,43 +9,29 @@ import ./resolver { Shared }
 import ./timeline
 import ./waits
 
-data Request { sender: net.Peer, command: Command }
-
 // Gives each command a task of its own, until it's canceled or the socket fails.
 pub fn serve(socket: net.Socket) {
   // No command is a use of a name, and only a renew queues anything for the upstream.
   claim never uses Shared except [Shared.status, Shared.holding, Shared.drop, renew]
 
-  tasks.workers<Request>(
+  tasks.workers<Request<Command>>(
     max_tasks: tasks.unlimited,  // However many commands are waiting, the next is done at once.
     limits: tasks.request_limits,
-    () => next_request(socket),
+    () => incoming.next_request(socket, protocol.parse_command),
     request => respond(socket, request),
   )
 }
 
-fn next_request(socket: net.Socket) -> tasks.Next<Request> {
-  var datagram = List<u8>()
-  match Udp.receive(socket, edit datagram, protocol.max_datagram_size) {
-    :ok(_, sender) => {
-      command = protocol.parse_command(datagram) else return :not_yet
-      :ok(Request { sender, command })
-    }
-    :refused | :timed_out => :not_yet
-    :closed | :canceled | :malformed => :done
-  }
-}
-
-fn respond(socket: net.Socket, request: Request) {
+fn respond(socket: net.Socket, request: Request<Command>) {
   // Whoever sent the command gets one reply, which reports on that command.
   claim Udp.reply.calls.size == 1
   claim before Udp.reply(_, sender, datagram) {
     identical(sender, request.sender)
-      and last carry_out(request.command) returned report
+      and last carry_out(request.message) returned report
       and datagram == report.line().bytes
   }
 
-  report = carry_out(request.command)
+  report = carry_out(request.message)
   _ = as_cleanup(() => Udp.reply(socket, request.sender, report.line()))
 }
 

@@ -1,55 +1,40 @@
 // Answers the queries that the office's machines send.
 import net
 import tasks
+import ./incoming { Request }
 import ./protocol { Name, Outcome, Query, Reply }
 import ./resolver { Shared }
 import ./timeline
 import ./waits
 
-data Request { client: net.Peer, query: Query }
-
 unique type Waiter {} cleanup Shared.stop_waiting()
 
 // Gives each query a task of its own, until it's canceled or the socket fails.
 pub fn serve(socket: net.Socket) {
-  tasks.workers<Request>(
+  tasks.workers<Request<Query>>(
     max_tasks: 2 * resolver.max_waiting,
     limits: tasks.request_limits,
-    () => next_request(socket),
+    () => incoming.next_request(socket, protocol.parse_query),
     request => respond(socket, request),
   )
 }
 
-// Anything but a query is dropped. Two servers that replied to each other's replies would never
-// stop.
-fn next_request(socket: net.Socket) -> tasks.Next<Request> {
-  var datagram = List<u8>()
-  match Udp.receive(socket, edit datagram, protocol.max_datagram_size) {
-    :ok(_, client) => {
-      query = protocol.parse_query(datagram) else return :not_yet
-      :ok(Request { client, query })
-    }
-    :refused | :timed_out => :not_yet
-    :closed | :canceled | :malformed => :done
-  }
-}
-
-fn respond(socket: net.Socket, request: Request) {
+fn respond(socket: net.Socket, request: Request<Query>) {
   // The client that asked gets one reply, with its own id and name and that name's outcome.
   claim Udp.reply.calls.size == 1
   claim before Udp.reply(_, client, datagram) {
-    identical(client, request.client)
-      and last resolve(request.query.name) returned outcome
-      and datagram == Reply { query: request.query, outcome }.line().bytes
+    identical(client, request.sender)
+      and last resolve(request.message.name) returned outcome
+      and datagram == Reply { query: request.message, outcome }.line().bytes
   }
 
   // The outcome doesn't grow old before it's sent.
   claim never uses tasks except [resolve, as_cleanup]
 
-  reply = Reply { query: request.query, outcome: resolve(request.query.name) }
+  reply = Reply { query: request.message, outcome: resolve(request.message.name) }
 
   // A client that was waiting at a shutdown is answered too. One whose reply is lost asks again.
-  _ = as_cleanup(() => Udp.reply(socket, request.client, reply.line()))
+  _ = as_cleanup(() => Udp.reply(socket, request.sender, reply.line()))
 }
 
 fn resolve(name: Name) -> Outcome {
