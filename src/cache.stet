@@ -1,5 +1,5 @@
-// The latest answer for each name. An answer stays until it's replaced or its room is needed, even
-// past the stale cap, so that restarting with a longer cap brings it back.
+// The latest answer for each name. An answer stays until it's replaced, dropped or evicted. It even
+// stays past the stale cap, so that restarting with a longer cap brings it back.
 must only panic explicitly
 
 import ./grant { Grant, Standing }
@@ -147,10 +147,7 @@ pub fn Cache.has(self, name: Name) -> Bool {
   @get(name) is not none
 }
 
-pub fn Cache.expires_at(self, name: Name) -> Moment? {
-  held = try @get(name)
-  held.asked_at + Duration.from_seconds(held.ttl)
-}
+pub fn Cache.expires_at(self, name: Name) -> Moment? { (try @get(name)).expires_at() }
 
 pub fn Cache.outcome(self, name: Name, now: Moment, stale_cap: Duration) -> Outcome {
   claim if @grant_for(name) is some(grant) {

@@ -12,6 +12,8 @@ pub fn Grant.time_left(self, now: Moment) -> Duration {
   Duration.from_seconds(@ttl) - (now - @asked_at)
 }
 
+pub fn Grant.expires_at(self) -> Moment { @asked_at + @time_left(@asked_at) }
+
 // Whether the answer is in the last tenth of its lifetime. That's taken to be no less than three
 // seconds, to leave time for a refresh, and no more than a minute or half of the lifetime.
 pub fn Grant.is_near_expiry(self, now: Moment) -> Bool {

@@ -18,6 +18,11 @@ test outcome_after {
   24h * 365 * 10_000, 60, 1h => :unavailable
 }
 
+test "an answer expires when it has no time left" (ttl: Seconds) {
+  grant = Grant { answer: address, asked_at: noon, ttl }
+  expect grant.expires_at() == noon + 1s * ttl and grant.time_left(grant.expires_at()) == 0s
+}
+
 fn is_near_with(left: Duration, ttl: Seconds) -> Bool {
   Grant { answer: address, asked_at: noon, ttl }.is_near_expiry(noon + 1s * ttl - left)
 }

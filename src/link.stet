@@ -1,4 +1,5 @@
 // Whether the link to the upstream seems to be down, going by what has become of recent refreshes.
+// It also keeps the warnings about the upstream's unreadable replies from filling the log.
 must only panic explicitly
 
 import ./protocol { LinkState }
