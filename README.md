@@ -1,10 +1,57 @@
 # Resolver
-A caching name resolver for a small office, over UDP. It keeps each answer for its TTL, and refreshes popular names shortly before they expire. When the upstream directory is down, it serves expired answers up to a cap and flags them as stale. The cache is on disk, so that goes on after a restart. The administrator can see what it holds, renew or drop a name, and list names to keep refreshed.
+This is a caching name resolver for a small office. The office's machines ask it for names over UDP, and it asks the upstream directory on their behalf. It keeps each answer for its time to live (TTL), and refreshes popular names shortly before they expire.
+
+Its main job is to keep the office working when the directory can't be reached. It then serves expired answers, flagged as stale, for up to a number of hours that you choose. That limit is called the cap. The cache is kept on disk, so you can restart the resolver in the middle of an outage. An administrator can also see what it holds, renew or drop a name, and list names to keep refreshed.
+
+## Trying it
+This example takes the resolver through an outage and a restart, with a stand-in for the directory. It needs Stet, bash and Python 3. Run it from the top of the project.
+
+```bash
+stet build
+data=$(mktemp -d)
+
+start_resolver() {
+  tmp/main --listen 127.0.0.1:5300 --upstream 127.0.0.1:5301 --data "$data" &
+  resolver=$!
+  sleep 2
+}
+
+ask() (
+  exec 3<>/dev/udp/127.0.0.1/5300
+  echo "ask $1 printer.office" >&3
+  head -n 1 <&3
+)
+
+# The directory is up, and its answer is good for 5 seconds.
+python3 example/directory.py 5301 &
+directory=$!
+start_resolver
+ask 1
+
+# The directory goes away, and the answer expires.
+kill $directory; wait $directory
+sleep 6
+ask 2
+
+# The resolver is restarted during the outage.
+kill $resolver; wait $resolver
+start_resolver
+ask 3
+
+kill $resolver; wait $resolver
+rm -r "$data"
+```
+
+Among the resolver's own messages, you'll see these three replies. The 4 is how many whole seconds the fresh answer has left.
+
+```text
+fresh 1 printer.office 4 is 10.0.0.7
+stale 2 printer.office is 10.0.0.7
+stale 3 printer.office is 10.0.0.7
+```
 
 ## Running it
-
-    stet build
-    tmp/main --listen 127.0.0.1:5300 --upstream 127.0.0.1:5301 --data data
+For real use, give it your own directory's address and a folder that will last. The first three options are required.
 
 | Option | Meaning |
 |-|-|
@@ -16,41 +63,9 @@ A caching name resolver for a small office, over UDP. It keeps each answer for i
 | `--admin HOST:PORT` | A second UDP address, for the commands below. **Anyone who can reach it can drop names,** since there's no password. Use 127.0.0.1 unless you trust the whole network. |
 | `--keep FILE` | A list of names to keep, as below. |
 
-To ask it something, from bash:
-
-    exec 3<>/dev/udp/127.0.0.1/5300
-    echo 'ask 7 printer.office' >&3
-    head -n 1 <&3
-
-That prints `fresh 7 printer.office 59 is 10.0.0.7`, say, or `unavailable 7 printer.office` if there's no directory.
-
-SIGTERM stops it cleanly, and it exits with 0 as soon as everything is saved. If the disk is failing or slow, it keeps trying for 10 seconds. Then it exits with 1, and standard error gets a line with `not saved`. The next start may then lack the latest answers, and have dropped ones back.
-
-A very slow disk can make a stop take longer, since a sync that has begun can't be cut short. And if the resolver was started on a full disk, it can take about half a minute to notice that there's room again, so wait for `the cache has been saved again` before you stop it.
-
-It exits with 2 for a bad option or list of names, 3 if another resolver has the folder, 4 if the cache is damaged, and 1 for any other failure, such as an address that can't be opened. To start again with an empty cache, remove the folder. An earlier release may refuse a later one's cache, also with 4.
-
 Standard error gets a line with `upstream down` when an outage is noticed, and one with `upstream back` when the upstream next replies.
 
-## Moving the data folder
-A start ages the saved answers by the date or the machine's uptime, whichever shows that more time has passed. It can't tell another machine from a boot with a wrong date, so **a move can age every answer past the cap,** even with the right date on both machines:
-
-- If the new machine has been up for longer than the old one had at the stop, the answers age by the difference.
-- If it has been up for less time, they age by the whole of its uptime.
-
-When the uptime ages them by over a minute more than the date shows, standard error gets a line with `aged by uptime` and the extra seconds. Another restart doesn't undo that.
-
-To move the folder safely:
-
-1. Stop the resolver, and check that it exited with 0.
-2. Copy the whole folder, and keep the original until the move has worked.
-3. Boot the new machine, or boot it again, **after** that stop.
-4. Check that its date is right, and start the resolver there.
-
-## Kept names
-The file for `--keep` lists up to 500 names, one to a line, and is read at each start. Empty lines and those that begin with `#` are skipped. Lines may end in CRLF, case is ignored, and repeats count once. If the file can't be read, has too many names or has a bad one, the resolver exits before it touches the data folder. For a bad name it gives the line's number.
-
-A kept name is refreshed without anyone asking whenever it has no fresh answer, but not within a minute of its last refresh. It's never evicted. It expires and lapses like any other name, and it can be dropped, after which it's still kept.
+SIGTERM stops it cleanly, and it exits with 0 as soon as everything is saved. It exits with 2 for a bad option or list of names, 3 if another resolver has the folder, 4 if the cache is damaged, and 1 for any other failure, such as an address that can't be opened. To start again with an empty cache, remove the folder. An earlier release may refuse a later one's cache, also with 4.
 
 ## The protocol
 Each datagram is one line of UTF-8, with one space between words. The line ending is optional in what the resolver reads. Clients speak this to the resolver, and the resolver speaks it to the upstream.
@@ -96,6 +111,11 @@ These go to the `--admin` address, with IDs, names and line endings as in querie
 
 **Drop** when no answer is better than the old one, as when its address now belongs to another machine. If the link is down, clients then get `unavailable` until it's back, and `status` may still say `up` just after it has failed.
 
+## Kept names
+The file for `--keep` lists up to 500 names, one to a line, and is read at each start. Empty lines and those that begin with `#` are skipped. Lines may end in CRLF, case is ignored, and repeats count once. If the file can't be read, has too many names or has a bad one, the resolver exits before it touches the data folder. For a bad name it gives the line's number.
+
+A kept name is refreshed without anyone asking whenever it has no fresh answer, but not within a minute of its last refresh. It's never evicted. It expires and lapses like any other name, and it can be dropped, after which it's still kept.
+
 ## What's proved
 The numbers are those of the rules in NOTES.md. The proofs take Stet's libraries on trust, including the log and the rate limiter. Three gaps apply throughout:
 
@@ -139,7 +159,27 @@ The limits on names, values, TTLs and options are checked at run time, as each i
 - Drops that are waiting for the disk have no limit on their number.
 - After a kill, a log that's then cut short, as by an unfinished copy, can still open, and bring a dropped name back. After a clean stop the same damage exits with 4.
 
-## What can be missed
+## Stopping on a failing disk
+If the disk is failing or slow, a stop keeps trying to save for 10 seconds. Then the resolver exits with 1, and standard error gets a line with `not saved`. The next start may then lack the latest answers, and have dropped ones back.
+
+A very slow disk can make a stop take longer, since a sync that has begun can't be cut short. And if the resolver was started on a full disk, it can take about half a minute to notice that there's room again, so wait for `the cache has been saved again` before you stop it.
+
+## Moving the data folder
+A start ages the saved answers by the date or the machine's uptime, whichever shows that more time has passed. It can't tell another machine from a boot with a wrong date, so **a move can age every answer past the cap,** even with the right date on both machines:
+
+- If the new machine has been up for longer than the old one had at the stop, the answers age by the difference.
+- If it has been up for less time, they age by the whole of its uptime.
+
+When the uptime ages them by over a minute more than the date shows, standard error gets a line with `aged by uptime` and the extra seconds. Another restart doesn't undo that.
+
+To move the folder safely:
+
+1. Stop the resolver, and check that it exited with 0.
+2. Copy the whole folder, and keep the original until the move has worked.
+3. Boot the new machine, or boot it again, **after** that stop.
+4. Check that its date is right, and start the resolver there.
+
+## Setting the date back
 If the date is set back and the machine then boots, answers can seem younger by that much, and be served past the cap. That happens if the date is set back:
 
 - while the resolver is stopped, as on a machine that boots with the date at which it was shut down
