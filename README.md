@@ -116,41 +116,81 @@ The file for `--keep` lists up to 500 names, one to a line, and is read at each 
 
 A kept name is refreshed without anyone asking whenever it has no fresh answer, but not within a minute of its last refresh. It's never evicted. It expires and lapses like any other name, and it can be dropped, after which it's still kept.
 
-## What's proved
-The numbers are those of the rules in NOTES.md. The proofs take Stet's libraries on trust, including the log and the rate limiter. Three gaps apply throughout:
+## What's proved, and what's only tested
+The compiler checks a proof for every possible input, while a test only tries some. To run them all, use `stet prove --thorough` and then `stet test --thorough --scripts`.
 
-- Reading a datagram, a list of names or a saved record, and spelling one out, are only tested.
+The proofs take Stet's libraries on trust, including the log and the rate limiter. They leave three gaps throughout:
+
+- Reading and writing datagrams, lists of names and saved records is only tested. The limits on names, values, TTLs and options are checked as each is read.
 - Nothing proves that the resolver keeps running, or how soon it does anything.
-- For restarts, stops, drops and renews, each step below is proved. That the steps add up to the whole rule, through races, crashes and power failures, is only tested.
+- Restarts, stops, drops and renews are proved a step at a time. It's only tested that the steps add up to the whole rule through races, crashes and power failures.
 
-**Replies (1 to 4).** Each query gets one reply, with its id and name, from the answer that's held for that name after any wait. The answer is fresh until it expires, with the granted lifetime less the time held, rounded down. Then it's stale until the cap. The reply is `unavailable` only after that, or if there's no answer or it's dated in the future.
+The numbers in the headings below are those of the rules in NOTES.md.
 
-**The upstream's answers (1, 4, 12).** Only a `fresh` reply with the request's own id and name is stored, just as it was given. Its lifetime runs from before the request was sent. Once such a reply has been read, it's stored unless the name has been dropped since that request. Once an unreadable reply has been recognized, it's noted as a reply, and its refresh stores nothing, sends nothing more and reports no silence from then on.
+### Answers (1 to 4, and 12)
+These are proved:
 
-**The cache (3, 4, 8).** It holds each name's latest answer. While the resolver runs, an answer is only lost to a drop, or when the cache has 100,000 names and a new one needs room. That evicts an `unknown` answer if there are 10,000 or more of them, and otherwise an `is` answer. So no `is` answer is evicted while there are 90,000 or fewer. A kept name is never picked. *It's only tested that there's an unkept name to evict, and that it's the one that has gone unused for longest.*
+- Each query gets one reply, with its own id and name. The reply comes from the answer that's held for that name after any wait.
+- An answer is fresh until it expires, and reports the granted lifetime less the time held, rounded down. Then it's stale until the cap. The reply is only `unavailable` after that, or if there's no answer or it's dated in the future.
+- The resolver only stores a `fresh` reply that has its request's own id and name, and stores it just as it was given. Its lifetime runs from before the request was sent.
+- Once such a reply has been read, it's stored unless the name has been dropped since the request.
+- Once an unreadable reply has been recognized, it counts as a reply. From then on its refresh stores nothing, sends nothing and reports no silence.
 
-**An answer's age (1 to 3).** While the resolver runs, answers age by the date or the machine's uptime, whichever moves more, to within 10 ms. The uptime counts sleep. So setting the date back never makes an answer younger, and small differences between the two clocks don't add up. Given the last saved time, a start ages answers in the same way, or puts them all past the cap if the date is before that time. *It's only tested that the time is saved when it's due, that a start is given the last one saved, and that the two clocks are read together. So is what happens after the date has jumped by thousands of years. The last section has a case that's missed.*
+### The cache (3, 4 and 8)
+These are proved:
 
-**Restarts (2, 3).** Every answer that's stored is handed to the log, with the name that it evicted. A start replays every record, and replaying one makes the same change again. When the log is rewritten, it gets just the answers that the cache had. *Catching up after the disk has failed is only tested.*
+- The cache holds each name's latest answer. While the resolver runs, an answer is only lost to a drop, or when the cache has 100,000 names and a new one needs room.
+- Making room evicts an `unknown` answer if there are 10,000 or more of them, and otherwise an `is` answer. So no `is` answer is evicted while there are 90,000 or fewer.
+- A kept name is never evicted.
 
-**Stops (11).** A stop only exits with 0 once the log has taken a last record, and has confirmed that it and all those before it are on disk. A stop that gives up exits with 1. *It's only tested that what the disk had refused has been saved by then, that nothing changes the cache afterward, and that a stop keeps trying for 10 seconds.*
+It's only tested that there's an unkept name to evict, and that it's the one of its kind that has gone unused for longest.
 
-**Drops (7).** A drop removes that name's answer and no other, and so does replaying it. `dropped` is only sent once the drop is on disk. If the name is being refreshed, that refresh stores nothing unless it sends a request after the drop.
+### An answer's age (1 to 3)
+These are proved:
 
-**Renews (9, 10).** No more than 2000 renews are ever waiting, and another changes nothing. Below that, a `renew` queues a refresh or joins one, unless the queue is full. `renewed` only reports an answer that was stored after a request that followed the command, and hasn't been dropped. No renew is left waiting on a refresh that has ended. The command itself changes nothing in the cache, and its refresh can only change an answer by storing a fresh one. *It's only tested that a renew behind an earlier request gets its own refresh if there's room, and that one which has been replied to gives up its place.*
+- While the resolver runs, answers age by the date or the machine's uptime, whichever moves more, to within 10 ms. The uptime counts sleep. So setting the date back never makes an answer younger, and small differences between the two clocks don't add up.
+- Given the last saved time, a start ages answers in the same way. If the date is before that time, it puts them all past the cap.
 
-**`status` and `show`.** Neither changes the cache itself, or counts as a use of a name. `show` gives the answer that a client would get from the cache then, and for a fresh one the same seconds. *It's only tested that they ask the upstream nothing, and that `status` gives the right counts and state.*
+It's only tested that the time is saved when it's due, that a start is given the last time that was saved, and that the two clocks are read together. So is what happens after the date has jumped by thousands of years. "Setting the date back", below, has a case that the resolver misses.
 
-**One refresh for a name (5).** A refresh never starts while the name has one under way, whether it was asked for, popular, kept or renewed. It sends two requests at most, and the second only once the first has been given up. *It's only tested that nothing else marks a refresh as ended while it's still waiting.*
+### Restarts and stops (2, 3 and 11)
+These are proved:
 
-**The limit (6).** Every request to the upstream takes a turn from the rate limiter first. That allows `--rate` turns in any 1.1 seconds, and none in the first 1.1 seconds after a start. *That a request leaves promptly after its turn is only tested, and so is the count that the upstream sees.*
+- Every answer that's stored is handed to the log, along with any name that it evicted.
+- A start replays every record, and replaying one makes the same change again.
+- When the log is rewritten, it gets just the answers that the cache had.
+- A stop only exits with 0 once the log has taken a last record, and has confirmed that it and all those before it are on disk. A stop that gives up exits with 1.
 
-## What's only tested
-Besides the gaps above, that's the options and their defaults, prefetching and its backoff, which kept names are refreshed and when, noticing an outage, what's logged, the timeouts, how long a client or a renew waits, and the bounds on queues.
+It's only tested that the resolver catches up after the disk has failed, and that it has done so before it exits with 0. It's also only tested that nothing changes the cache after the last record, and that a stop keeps trying for 10 seconds.
 
-src/rules.tests checks the rules from outside, over generated days and under simulated crashes, lost datagrams and disk faults. Some of those days drop, keep and renew names. src/stopping.tests stops the resolver under generated and simulated disk faults. src/renews.tests has renews overlap queries, drops and each other. src/dates.tests compares the warning after a move with what an answer lost. src/unreadable.tests has the upstream send replies made of good and bad parts. src/waits.tests gives waiting clients stray wakes. src/cache.tests compares evictions with a plain list's. src/journal.tests takes a small cache through evictions, checkpoints and restarts, and a full one through a flood. test/outage.py takes the built program through an outage, and slow/full_cache.sh does that with an overfull cache of the largest answers, which takes about 200 MB of memory. slow/flood.py floods it with 100,000 unknown names. test/failing_disk.py stops it while a real disk refuses writes, and slow/full_cache_failing_disk.sh does that with a full cache. test/admin.py has it keep, show, renew and drop names, and slow/full_cache_admin.sh does that with a full cache, where a `status` holds queries up for about 3 ms.
+### Requests to the upstream (5 and 6)
+These are proved:
 
-The limits on names, values, TTLs and options are checked at run time, as each is read.
+- A refresh never starts while the name has one under way, whatever the reason for either. It sends two requests at most, and the second only once the first has been given up.
+- Every request takes a turn from the rate limiter first. The limiter allows `--rate` turns in any 1.1 seconds, and none in the first 1.1 seconds after a start.
+
+It's only tested that nothing marks a refresh as ended while it's still waiting, that a request leaves promptly after its turn, and that the upstream really sees no more than its limit.
+
+### Commands (7, 9 and 10)
+These are proved:
+
+- `status` and `show` don't change the cache or count as a use of a name. `show` gives the answer that a client would get from the cache then, and for a fresh one the same seconds.
+- A drop removes that name's answer and no other, and so does replaying it. `dropped` is only sent once the drop is on disk.
+- If a dropped name is being refreshed, that refresh stores nothing unless it sends a request after the drop.
+- No more than 2000 renews are ever waiting, and another changes nothing. Below that number, a `renew` queues a refresh or joins one, unless the queue is full. No renew is left waiting on a refresh that has ended.
+- `renewed` only reports an answer that was stored after a request that followed the command, and that hasn't been dropped.
+- A `renew` changes nothing in the cache itself, and its refresh can only change an answer by storing a fresh one.
+
+It's only tested that `status` and `show` ask the upstream nothing, and that `status` gives the right counts and state. It's also only tested that a renew behind an earlier request gets its own refresh if there's room, and that a renew gives up its place once it has been replied to.
+
+### Everything else
+The rest is only tested. That includes the options and their defaults, prefetching, refreshing kept names, noticing an outage, what's logged, the timeouts and the sizes of the queues.
+
+The tests are in three places:
+
+- Most are in src/, in a file for each subject, and run the whole resolver on a simulated network, disk and clock. Among them, src/rules.tests checks the rules over generated days, and under crashes, lost datagrams and disk faults.
+- The scripts in test/ run the built program on real sockets and a real disk. They take it through an outage, a failing disk, the administrator's commands and the example above.
+- The scripts in slow/ use a full cache, and take a few minutes each, so you have to run them by hand. A full cache of the largest answers takes about 200 MB of memory, and a `status` then holds queries up for about 3 ms.
 
 ## Limits
 - Clients have no quotas, so one of them can fill the queue for cached names as well as the queue for new ones. Other clients then get `stale` or `unavailable`, and renews fail.
