@@ -6,7 +6,6 @@
 import bytes { Bytes }
 import tasks
 import server/wal
-
 import ./grant { Grant }
 import ./protocol { Name }
 import ./resolver { Shared }

@@ -32,7 +32,7 @@ fn serve_and_stop<E>(serve: fn() -> Shutdown fails E) -> u8 fails E {
 
 // After a boot the next process goes by the date, so it has to learn of it whenever that's set
 // back. A recent mark also lets it notice more such changes that are made while the resolver is
-// stopped.
+// stopped. If the disk takes a mark, it's working, so that's when to catch up too.
 fn keep_marks() {
   var saved: Mark? = none
   loop {

@@ -54,7 +54,7 @@ type Job { refresh: Refresh, first_try: Request? }
 
 // Runs until it's canceled.
 pub fn run(peer: settings.Peer, rate: Rate) {
-  // There's one limiter, with the numbers that NOTES.md promises. They're written out here so that
+  // There's one limiter, with the numbers that README.md promises. They're written out here so that
   // a change to a constant can't change the claim too.
   claim rate_limit.Limiter.new.calls.size <= 1
   claim before rate_limit.Limiter.new(limit, margin) {

@@ -1,7 +1,7 @@
 #!/usr/bin/env python3
 """Runs the example in README.md, and expects the replies that it shows.
 
-PROGRAM takes the place of the example's build, and PORT and the port after it take that of its ports.
+It uses PROGRAM in place of the example's build, and PORT and the next in place of its two ports.
 """
 import os
 import pathlib
